@@ -2,17 +2,19 @@ import cli
 import io
 import printf
 import unix
+import ./census { Census }
+import ./origins
 import ./procfs
 
-// Lists the processes of your account.
+// Lists the orphans of your account.
 data Options {}
 
 Options is cli.Cli
 
 fn run() {
   user = unix.Process.user()
-  for process in procfs.read_processes() {
-    if process.user == user {
+  for node in origins.reconstruct(Census.new(procfs.read_processes(), [])).nodes {
+    if node is :orphan(process) and process.user == user {
       Console.print("{process.pid} {printf.replace_control_chars(process.name)}")
     }
   }

@@ -2,6 +2,8 @@
 # Runs the built program, $PROGRAM, on this machine's own /proc.
 set -eu
 
+orphan=$(setsid sh -c 'sleep 5 > /dev/null 2>&1 & echo $!')
 "$PROGRAM" > out
-grep -q "^$$ " out
+kill "$orphan"
+grep -q "^$orphan " out
 "$PROGRAM" --help | grep -q usage

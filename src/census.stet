@@ -1,0 +1,62 @@
+// What the kernel's own records settle: the order of the processes, and which are orphans.
+import ./process { Pid, Process }
+
+// Half of the smallest pid_max in common use. Far fewer processes start in one tick.
+const wrapped_gap = 16_384
+
+// A process is identified by its position in `processes`, which lists the oldest first.
+pub type Census {
+  pub readonly processes: List<Process>,
+  positions: Map<Pid, Size>,
+  reapers: Set<Pid>,
+}
+
+pub type Parentage =
+  | observed(parent: Size)
+  | adopted  // Its parent has exited, or is a reaper, so there's no telling.
+  | unseen   // Its parent is hidden from us, or it has none.
+
+// `reapers` are processes that the caller knows to adopt orphans.
+pub fn Census.new(unsorted: [Process], reapers: [Pid]) -> Census {
+  processes = oldest_first(unsorted)
+  var census = Census { processes, positions: Map(), reapers: Set.of(reapers) }
+  for at, process in processes { census.positions[process.pid] = at }
+
+  // Linux doesn't say which processes are subreapers, so they have to be recognized.
+  census.reapers.add(1)
+  for process in processes {
+    if process.name == "systemd" { census.reapers.add(process.pid) }
+    parent = processes[census.find(process.parent else continue) else continue]
+    if was_born_elsewhere(process, parent) { census.reapers.add(parent.pid) }
+  }
+
+  census
+}
+
+// A child is born into its parent's session, and can only leave it to lead a new one.
+fn was_born_elsewhere(child: Process, parent: Process) -> Bool {
+  parent.started <= child.started and child.session != parent.session and child.session != child.pid
+}
+
+// Within one tick, IDs are handed out in rising order, unless they wrap around.
+fn oldest_first(processes: [Process]) -> List<Process> {
+  by_pid = processes.sorted_by(process => (process.started, process.pid))
+  var ordered = List<Process>()
+  for tick in by_pid.chunks_by(process => process.started) {
+    highest = tick[tick.size - 1].pid
+    ordered.append(tick.sorted_by(process => highest - process.pid > wrapped_gap))
+  }
+
+  ordered
+}
+
+pub fn Census.find(self, pid: Pid) -> Size? { @positions.get(pid) }
+
+pub fn Census.parentage(self, at: Size) -> Parentage {
+  parent_pid = @processes[at].parent else return :unseen
+  if @reapers.has(parent_pid) { return :adopted }
+  parent = @find(parent_pid) else return :unseen
+
+  // A younger one means that the parent exited as we read, and a new process got its ID.
+  if parent < at { :observed(parent) } else { :adopted }
+}
