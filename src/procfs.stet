@@ -79,3 +79,9 @@ pub fn read_processes() -> List<Process> {
 
   processes
 }
+
+pub fn read_boot_time() -> Moment {
+  seconds = labeled_word(io.read("/proc/stat"), "btime ")?.to_int()
+  if seconds is some(count) and Moment.checked_from_seconds(count) is some(booted) { return booted }
+  fail Malformed { file: "/proc/stat" }
+}

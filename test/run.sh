@@ -5,5 +5,5 @@ set -eu
 orphan=$(setsid sh -c 'sleep 5 > /dev/null 2>&1 & echo $!')
 "$PROGRAM" > out
 kill "$orphan"
-grep -q "^$orphan " out
+grep -q "$orphan \"sleep\"  orphan" out
 "$PROGRAM" --help | grep -q usage

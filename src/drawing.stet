@@ -1,0 +1,66 @@
+// Turns a tree into the text that's printed.
+import graph { Graph }
+import printf
+import time
+import ./process { Process, Ticks }
+import ./tree { Link, Node, NodeId, Tree }
+
+const legend = "├── observed: the kernel reports this parent"
+
+// Shows the `wanted` nodes with their descendants and all of their ancestors.
+pub fn draw(tree: Tree, wanted: [NodeId], booted: Moment) -> Text {
+  is_shown = relatives(tree, wanted)
+  var links_from = List.filled(tree.nodes.size, List<Link>())
+  var has_origin = List.filled(tree.nodes.size, false)
+  for link in tree.links {
+    if is_shown[link.child] { links_from[link.origin].push(link) }
+    has_origin[link.child] = true
+  }
+
+  var page = Page { tree, links_from, booted }
+  for root in 0..tree.nodes.size {
+    if is_shown[root] and not has_origin[root] {
+      page.add_branch(root, indent: "")
+      page.text.add("\n")
+    }
+  }
+
+  "{page.text}{legend}\n"
+}
+
+fn relatives(tree: Tree, wanted: [NodeId]) -> List<Bool> {
+  edges = tree.links.map(link => (Int(link.origin), Int(link.child)))
+  downward = Graph.from_edges(tree.nodes.size, edges) else panic("links join the tree's own nodes")
+  downward.ancestors(downward.reached(wanted.map(id => Int(id))))
+}
+
+type Page { tree: read Tree, links_from: List<List<Link>>, booted: Moment, text: Text = "" }
+
+// Finishes the current line with this node, and draws its descendants below.
+fn Page.add_branch(edit self, id: NodeId, indent: Str) {
+  @text.add("{@describe(@tree.nodes[id])}\n")
+  links = copy @links_from[id]
+  for at, link in links {
+    (corner, rail) = if at == links.size - 1 { ("└", " ") } else { ("├", "│") }
+    @text.add("{indent}{corner}── ")
+    @add_branch(link.child, "{indent}{rail}   ")
+  }
+}
+
+fn Page.describe(self, node: Node) -> Text {
+  started = clock_time(@booted, node.started())
+  match node {
+    :running(process) => "{name(process)}  started {started}"
+    :orphan(process) => "{name(process)}  orphan, started {started}"
+  }
+}
+
+// A process chooses its own name, so that's quoted, and can't pass for a part of the drawing.
+fn name(process: Process) -> Text {
+  "{process.pid} \"{printf.replace_control_chars(process.name).replace("\"", "\\\"")}\""
+}
+
+fn clock_time(booted: Moment, started: Ticks) -> Text {
+  moment = booted + Duration.from_seconds(started / 100)
+  "{time.date(moment)} {time.time_of_day(moment)} UTC"
+}
