@@ -60,3 +60,41 @@ pub fn Census.parentage(self, at: Size) -> Parentage {
   // A younger one means that the parent exited as we read, and a new process got its ID.
   if parent < at { :observed(parent) } else { :adopted }
 }
+
+// A process and its observed descendants in the same session. The head is the first member.
+pub data Family { head: Size, members: List<Size> }
+
+// The families are listed oldest first. One whose session has no ID here is alone in its own.
+pub data Session { id: Pid?, families: List<Family> }
+
+fn Census.families(self) -> List<Family> {
+  var families = List<Family>(), family_of = List<Size>()
+  for at, process in @processes {
+    if @parentage(at) is :observed(parent) and @processes[parent].session == process.session {
+      family_of.push(family_of[parent])
+      families[family_of[parent]].members.push(at)
+    } else {
+      family_of.push(families.size)
+      families.push(Family { head: at, members: [at] })
+    }
+  }
+
+  families
+}
+
+pub fn Census.sessions(self) -> List<Session> {
+  var sessions = List<Session>(), position_of = Map<Pid, Size>()
+  for family in @families() {
+    id = @processes[family.head].session
+    position = if id is some(known) {
+      position_of.get_or_insert(known, sessions.size)
+    } else {
+      sessions.size
+    }
+
+    if position == sessions.size { sessions.push(Session { id, families: [] }) }
+    sessions[position].families.push(family)
+  }
+
+  sessions
+}

@@ -3,9 +3,12 @@ import graph { Graph }
 import printf
 import time
 import ./process { Process, Ticks }
-import ./tree { Link, Node, NodeId, Tree }
+import ./tree { Basis, Evidence, Link, Node, NodeId, Tree }
 
-const legend = "├── observed: the kernel reports this parent"
+const legend = """
+  ├──     observed: the kernel reports this parent
+  ├╌[1]╌  inferred from evidence [1], and may skip generations
+  """
 
 // Shows the `wanted` nodes with their descendants and all of their ancestors.
 pub fn draw(tree: Tree, wanted: [NodeId], booted: Moment) -> Text {
@@ -25,6 +28,8 @@ pub fn draw(tree: Tree, wanted: [NodeId], booted: Moment) -> Text {
     }
   }
 
+  for (_, evidence), number in page.note_numbers { page.text.add("{note(number, evidence)}\n") }
+
   "{page.text}{legend}\n"
 }
 
@@ -34,7 +39,14 @@ fn relatives(tree: Tree, wanted: [NodeId]) -> List<Bool> {
   downward.ancestors(downward.reached(wanted.map(id => Int(id))))
 }
 
-type Page { tree: read Tree, links_from: List<List<Link>>, booted: Moment, text: Text = "" }
+type Page {
+  tree: read Tree,
+  links_from: List<List<Link>>,
+  booted: Moment,
+  text: Text = "",
+  // The links from one origin share a note if they have the same evidence.
+  note_numbers: Map<(NodeId, Evidence), Size> = Map(),
+}
 
 // Finishes the current line with this node, and draws its descendants below.
 fn Page.add_branch(edit self, id: NodeId, indent: Str) {
@@ -42,8 +54,26 @@ fn Page.add_branch(edit self, id: NodeId, indent: Str) {
   links = copy @links_from[id]
   for at, link in links {
     (corner, rail) = if at == links.size - 1 { ("└", " ") } else { ("├", "│") }
-    @text.add("{indent}{corner}── ")
-    @add_branch(link.child, "{indent}{rail}   ")
+    line = @stroke(link.origin, link.basis)
+    @text.add("{indent}{corner}{line} ")
+    @add_branch(link.child, "{indent}{rail}{" ".repeat(line.char_count())} ")
+  }
+}
+
+// Returns the line that stands for a link.
+fn Page.stroke(edit self, origin: NodeId, basis: Basis) -> Text {
+  match basis {
+    :observed => "──"
+    :inferred(evidence) => {
+      number = @note_numbers.get_or_insert((origin, evidence), @note_numbers.size + 1)
+      "╌[{number}]╌"
+    }
+  }
+}
+
+fn note(number: Int, evidence: Evidence) -> Text {
+  match evidence {
+    :same_session(id) => "[{number}] certain: everything in session {id} descends from its leader\n"
   }
 }
 
@@ -52,6 +82,9 @@ fn Page.describe(self, node: Node) -> Text {
   match node {
     :running(process) => "{name(process)}  started {started}"
     :orphan(process) => "{name(process)}  orphan, started {started}"
+    :vanished(placeholder) => match placeholder.role {
+      :session_leader(id) => "(vanished leader of session {id})  started by {started}"
+    }
   }
 }
 

@@ -1,6 +1,6 @@
 import ./census { Census }
 import ./origins
-import ./samples { child, daemon }
+import ./samples { child, daemon, orphan }
 
 // Returns the drawing without its legend.
 fn drawn(processes: [Process], wanted: [NodeId]) -> Text {
@@ -36,4 +36,21 @@ test "a process is drawn with its ancestors, but not their other descendants" {
 test "a name can't forge a line or control the terminal" {
   forger = Process { ..daemon(10), name: "\"\n└── 9\u{1b}[2J" }
   expect drawn([forger], [0]) == "10 \"\\\"�└── 9�[2J\"  orphan, started 1970-01-01 00:10:00 UTC\n"
+}
+
+test "an inferred link is dashed, and points to its evidence" {
+  processes = [
+    orphan(11, session: 10),
+    child(12, of: orphan(11, session: 10)),
+    orphan(13, session: 10),
+  ]
+  expect drawn(processes, [0, 2]) == """
+    (vanished leader of session 10)  started by 1970-01-01 00:11:00 UTC
+    ├╌[1]╌ 11 "p"  orphan, started 1970-01-01 00:11:00 UTC
+    │      └── 12 "p"  started 1970-01-01 00:12:00 UTC
+    └╌[1]╌ 13 "p"  orphan, started 1970-01-01 00:13:00 UTC
+
+    [1] certain: everything in session 10 descends from its leader
+
+    """
 }

@@ -1,12 +1,23 @@
 // The family tree. Only this module can change one, and no change can break its claims.
-import ./process { Process, Ticks }
+import ./process { Pid, Process, Ticks }
 
 // A position in `Tree.nodes`.
 pub type NodeId = Size
 
-pub type Node = running(Process) | orphan(Process)
+pub type Node = running(Process) | orphan(Process) | vanished(Placeholder)
 
-pub data Link { origin: NodeId, child: NodeId }
+// An ancestor that has exited. All we know of its start is that it came before that of `eldest`,
+// the oldest process below it.
+pub data Placeholder { role: Role, eldest: NodeId, started_by: Ticks }
+
+pub type Role = session_leader(Pid)
+
+pub data Link { origin: NodeId, child: NodeId, basis: Basis }
+
+// An inferred link may skip generations that left no trace.
+pub type Basis = observed | inferred(Evidence)
+
+pub type Evidence = same_session(Pid)
 
 pub type Tree { pub readonly nodes: List<Node> = [], pub readonly links: List<Link> = [] }
   claim every link in @links { link.origin < @nodes.size and link.child < @nodes.size }
@@ -15,12 +26,18 @@ pub type Tree { pub readonly nodes: List<Node> = [], pub readonly links: List<Li
 pub fn Node.started(self) -> Ticks {
   match self {
     :running(process) | :orphan(process) => process.started
+    :vanished(placeholder) => placeholder.started_by
   }
 }
 
-// A strict order on the nodes, which every link follows. Start times are too coarse to be one.
+fn eldest_below(nodes: [Node], id: NodeId) -> NodeId {
+  if nodes[id] is :vanished(placeholder) { placeholder.eldest } else { id }
+}
+
+// A strict order on the nodes, which every link follows. Start times are too coarse to be one. A
+// placeholder is added after its children, and comes just before the oldest of them.
 fn precedes(nodes: [Node], a: NodeId, b: NodeId) -> Bool {
-  (nodes[a].started(), a) < (nodes[b].started(), b)
+  (nodes[a].started(), eldest_below(nodes, a), b) < (nodes[b].started(), eldest_below(nodes, b), a)
 }
 
 pub fn Tree.new() -> Tree { Tree {} }
@@ -36,5 +53,32 @@ pub fn Tree.is_older(self, a: NodeId, than: NodeId) -> Bool { precedes(@nodes, a
 pub fn Tree.observe(edit self, parent: NodeId, child: NodeId) {
   require @is_older(parent, than: child)
 
-  @links.push(Link { origin: parent, child })
+  @links.push(Link { origin: parent, child, basis: :observed })
+}
+
+pub fn Tree.infer(edit self, origin: NodeId, child: NodeId, take evidence: Evidence) {
+  require @is_older(origin, than: child)
+
+  @links.push(Link { origin, child, basis: :inferred(evidence) })
+}
+
+// Adds a vanished ancestor above `children`.
+pub fn Tree.add_placeholder(
+  edit self,
+  role: Role,
+  children: [NodeId],
+  evidence: Evidence,
+) -> NodeId {
+  require not children.is_empty()
+
+  var oldest = children[0]
+  for child in children {
+    if @is_older(child, than: oldest) { oldest = child }
+  }
+
+  id = @nodes.size
+  eldest = eldest_below(@nodes, oldest)
+  @nodes.push(:vanished(Placeholder { role, eldest, started_by: @nodes[oldest].started() }))
+  for child in children { @infer(id, child, evidence) }
+  id
 }
