@@ -1,6 +1,7 @@
 import cli
 import io
 import unix
+import ./accounts
 import ./census { Census }
 import ./drawing
 import ./origins
@@ -8,14 +9,30 @@ import ./process { Pid }
 import ./procfs
 import ./tree { NodeId }
 
-// Draws the likely origins of an account's orphaned processes.
+// Draws the likely origins of orphaned processes.
 data Options {
+  pids: List<Pid>,     // the processes to explain, in place of all of an account's orphans
+  user: Text?,         // explain this account's orphans, and not your own
   reapers: List<Pid>,  // a process that adopts orphans, if it isn't recognized as one
+} where pids.is_empty() or user is none, "give either --user or process IDs"
+
+Options is cli.Cli {
+  pids as "PID", user as "-u --user ACCOUNT", reapers as "--reaper PID"
 }
 
-Options is cli.Cli { reapers as "--reaper PID" }
+data NoSuchProcess { pid: Pid }
 
-fn orphans_of(census: Census, user: Int) -> List<NodeId> {
+NoSuchProcess is Shown {
+  fn text(self) -> LogLine { "there's no process {@pid} that you can see" }
+}
+
+// Returns the processes that the user asked about.
+fn wanted_processes(census: Census, options: Options) -> List<NodeId> {
+  if not options.pids.is_empty() {
+    return options.pids.map(pid => census.find(pid) else fail NoSuchProcess { pid })
+  }
+
+  user = if options.user is some(name) { Int(accounts.user_id(name)) } else { unix.Process.user() }
   var orphans = List<NodeId>()
   for at, process in census.processes {
     if process.user == user and census.parentage(at) is :adopted { orphans.push(at) }
@@ -25,8 +42,10 @@ fn orphans_of(census: Census, user: Int) -> List<NodeId> {
 }
 
 fn report(options: Options) -> Text {
-  census = Census.new(procfs.read_processes(), options.reapers)
-  wanted = orphans_of(census, unix.Process.user())
+  own_pid = unix.Process.pid()
+  others = procfs.read_processes().filter(process => process.pid != own_pid)
+  census = Census.new(others, options.reapers)
+  wanted = wanted_processes(census, options)
   if wanted.is_empty() { return "This account has no orphaned processes.\n" }
 
   drawing.draw(origins.reconstruct(census), wanted, procfs.read_boot_time())

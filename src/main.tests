@@ -58,3 +58,27 @@ test "a /proc that can't be understood is an error" with scenarios {
     }
   })
 }
+
+test "--user chooses the account, by name or by ID" with scenarios {
+  with_machine(() => {
+    write_file("/etc/passwd", "root:x:0:0::/root:/bin/sh\nproject:x:7:7::/srv:/bin/sh\n")
+    add_process(10, "node", parent: 1, session: 10, user: 7)
+    add_process(20, "cron", parent: 1, session: 20)
+    expect drawn_pids("--user project") == [10] and drawn_pids("-u 7") == [10]
+    expect run_command("-u nobody") == CommandResult {
+      exit_code: 1,
+      stderr: "whence: /etc/passwd has no account named nobody, so give its user ID\n",
+    }
+
+    expect run_command("-u 7 10").exit_code == 2
+  })
+}
+
+test "processes that are named are drawn, whoever owns them" with scenarios {
+  with_machine(() => {
+    for pid in [10, 20, 30] { add_process(pid, "node", parent: 1, session: pid, user: pid) }
+    expect drawn_pids("30 10 30") == [10, 30]
+    expect run_command("10 40")
+      == CommandResult { exit_code: 1, stderr: "whence: there's no process 40 that you can see\n" }
+  })
+}

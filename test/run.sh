@@ -3,7 +3,7 @@
 set -eu
 
 orphan=$(setsid sh -c 'sleep 5 > /dev/null 2>&1 & echo $!')
-"$PROGRAM" > out
+"$PROGRAM" "$orphan" > out
 kill "$orphan"
 grep -q "$orphan \"sleep\"  orphan" out
 "$PROGRAM" --help | grep -q usage
