@@ -61,6 +61,17 @@ pub fn Census.parentage(self, at: Size) -> Parentage {
   if parent < at { :observed(parent) } else { :adopted }
 }
 
+// Returns these processes and their observed descendants.
+pub fn Census.with_descendants(self, tops: [Size]) -> List<Process> {
+  var included = Set.of(tops), processes = List<Process>()
+  for at, process in @processes {
+    if @parentage(at) is :observed(parent) and included.has(parent) { included.add(at) }
+    if included.has(at) { processes.push(process) }
+  }
+
+  processes
+}
+
 // A process and its observed descendants in the same session. The head is the first member.
 pub data Family { head: Size, members: List<Size> }
 

@@ -2,7 +2,7 @@
 import graph { Graph }
 import printf
 import time
-import ./process { Process, Ticks }
+import ./process { Pid, Process, Ticks, Traces }
 import ./tree { Basis, Evidence, Link, Node, NodeId, Tree }
 
 const legend = """
@@ -31,6 +31,18 @@ pub fn draw(tree: Tree, wanted: [NodeId], booted: Moment) -> Text {
   for (_, evidence), number in page.note_numbers { page.text.add("{note(number, evidence)}\n") }
 
   "{page.text}{legend}\n"
+}
+
+// Says which clues couldn't be looked for, since the tree may lack links for that reason.
+pub fn gaps(traces: Map<Pid, Traces>) -> Text {
+  no_variables = traces.filter_map((pid, found) => if found.variables is none { pid } else { none })
+  no_pipes = traces.filter_map((pid, found) => if found.pipes is none { pid } else { none })
+  gap("environment", no_variables) + gap("pipes", no_pipes)
+}
+
+fn gap(what: Str, pids: [Pid]) -> Text {
+  if pids.is_empty() { return "" }
+  "Couldn't read the {what} of {pids.map(pid => "{pid}").join(", ")}.\n"
 }
 
 fn relatives(tree: Tree, wanted: [NodeId]) -> List<Bool> {

@@ -13,3 +13,7 @@ pub fn stat_line(
 
 // The user given is the real one. The effective one differs, as in a set-user-ID program.
 pub fn status_lines(user: Int) -> Text { "Name:\tUid: 7\nUid:\t{user}\t55\t55\t55\nGid:\t9\n" }
+
+pub fn fdinfo_lines(mount: Int, inode: Int) -> Text {
+  "pos:\t0\nflags:\t01\nmnt_id:\t{mount}\nino:\t{inode}\n"
+}

@@ -5,7 +5,7 @@ import ./accounts
 import ./census { Census }
 import ./drawing
 import ./origins
-import ./process { Pid }
+import ./process { Pid, Process }
 import ./procfs
 import ./tree { NodeId }
 
@@ -13,6 +13,7 @@ import ./tree { NodeId }
 data Options {
   pids: List<Pid>,     // the processes to explain, in place of all of an account's orphans
   user: Text?,         // explain this account's orphans, and not your own
+  only: Bool,          // compare them only with each other, and not with the rest of their account
   reapers: List<Pid>,  // a process that adopts orphans, if it isn't recognized as one
 } where pids.is_empty() or user is none, "give either --user or process IDs"
 
@@ -41,6 +42,14 @@ fn wanted_processes(census: Census, options: Options) -> List<NodeId> {
   orphans
 }
 
+// Returns the processes to look into, among which a clue is rare or common.
+fn examined_processes(census: Census, wanted: [NodeId], is_only_wanted: Bool) -> List<Process> {
+  if is_only_wanted { return census.with_descendants(wanted) }
+
+  users = Set.of(wanted.map(at => census.processes[at].user))
+  census.processes.filter(process => users.has(process.user))
+}
+
 fn report(options: Options) -> Text {
   own_pid = unix.Process.pid()
   others = procfs.read_processes().filter(process => process.pid != own_pid)
@@ -48,7 +57,9 @@ fn report(options: Options) -> Text {
   wanted = wanted_processes(census, options)
   if wanted.is_empty() { return "This account has no orphaned processes.\n" }
 
-  drawing.draw(origins.reconstruct(census), wanted, procfs.read_boot_time())
+  examined = examined_processes(census, wanted, options.only)
+  traces = procfs.read_traces(examined, procfs.find_pipe_mount())
+  drawing.draw(origins.reconstruct(census), wanted, procfs.read_boot_time()) + drawing.gaps(traces)
 }
 
 fn main() -> u8 {

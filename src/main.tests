@@ -6,7 +6,7 @@ fn with_machine(scene: fn()) {
   scenarios.run(
     main,
     autostart: false,
-    files: [("/proc/stat", "cpu 1 2\nbtime 1800000000\n")],
+    files: [("/proc/stat", "cpu 1 2\nbtime 1800000000\n"), ("/proc/self/fdinfo/0", "")],
     scene,
   )
 }
@@ -80,5 +80,16 @@ test "processes that are named are drawn, whoever owns them" with scenarios {
     expect drawn_pids("30 10 30") == [10, 30]
     expect run_command("10 40")
       == CommandResult { exit_code: 1, stderr: "whence: there's no process 40 that you can see\n" }
+  })
+}
+
+test "the whole account is looked into, or with --only just the families named" with scenarios {
+  with_machine(() => {
+    add_process(10, "node", parent: 1, session: 10)
+    add_process(11, "node", parent: 10, session: 10)
+    add_process(20, "node", parent: 1, session: 20)
+    add_process(30, "cron", parent: 1, session: 30, user: 7)
+    expect run_command("10").stdout.contains("Couldn't read the environment of 10, 11, 20.\n")
+    expect run_command("--only 10").stdout.contains("Couldn't read the environment of 10, 11.\n")
   })
 }

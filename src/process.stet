@@ -1,4 +1,5 @@
 // What Linux says about a running process.
+import ./environment { Variable }
 
 // The kernel's own limit on process IDs (PID_MAX_LIMIT).
 pub type Pid = Int where 1 <= it <= 4_194_304
@@ -16,3 +17,13 @@ pub data Process {
   session: Pid?,
   user: u32,
 }
+
+// What a process has inherited. A list is none if it couldn't be read.
+pub data Traces {
+  // The kernel's number for the login that it came from, which setsid doesn't change.
+  login: u32? = none,
+  variables: List<Variable>? = none,
+  pipes: List<PipeEnd>? = none,
+}
+
+pub data PipeEnd { descriptor: Int, inode: u64 }

@@ -1,6 +1,8 @@
 // Reads the processes from /proc, whose files are described in proc(5).
+import exec { Exec }
 import io
-import ./process { Pid, Process, Ticks }
+import ./environment { Numbering }
+import ./process { Pid, PipeEnd, Process, Ticks, Traces }
 
 pub data Malformed { file: Text }
 
@@ -9,6 +11,7 @@ pub Malformed is Shown {
 }
 
 const kernel_thread_flag = 0x0020_0000
+const no_login = 0xffff_ffff
 
 data Stat {
   name: Text,
@@ -84,4 +87,84 @@ pub fn read_boot_time() -> Moment {
   seconds = labeled_word(io.read("/proc/stat"), "btime ")?.to_int()
   if seconds is some(count) and Moment.checked_from_seconds(count) is some(booted) { return booted }
   fail Malformed { file: "/proc/stat" }
+}
+
+// Returns none if the file is out of reach: the process has exited, or doesn't let us look. The
+// kernel's "no such process", which a zombie gives too, arrives as `other`.
+fn unless_withheld<T>(read: fn() -> T fails io.Error) -> T? {
+  some(read()) catch e {
+    if e.reason is :missing | :denied | :other { return none }
+    fail e
+  }
+}
+
+data Descriptor { number: Int, mount: Int, inode: u64 }
+
+// Linux gives no inode here before version 5.14.
+fn parse_descriptor(name: Str, fdinfo: [u8]) -> Descriptor? {
+  Descriptor {
+    number: try name.to_int(),
+    mount: try labeled_word(fdinfo, "mnt_id:")?.to_int(),
+    inode: try labeled_word(fdinfo, "ino:")?.to_u64(),
+  }
+}
+
+// The links in fd/ would name the pipes, but the runtime doesn't read links in /proc.
+fn read_descriptors(folder: Path) -> List<Descriptor> {
+  io.list_names(folder).filter_map(name => {
+    // It's missing if it was closed since the listing.
+    fdinfo = io.read("{folder}/{name}") catch io.Error { reason: :missing, .. } { return none }
+
+    parse_descriptor(name, fdinfo)
+  })
+}
+
+// All pipes belong to one mount, which isn't listed anywhere. So this opens a pipe, and looks for
+// two new descriptors with the same inode. Returns none if the kernel gives no inodes.
+pub fn find_pipe_mount() -> Int? {
+  before = Set.of(read_descriptors("/proc/self/fdinfo").map(open => (open.mount, open.inode)))
+  pipe = Exec.pipe()
+  if pipe is :failed(reason) { fail io.error("pipe", reason) }
+
+  after = read_descriptors("/proc/self/fdinfo").group_by(open => (open.mount, open.inode))
+  _ = take pipe
+  for (mount, inode), ends in after {
+    if ends.size >= 2 and not before.has((mount, inode)) { return mount }
+  }
+
+  none
+}
+
+fn read_pipes(pid: Pid, pipe_mount: Int) -> List<PipeEnd> {
+  pipes = read_descriptors("/proc/{pid}/fdinfo").filter(open => open.mount == pipe_mount)
+  pipes.map(open => PipeEnd { descriptor: open.number, inode: open.inode })
+}
+
+// A kernel without auditing has no such file.
+fn read_login(pid: Pid) -> u32? {
+  login = try (try unless_withheld(() => io.read("/proc/{pid}/sessionid"))).to_int()
+  if login == no_login { none } else { u32.of(login) }
+}
+
+pub fn read_traces(processes: [Process], pipe_mount: Int?) -> Map<Pid, Traces> {
+  var numbering = Numbering.new(), all_traces = Map<Pid, Traces>()
+  for process in processes {
+    pid = process.pid
+    var traces = Traces { login: read_login(pid) }
+    if unless_withheld(() => io.read("/proc/{pid}/environ")) is some(environ) {
+      traces.variables = numbering.parse(environ)
+    }
+
+    if pipe_mount is some(mount) { traces.pipes = unless_withheld(() => read_pipes(pid, mount)) }
+
+    all_traces[pid] = if is_still_running(process) { traces } else { Traces {} }
+  }
+
+  all_traces
+}
+
+// If it isn't, what we read may be about a new process with the same ID.
+fn is_still_running(process: Process) -> Bool {
+  stat = unless_withheld(() => io.read("/proc/{process.pid}/stat")) else return false
+  parse_stat(stat)?.started == process.started
 }

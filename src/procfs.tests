@@ -1,5 +1,6 @@
 import system { FakeDisk }
-import ./fake_proc { stat_line, status_lines }
+import ./environment { Variable }
+import ./fake_proc { fdinfo_lines, stat_line, status_lines }
 
 with Fs, Disk, FileInfo, FileControl = FakeDisk.new()
 
@@ -58,4 +59,37 @@ test "any other trouble with a process is a failure" {
 
   write("/proc/20/stat", "20 (worker) S 1")
   expect pids_read() fails Malformed { file: "/proc/20/stat" }
+}
+
+fn add_traces(pid: Int) {
+  write("/proc/{pid}/sessionid", "42")
+  write("/proc/{pid}/environ", "TOKEN=secret\u{0}")
+  write("/proc/{pid}/fdinfo/1", fdinfo_lines(mount: 15, inode: 700))
+  write("/proc/{pid}/fdinfo/2", fdinfo_lines(mount: 30, inode: 701))
+}
+
+test "a process's login, variables and pipes are read" {
+  add_process(20)
+  add_traces(20)
+  expect read_traces(read_processes(), pipe_mount: 15).get(20) == Traces {
+    login: 42,
+    variables: [Variable { name: "TOKEN", number: 0 }],
+    pipes: [PipeEnd { descriptor: 1, inode: 700 }],
+  }
+}
+
+test "what's withheld is unknown, and not empty" {
+  add_process(20)
+  add_traces(20)
+  write("/proc/20/sessionid", "4294967295")
+  Fs.denied = ["/proc/20/environ", "/proc/20/fdinfo/1"]
+  expect read_traces(read_processes(), pipe_mount: 15).get(20) == Traces {}
+}
+
+test "a process isn't given the traces of a later one with its ID" {
+  add_process(20)
+  processes = read_processes()
+  write("/proc/20/stat", stat_line(20, "later", parent: 1, session: 0, started: 900))
+  add_traces(20)
+  expect read_traces(processes, pipe_mount: 15).get(20) == Traces {}
 }
