@@ -78,7 +78,7 @@ pub data Family { head: Size, members: List<Size> }
 // The families are listed oldest first. One whose session has no ID here is alone in its own.
 pub data Session { id: Pid?, families: List<Family> }
 
-fn Census.families(self) -> List<Family> {
+pub fn Census.families(self) -> List<Family> {
   var families = List<Family>(), family_of = List<Size>()
   for at, process in @processes {
     if @parentage(at) is :observed(parent) and @processes[parent].session == process.session {

@@ -1,5 +1,6 @@
 // Made-up processes for tests.
-import ./process { Pid, Process }
+import ./environment { Numbering }
+import ./process { Pid, Process, Traces }
 
 // An orphan that leads its own session, and started as many minutes after boot as its ID says.
 pub fn daemon(pid: Pid) -> Process {
@@ -11,4 +12,15 @@ pub fn orphan(pid: Pid, session: Pid) -> Process { Process { ..daemon(pid), sess
 
 pub fn child(pid: Pid, of: Process) -> Process {
   Process { ..daemon(pid), parent: of.pid, session: of.session }
+}
+
+// Gives each process listed the variables that follow it, as in (10, "JOB=a PWD=/srv").
+pub fn with_variables(environments: [(Pid, Str)]) -> Map<Pid, Traces> {
+  var numbering = Numbering.new(), traces = Map<Pid, Traces>()
+  for (pid, words) in environments {
+    environ = words.words().list().flat_map(word => concat([word, [0]]))
+    traces[pid] = Traces { variables: numbering.parse(environ), pipes: [] }
+  }
+
+  traces
 }

@@ -1,0 +1,112 @@
+// Weighs clues by how few hold them.
+import ./clues { Clue }
+import ./environment { Variable }
+
+// There can't be more families or sessions than there are process IDs.
+pub type Count = Int where 1 <= it <= 4_194_304
+
+// What's counted. It's never single processes, or a large pool of workers would make its own
+// launch's clues look common.
+pub type Population = families | sessions
+
+pub data Finding { clue: Clue, holders: Count, among: Count, population: Population, points: Size }
+
+// Positions in a scale's findings, in rising order.
+pub type Profile = List<Size>
+
+pub type Scale { findings: List<Finding>, pub readonly profiles: List<Profile> }
+
+// Rises by two each time that the holders' share is halved.
+fn rarity(holders: Count, among: Count) -> Int {
+  require holders <= among
+
+  (among * among / (holders * holders)).bit_width() - 1
+}
+
+// A group, a pipe or a login isn't shared by chance, so it's worth something however common it is.
+pub fn points(clue: Clue, holders: Count, among: Count) -> Size {
+  require holders <= among
+
+  steps = rarity(holders, among)
+  match clue {
+    :group(_) => 60 + 4 * steps
+    :pipe(_) | :login(_) => 30 + 4 * steps
+    :variables(bundle) => 4 * steps * min(bundle.size, 3)
+    :burst(_) => steps
+  }
+}
+
+// `held` has the clues of each member of the population, and `profiles` will be in the same order.
+// A clue is left out if nobody shares it, or if it's worth nothing.
+pub fn Scale.new(held: [Set<Clue>], population: Population) -> Scale {
+  var findings = List<Finding>(), profiles = List.filled(held.size, List<Size>())
+  for clue, members in holders_of_shared(held) {
+    (holders, among) = (Count(members.size), Count(held.size))
+    finding = Finding { clue, holders, among, population, points: points(clue, holders, among) }
+    if finding.points == 0 { continue }
+
+    for member in members { profiles[member].push(findings.size) }
+    findings.push(finding)
+  }
+
+  Scale { findings, profiles }
+}
+
+// Variables are inherited in bulk, so those with exactly the same holders are made into one clue.
+fn holders_of_shared(held: [Set<Clue>]) -> Map<Clue, List<Size>> {
+  var holders = Map<Clue, List<Size>>()
+  for member, clues in held {
+    for clue in clues { holders.get_or_insert(clue, []).push(member) }
+  }
+
+  var common = Map<Clue, List<Size>>(), bundles = Map<List<Size>, List<Variable>>()
+  for clue, members in holders {
+    if members.size < 2 { continue }
+    if clue is :variables(variables) {
+      bundles.get_or_insert(members, []).extend(variables)
+    } else {
+      common[clue] = members
+    }
+  }
+
+  for members, bundle in bundles { common[:variables(bundle)] = members }
+  common
+}
+
+fn each_in_both(a: [Size], b: [Size], visit: fn(Size)) {
+  var i = 0, j = 0
+  while i < a.size and j < b.size {
+    if a[i] < b[j] {
+      i += 1
+    } else if a[i] > b[j] {
+      j += 1
+    } else {
+      visit(a[i])
+      i += 1
+      j += 1
+    }
+  }
+}
+
+pub fn in_both(a: [Size], b: [Size]) -> Profile {
+  var both = List<Size>()
+  each_in_both(a, b, position => both.push(position))
+  both
+}
+
+// Returns how well two profiles support a common origin. Starting together adds to other clues, but
+// alone it's worth nothing.
+pub fn Scale.support(self, a: [Size], b: [Size]) -> Size {
+  var total = 0, is_inherited = false
+  each_in_both(a, b, position => {
+    total += @findings[position].points
+    if @findings[position].clue is not :burst(_) { is_inherited = true }
+  })
+
+  if is_inherited { total } else { 0 }
+}
+
+// Returns a profile's findings, weightiest first.
+pub fn Scale.explain(self, profile: [Size]) -> List<Finding> {
+  profile.map(position => @findings[position]).sorted_by(finding => -finding.points)
+}
