@@ -4,6 +4,7 @@ import printf
 import time
 import ./process { Pid, Process, Ticks, Traces }
 import ./tree { Basis, Evidence, Link, Node, NodeId, Tree }
+import ./wording
 
 const legend = """
   ├──     observed: the kernel reports this parent
@@ -28,7 +29,9 @@ pub fn draw(tree: Tree, wanted: [NodeId], booted: Moment) -> Text {
     }
   }
 
-  for (_, evidence), number in page.note_numbers { page.text.add("{note(number, evidence)}\n") }
+  for (_, evidence), number in page.note_numbers {
+    page.text.add("[{number}] {wording.evidence(evidence)}\n")
+  }
 
   "{page.text}{legend}\n"
 }
@@ -83,12 +86,6 @@ fn Page.stroke(edit self, origin: NodeId, basis: Basis) -> Text {
   }
 }
 
-fn note(number: Int, evidence: Evidence) -> Text {
-  match evidence {
-    :same_session(id) => "[{number}] certain: everything in session {id} descends from its leader\n"
-  }
-}
-
 fn Page.describe(self, node: Node) -> Text {
   started = clock_time(@booted, node.started())
   match node {
@@ -96,6 +93,7 @@ fn Page.describe(self, node: Node) -> Text {
     :orphan(process) => "{name(process)}  orphan, started {started}"
     :vanished(placeholder) => match placeholder.role {
       :session_leader(id) => "(vanished leader of session {id})  started by {started}"
+      :launcher => "(vanished launcher)  started by {started}"
     }
   }
 }

@@ -26,9 +26,9 @@ fn join_session(edit tree: Tree, census: Census, session: Session) -> NodeId {
   heads = session.families.map(family => family.head)
   id = session.id else return heads[0]
   if census.processes[heads[0]].pid != id {
-    return tree.add_placeholder(:session_leader(id), heads, :same_session(id))
+    return tree.add_placeholder(:session_leader(id), heads, :same_session(id, []))
   }
 
-  for head in heads[1..] { tree.infer(heads[0], head, :same_session(id)) }
+  for head in heads[1..] { tree.infer(heads[0], head, :same_session(id, [])) }
   heads[0]
 }

@@ -1,5 +1,6 @@
 // The family tree. Only this module can change one, and no change can break its claims.
 import ./process { Pid, Process, Ticks }
+import ./scale { Finding }
 
 // A position in `Tree.nodes`.
 pub type NodeId = Size
@@ -10,14 +11,16 @@ pub type Node = running(Process) | orphan(Process) | vanished(Placeholder)
 // the oldest process below it.
 pub data Placeholder { role: Role, eldest: NodeId, started_by: Ticks }
 
-pub type Role = session_leader(Pid)
+pub type Role = session_leader(Pid) | launcher
 
 pub data Link { origin: NodeId, child: NodeId, basis: Basis }
 
 // An inferred link may skip generations that left no trace.
 pub type Basis = observed | inferred(Evidence)
 
-pub type Evidence = same_session(Pid)
+pub type Evidence =
+  | same_session(Pid, also: List<Finding>)  // with what else the whole session has in common
+  | shared(List<Finding>)
 
 pub type Tree { pub readonly nodes: List<Node> = [], pub readonly links: List<Link> = [] }
   claim every link in @links { link.origin < @nodes.size and link.child < @nodes.size }

@@ -1,0 +1,114 @@
+// Groups orphans by probable launch.
+//
+// The best supported groups are formed first. Each gets a placeholder, which is credited with just
+// the clues that all of its children hold, and then looks for an origin of its own.
+import ./scale { Profile, Scale, in_both }
+import ./tree { NodeId, Tree }
+
+// One that isn't adrift is a running process whose own origin is known. It may be another's.
+pub data Candidate { node: NodeId, profile: Profile, is_adrift: Bool }
+
+// A candidate's best match is worth at most `ceiling`. That never has to be raised, since a
+// placeholder holds no clue that its children lack.
+data Entry { candidate: Candidate, ceiling: Size }
+
+// The origins that have the same support, which is the highest that's left.
+data Round { launches: Set<Profile> = Set(), running: List<Descent> = [] }
+
+data Descent { origin: NodeId, child: NodeId, shared: Profile }
+
+// Links each candidate that's adrift to its best supported origins. Returns the nodes that are
+// still adrift, which may be new placeholders.
+pub fn gather(edit tree: Tree, candidates: [Candidate], scale: Scale) -> List<NodeId> {
+  var entries = candidates.map(candidate => Entry.new(candidate, scale))
+  while entries.map(entry => entry.ceiling).max() is some(level) and level > 0 {
+    round = find_round(edit entries, level, tree, scale)
+    apply(round, edit entries, edit tree, scale)
+  }
+
+  entries.filter(entry => entry.candidate.is_adrift).map(entry => entry.candidate.node)
+}
+
+fn Entry.new(take candidate: Candidate, scale: Scale) -> Entry {
+  profile = candidate.profile
+  Entry {
+    ceiling: if candidate.is_adrift { scale.support(profile, profile) } else { 0 },
+    candidate,
+  }
+}
+
+// Returns the positions of the highest score, unless that's 0.
+fn strongest(scores: [Size]) -> List<Size> {
+  var positions = List<Size>()
+  best = scores.max() else return positions
+  for at, score in scores {
+    if score == best and score > 0 { positions.push(at) }
+  }
+
+  positions
+}
+
+fn match_score(child: Candidate, other: Candidate, tree: Tree, scale: Scale) -> Size {
+  is_possible = if other.is_adrift {
+    other.node != child.node
+  } else {
+    tree.is_older(other.node, than: child.node)
+  }
+
+  if is_possible { scale.support(child.profile, other.profile) } else { 0 }
+}
+
+// Finds the matches that are worth `level`, and lowers the ceilings of those that have none.
+fn find_round(edit entries: List<Entry>, level: Size, tree: Tree, scale: Scale) -> Round {
+  var round = Round {}
+  for at in 0..entries.size {
+    if entries[at].ceiling != level { continue }
+
+    child = copy entries[at].candidate
+    scores = entries.map(entry => match_score(child, entry.candidate, tree, scale))
+    best = strongest(scores)
+    entries[at].ceiling = if best.first() is some(first) { scores[first] } else { 0 }
+    if entries[at].ceiling < level { continue }
+
+    for position in best {
+      other = entries[position].candidate
+      shared = in_both(child.profile, other.profile)
+      if other.is_adrift {
+        round.launches.add(shared)
+      } else {
+        round.running.push(Descent { origin: other.node, child: child.node, shared })
+      }
+    }
+  }
+
+  round
+}
+
+// A candidate is only removed at the end, so that it gets every origin that the round has for it.
+fn apply(round: Round, edit entries: List<Entry>, edit tree: Tree, scale: Scale) {
+  var placed = Set<NodeId>(), launchers = Map<Profile, NodeId>()
+  for profile in round.launches {
+    children = entries.filter_map(entry => {
+      Candidate { node, profile: held, is_adrift } = entry.candidate
+      if is_adrift and in_both(held, profile) == profile { node } else { none }
+    })
+
+    launchers[profile] = tree.add_placeholder(:launcher, children, :shared(scale.explain(profile)))
+    placed.extend(children)
+  }
+
+  for Descent { origin, child, shared } in round.running {
+    // This is no second origin, if the next round will link it to the child's new placeholder.
+    if launchers.get(shared) is some(launcher) and tree.is_older(origin, than: launcher) {
+      continue
+    }
+
+    tree.infer(origin, child, :shared(scale.explain(shared)))
+    placed.add(child)
+  }
+
+  entries.retain(entry => not placed.has(entry.candidate.node))
+  for profile, node in launchers {
+    entries.push(Entry.new(Candidate { node, profile, is_adrift: true }, scale))
+  }
+}

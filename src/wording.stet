@@ -1,0 +1,54 @@
+// Puts the evidence for a link into words.
+import printf
+import ./clues { Clue }
+import ./environment { Variable }
+import ./scale { Finding }
+import ./tree { Evidence }
+
+const names_listed = 5
+
+// Returns a verdict, and then a line for each finding.
+pub fn evidence(behind_link: Evidence) -> Text {
+  match behind_link {
+    :same_session(id, also) => {
+      "certain: everything in session {id} descends from its leader\n{listed(also)}"
+    }
+    :shared(findings) => {
+      total = findings.sum(finding => finding.points)
+      "{strength(total)}: {total} points\n{listed(findings)}"
+    }
+  }
+}
+
+table strength(points: Int) -> Str {
+  0..=15  => "weak"
+  16..=39 => "fair"
+  else    => "strong"
+}
+
+fn listed(findings: [Finding]) -> Text {
+  findings
+    .map(finding => {
+      Finding { clue, holders, among, population, points } = finding
+      "{"+{points}".pad_start(8)}  {phrase(clue)} ({holders} of {among} {population.name})\n"
+    })
+    .join("")
+}
+
+fn phrase(clue: Clue) -> Text {
+  match clue {
+    :login(login) => "same login, number {login}"
+    :group(group) => "same process group, {group}"
+    :pipe(inode) => "same pipe, inode {inode}"
+    :variables(bundle) => "same {names(bundle)}"
+    :burst(first) => "started in one burst, which began with process {first}"
+  }
+}
+
+fn names(bundle: [Variable]) -> Text {
+  all = bundle
+    .map(variable => "${printf.replace_control_chars(variable.name.utf8_lossy())}")
+    .sorted()
+  first = all.first_items(names_listed).join(", ")
+  if all.size > names_listed { "{first} and {all.size - names_listed} more" } else { first }
+}
