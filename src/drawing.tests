@@ -3,8 +3,8 @@ import ./origins
 import ./samples { child, daemon, orphan }
 
 // Returns the drawing without its legend.
-fn drawn(processes: [Process], wanted: [NodeId]) -> Text {
-  tree = origins.reconstruct(Census.new(processes, []))
+fn drawn(processes: [Process], wanted: [NodeId], traces: Map<Pid, Traces> = Map()) -> Text {
+  tree = origins.reconstruct(Census.new(processes, []), traces)
   draw(tree, wanted, Moment.epoch()).replace("\n{legend}\n", "")
 }
 

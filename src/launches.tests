@@ -7,18 +7,19 @@ import ./shapes
 // Gathers processes 1, 2, 3 and so on, from a word for each. A letter is a variable that it holds,
 // and a * means that it isn't adrift. As many again hold nothing, so that every letter is rare.
 fn gathered(words: Str) -> Text {
-  var tree = Tree.new(), held = List<Set<Clue>>()
+  var tree = Tree.new(), held = Map<Size, Set<Clue>>()
   for at, word in words.words().list() {
     tree.add_process(daemon(Pid(at + 1)), is_orphan: not word.has('*'))
     letters = word.bytes.filter(byte => byte.is_letter())
-    held.push(Set.of(letters.map(letter => Clue.variables([
-      Variable { name: [letter], number: 0 },
-    ]))))
+    held[at] =
+      Set.of(letters.map(letter => Clue.variables([Variable { name: [letter], number: 0 }])))
   }
 
-  scale = Scale.new(held + List.filled(held.size, Set<Clue>()), :sessions)
-  candidates = List.filled_by(held.size, node => {
-    Candidate { node, profile: scale.profiles[node], is_adrift: tree.nodes[node] is :orphan(_) }
+  count = tree.nodes.size
+  for bystander in count..2 * count { held[bystander] = Set() }
+  scale = Scale.new(held, :sessions)
+  candidates = List.filled_by(count, node => {
+    Candidate { node, profile: scale.profile(node), is_adrift: tree.nodes[node] is :orphan(_) }
   })
 
   _ = gather(edit tree, candidates, scale)

@@ -59,7 +59,8 @@ fn report(options: Options) -> Text {
 
   examined = examined_processes(census, wanted, options.only)
   traces = procfs.read_traces(examined, procfs.find_pipe_mount())
-  drawing.draw(origins.reconstruct(census), wanted, procfs.read_boot_time()) + drawing.gaps(traces)
+  tree = origins.reconstruct(census, traces)
+  drawing.draw(tree, wanted, procfs.read_boot_time()) + drawing.gaps(traces)
 }
 
 fn main() -> u8 {

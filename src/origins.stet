@@ -1,11 +1,29 @@
 // Works out where each process came from.
+//
+// The kernel's records come first: who is whose parent, which session each process is in, and which
+// login each session came from. Weighed clues only fill in what those leave open.
 import ./census { Census, Session }
-import ./tree { NodeId, Tree }
+import ./clues { Clue }
+import ./launches { Candidate }
+import ./process { Pid, Traces }
+import ./scale { Profile, Scale, in_both }
+import ./tree { Evidence, NodeId, Tree }
 
 // A process has the same position in the tree's nodes as in the census.
-pub fn reconstruct(census: Census) -> Tree {
-  var tree = observed_tree(census)
-  for session in census.sessions() { _ = join_session(edit tree, census, session) }
+pub fn reconstruct(census: Census, traces: Map<Pid, Traces>) -> Tree {
+  var tree = observed_tree(census), session_clues = Map<NodeId, Set<Clue>>()
+  family_clues = clues.by_family(census, traces)
+  family_scale = Scale.new(family_clues, :families)
+  for session in census.sessions() {
+    top = join_session(edit tree, census, session, family_scale)
+    for family in session.families {
+      if family_clues.get(family.head) is some(held) {
+        session_clues.get_or_insert(top, Set()).add_all(held)
+      }
+    }
+  }
+
+  join_sessions(edit tree, session_clues)
   tree
 }
 
@@ -22,13 +40,52 @@ fn observed_tree(census: Census) -> Tree {
 
 // Everything in a session descends from its leader, whose process ID is the session's. Returns the
 // node at the top of the session.
-fn join_session(edit tree: Tree, census: Census, session: Session) -> NodeId {
+fn join_session(edit tree: Tree, census: Census, session: Session, scale: Scale) -> NodeId {
   heads = session.families.map(family => family.head)
   id = session.id else return heads[0]
-  if census.processes[heads[0]].pid != id {
-    return tree.add_placeholder(:session_leader(id), heads, :same_session(id, []))
+  is_leader_running = census.processes[heads[0]].pid == id
+
+  // What every family holds came from the leader, so it can't tell the session's launches apart.
+  common = if heads.size > 1 { common_profile(heads, scale) } else { [] }
+  candidates = heads[if is_leader_running { 1 } else { 0 }..].map(node => {
+    profile = scale.profile(node).filter(position => not common.has(position))
+    Candidate { node, profile, is_adrift: true }
+  })
+
+  children = launches.gather(edit tree, candidates, scale)
+  evidence = Evidence.same_session(id, also: scale.explain(common))
+  if not is_leader_running {
+    return tree.add_placeholder(:session_leader(id), children, evidence)
   }
 
-  for head in heads[1..] { tree.infer(heads[0], head, :same_session(id, [])) }
+  for child in children { tree.infer(heads[0], child, evidence) }
   heads[0]
+}
+
+fn common_profile(heads: [NodeId], scale: Scale) -> Profile {
+  var common = scale.profile(heads[0])
+  for head in heads { common = in_both(common, scale.profile(head)) }
+  common
+}
+
+// Finds the origins of sessions, such as those that setsid or a daemon starts. Two logins are never
+// one launch, however alike they look.
+fn join_sessions(edit tree: Tree, session_clues: Map<NodeId, Set<Clue>>) {
+  scale = Scale.new(session_clues, :sessions)
+  var by_login = Map<u32?, List<Candidate>>()
+  for node, held in session_clues {
+    is_adrift = tree.nodes[node] is :orphan(_) | :vanished(_)
+    candidate = Candidate { node, profile: scale.profile(node), is_adrift }
+    by_login.get_or_insert(first_login(held), []).push(candidate)
+  }
+
+  for _, candidates in by_login { _ = launches.gather(edit tree, candidates, scale) }
+}
+
+fn first_login(held: Set<Clue>) -> u32? {
+  for clue in held {
+    if clue is :login(login) { return login }
+  }
+
+  none
 }

@@ -1,8 +1,10 @@
-import ./process { Pid, Process }
-import ./samples { child, daemon, orphan }
+import ./process { PipeEnd, Process }
+import ./samples { child, daemon, orphan, with_variables }
 import ./shapes
 
-fn shape(processes: [Process]) -> Text { shapes.of(reconstruct(Census.new(processes, []))) }
+fn shape(processes: [Process], traces: Map<Pid, Traces> = Map()) -> Text {
+  shapes.of(reconstruct(Census.new(processes, []), traces))
+}
 
 test "only a real parent is linked" {
   expect shape([daemon(1), daemon(10), child(11, of: daemon(10))]) == "10>11"
@@ -21,4 +23,52 @@ test "a process that started later isn't taken for the session's leader" {
 test "sessions from outside the namespace aren't taken to be the same one" {
   pids: List<Pid> = [11, 12]
   expect shape(pids.map(pid => Process { ..daemon(pid), session: none, group: none })) == ""
+}
+
+fn daemons(pids: [Pid]) -> List<Process> { pids.map(pid => daemon(pid)) }
+
+test "daemons in separate sessions are grouped by their variables" {
+  traces = with_variables([(10, "A=1 JOB=x"), (20, "A=1 JOB=y"), (30, "A=1 JOB=x"), (40, "A=1")])
+  expect shape(daemons([10, 20, 30, 40]), traces) == "[10 30]"
+}
+
+test "a pipe joins daemons whose environments can't be read" {
+  holder = Traces { pipes: [PipeEnd { descriptor: 2, inode: 700 }] }
+  traces = Map<Pid, Traces>.of_pairs([(10, holder), (20, Traces {}), (30, holder)])
+  expect shape(daemons([10, 20, 30]), traces) == "[10 30]"
+}
+
+test "a session's jobs are told apart" {
+  pids: List<Pid> = [11, 12, 13, 14]
+  jobs =
+    pids.map(pid => Process { ..orphan(pid, session: 10), group: if pid < 13 { 11 } else { pid } })
+  traces = with_variables(pids.map(pid => (pid, "TTY=1")) + [(20, "")])
+  expect shape(jobs + [daemon(20)], traces) == "S10[13 14 [11 12]]"
+}
+
+test "a daemon is traced to the running shell that shares its variables" {
+  shells = daemons([11, 12]).map(shell => Process { ..shell, parent: 10 })
+  traces = with_variables([(10, ""), (11, "PANE=1"), (12, "PANE=2"), (20, "PANE=2")])
+  expect shape(daemons([10, 20]) + shells, traces) == "10>11, 10>12, 12~20"
+}
+
+test "a login holds its sessions together, and apart from any other's" {
+  var traces = with_variables([(10, "APP=x"), (20, "APP=x"), (30, ""), (40, "")])
+  logins: List<(Pid, u32)> = [(10, 1), (20, 2), (30, 1), (40, 2)]
+  for (pid, login) in logins { traces.get_or_insert(pid, Traces {}).login = login }
+  expect shape(daemons([10, 20, 30, 40]), traces) == "[10 30], [20 40]"
+}
+
+test "start times decide between origins that are otherwise alike" {
+  traces = with_variables([(10, "A=1"), (20, "B=1"), (21, "A=1 B=1"), (30, "")])
+  soon_after = Process { ..daemon(21), started: daemon(20).started + 5 }
+  expect shape(daemons([10, 20, 21, 30]), traces) == "[10 21], [20 21]"
+  expect shape(daemons([10, 20, 30]) + [soon_after], traces) == "[20 21]"
+}
+
+test "many workers don't make their launch's clues look common" {
+  workers = List.filled_by(50, at => child(Pid(100 + at), of: daemon(10)))
+  launched = workers + daemons([10, 20])
+  traces = with_variables(launched.map(process => (process.pid, "JOB=x")) + [(30, "")])
+  expect shape(launched + [daemon(30)], traces).ends_with(", [10 20]")
 }

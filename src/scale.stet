@@ -14,7 +14,7 @@ pub data Finding { clue: Clue, holders: Count, among: Count, population: Populat
 // Positions in a scale's findings, in rising order.
 pub type Profile = List<Size>
 
-pub type Scale { findings: List<Finding>, pub readonly profiles: List<Profile> }
+pub type Scale { findings: List<Finding>, profiles: Map<Size, Profile> }
 
 // Rises by two each time that the holders' share is halved.
 fn rarity(holders: Count, among: Count) -> Int {
@@ -36,24 +36,27 @@ pub fn points(clue: Clue, holders: Count, among: Count) -> Size {
   }
 }
 
-// `held` has the clues of each member of the population, and `profiles` will be in the same order.
-// A clue is left out if nobody shares it, or if it's worth nothing.
-pub fn Scale.new(held: [Set<Clue>], population: Population) -> Scale {
-  var findings = List<Finding>(), profiles = List.filled(held.size, List<Size>())
+// `held` has the clues of each member of the population. A clue is left out if nobody shares it, or
+// if it's worth nothing.
+pub fn Scale.new(held: Map<Size, Set<Clue>>, population: Population) -> Scale {
+  var findings = List<Finding>(), profiles = Map<Size, Profile>()
   for clue, members in holders_of_shared(held) {
     (holders, among) = (Count(members.size), Count(held.size))
     finding = Finding { clue, holders, among, population, points: points(clue, holders, among) }
     if finding.points == 0 { continue }
 
-    for member in members { profiles[member].push(findings.size) }
+    for member in members { profiles.get_or_insert(member, []).push(findings.size) }
     findings.push(finding)
   }
 
   Scale { findings, profiles }
 }
 
+// It's empty if the member shares no clue, or wasn't weighed.
+pub fn Scale.profile(self, member: Size) -> Profile { copy @profiles.get(member) else [] }
+
 // Variables are inherited in bulk, so those with exactly the same holders are made into one clue.
-fn holders_of_shared(held: [Set<Clue>]) -> Map<Clue, List<Size>> {
+fn holders_of_shared(held: Map<Size, Set<Clue>>) -> Map<Clue, List<Size>> {
   var holders = Map<Clue, List<Size>>()
   for member, clues in held {
     for clue in clues { holders.get_or_insert(clue, []).push(member) }

@@ -1,10 +1,14 @@
 fn variable(number: Size) -> Clue { :variables([Variable { name: "V", number }]) }
 
-fn scale_of(held: [List<Clue>]) -> Scale { Scale.new(held.map(clues => Set.of(clues)), :sessions) }
+fn scale_of(held: [List<Clue>]) -> Scale {
+  var by_member = Map<Size, Set<Clue>>()
+  for member, clues in held { by_member[member] = Set.of(clues) }
+  Scale.new(by_member, :sessions)
+}
 
 fn support_of_first_two(held: [List<Clue>]) -> Int {
   scale = scale_of(held)
-  scale.support(scale.profiles[0], scale.profiles[1])
+  scale.support(scale.profile(0), scale.profile(1))
 }
 
 expect [16, 12, 11, 8, 4, 2].map(holders => rarity(holders, among: 16)) == [0, 0, 1, 2, 4, 6]
@@ -23,7 +27,7 @@ test "a pipe counts even if all have it" {
 test "variables that go together are one finding, and no more than three of them count" {
   many = List.filled_by(20, number => variable(number))
   scale = scale_of([many, many, [], []])
-  expect scale.explain(scale.profiles[0]) is [Finding { holders: 2, among: 4, points: 24, .. }]
+  expect scale.explain(scale.profile(0)) is [Finding { holders: 2, among: 4, points: 24, .. }]
 }
 
 test "starting together only adds to other clues" {
