@@ -3,7 +3,7 @@ import graph { Graph }
 import printf
 import time
 import ./process { Pid, Process, Ticks, Traces }
-import ./tree { Basis, Evidence, Link, Node, NodeId, Tree }
+import ./tree { Basis, Evidence, Link, NodeId, Role, Tree }
 import ./wording
 
 const legend = """
@@ -11,22 +11,25 @@ const legend = """
   ├╌[1]╌  inferred from evidence [1], and may skip generations
   """
 
-// Shows the `wanted` nodes with their descendants and all of their ancestors.
+// Shows the `wanted` nodes with their descendants, and every ancestor of those.
 pub fn draw(tree: Tree, wanted: [NodeId], booted: Moment) -> Text {
   is_shown = relatives(tree, wanted)
   var links_from = List.filled(tree.nodes.size, List<Link>())
-  var has_origin = List.filled(tree.nodes.size, false)
-  for link in tree.links {
+  var origin_counts = List.filled(tree.nodes.size, 0)
+  for link in tree.links.sorted_by(link => tree.nodes[link.child].started()) {
     if is_shown[link.child] { links_from[link.origin].push(link) }
-    has_origin[link.child] = true
+    origin_counts[link.child] += 1
   }
 
-  var page = Page { tree, links_from, booted }
-  for root in 0..tree.nodes.size {
-    if is_shown[root] and not has_origin[root] {
-      page.add_branch(root, indent: "")
-      page.text.add("\n")
-    }
+  var roots = List<NodeId>()
+  for id, count in origin_counts {
+    if is_shown[id] and count == 0 { roots.push(id) }
+  }
+
+  var page = Page { tree, links_from, origin_counts, booted }
+  for root in roots.sorted_by(id => tree.nodes[id].started()) {
+    page.add_branch(root, indent: "")
+    page.text.add("\n")
   }
 
   for (_, evidence), number in page.note_numbers {
@@ -57,16 +60,27 @@ fn relatives(tree: Tree, wanted: [NodeId]) -> List<Bool> {
 type Page {
   tree: read Tree,
   links_from: List<List<Link>>,
+  origin_counts: List<Int>,
   booted: Moment,
   text: Text = "",
+  drawn: Set<NodeId> = Set(),
+  launcher_numbers: Map<NodeId, Size> = Map(),
   // The links from one origin share a note if they have the same evidence.
   note_numbers: Map<(NodeId, Evidence), Size> = Map(),
 }
 
-// Finishes the current line with this node, and draws its descendants below.
+// Finishes the current line with this node. One with several origins is drawn under each, but its
+// descendants only the first time.
 fn Page.add_branch(edit self, id: NodeId, indent: Str) {
-  @text.add("{@describe(@tree.nodes[id])}\n")
+  description = @describe(id)
   links = copy @links_from[id]
+  if @drawn.has(id) and not links.is_empty() {
+    @text.add("{description}; descendants shown above\n")
+    return
+  }
+
+  @drawn.add(id)
+  @text.add("{description}\n")
   for at, link in links {
     (corner, rail) = if at == links.size - 1 { ("└", " ") } else { ("├", "│") }
     line = @stroke(link.origin, link.basis)
@@ -86,15 +100,25 @@ fn Page.stroke(edit self, origin: NodeId, basis: Basis) -> Text {
   }
 }
 
-fn Page.describe(self, node: Node) -> Text {
-  started = clock_time(@booted, node.started())
-  match node {
+fn Page.describe(edit self, id: NodeId) -> Text {
+  started = clock_time(@booted, @tree.nodes[id].started())
+  subject = match @tree.nodes[id] {
     :running(process) => "{name(process)}  started {started}"
     :orphan(process) => "{name(process)}  orphan, started {started}"
-    :vanished(placeholder) => match placeholder.role {
-      :session_leader(id) => "(vanished leader of session {id})  started by {started}"
-      :launcher => "(vanished launcher)  started by {started}"
-    }
+    :vanished(placeholder) => "(vanished {@title(id, placeholder.role)})  started by {started}"
+  }
+
+  match @origin_counts[id] {
+    0 if @tree.nodes[id] is :orphan(_) => "{subject}; origin unknown"
+    0 | 1 => subject
+    else => "{subject}; TIE: one of {@origin_counts[id]} equally supported origins"
+  }
+}
+
+fn Page.title(edit self, id: NodeId, role: Role) -> Text {
+  match role {
+    :session_leader(session) => "leader of session {session}"
+    :launcher => "launcher {@launcher_numbers.get_or_insert(id, @launcher_numbers.size + 1)}"
   }
 }
 

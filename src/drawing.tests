@@ -1,6 +1,6 @@
 import ./census { Census }
 import ./origins
-import ./samples { child, daemon, orphan }
+import ./samples { child, daemon, orphan, with_variables }
 
 // Returns the drawing without its legend.
 fn drawn(processes: [Process], wanted: [NodeId], traces: Map<Pid, Traces> = Map()) -> Text {
@@ -15,19 +15,19 @@ fn family() -> List<Process> {
 
 test "orphans are drawn with their descendants" {
   expect drawn(family(), [0, 4]) == """
-    10 "p"  orphan, started 1970-01-01 00:10:00 UTC
+    10 "p"  orphan, started 1970-01-01 00:10:00 UTC; origin unknown
     ├── 11 "p"  started 1970-01-01 00:11:00 UTC
     │   └── 13 "p"  started 1970-01-01 00:13:00 UTC
     └── 12 "p"  started 1970-01-01 00:12:00 UTC
 
-    14 "p"  orphan, started 1970-01-01 00:14:00 UTC
+    14 "p"  orphan, started 1970-01-01 00:14:00 UTC; origin unknown
 
     """
 }
 
 test "a process is drawn with its ancestors, but not their other descendants" {
   expect drawn(family(), [2]) == """
-    10 "p"  orphan, started 1970-01-01 00:10:00 UTC
+    10 "p"  orphan, started 1970-01-01 00:10:00 UTC; origin unknown
     └── 12 "p"  started 1970-01-01 00:12:00 UTC
 
     """
@@ -35,7 +35,8 @@ test "a process is drawn with its ancestors, but not their other descendants" {
 
 test "a name can't forge a line or control the terminal" {
   forger = Process { ..daemon(10), name: "\"\n└── 9\u{1b}[2J" }
-  expect drawn([forger], [0]) == "10 \"\\\"�└── 9�[2J\"  orphan, started 1970-01-01 00:10:00 UTC\n"
+  expect drawn([forger], [0])
+    == "10 \"\\\"�└── 9�[2J\"  orphan, started 1970-01-01 00:10:00 UTC; origin unknown\n"
 }
 
 test "an inferred link is dashed, and points to its evidence" {
@@ -53,4 +54,32 @@ test "an inferred link is dashed, and points to its evidence" {
     [1] certain: everything in session 10 descends from its leader
 
     """
+}
+
+test "a process is drawn under each of its equally supported origins" {
+  processes = [daemon(10), daemon(20), daemon(30), child(31, of: daemon(30))]
+  traces = with_variables([(10, "A=1"), (20, "B=2"), (30, "A=1 B=2")])
+  tie = "TIE: one of 2 equally supported origins"
+  expect drawn(processes, [0, 1, 2], traces) == """
+    (vanished launcher 1)  started by 1970-01-01 00:10:00 UTC
+    ├╌[1]╌ 10 "p"  orphan, started 1970-01-01 00:10:00 UTC
+    └╌[1]╌ 30 "p"  orphan, started 1970-01-01 00:30:00 UTC; {tie}
+           └── 31 "p"  started 1970-01-01 00:31:00 UTC
+
+    (vanished launcher 2)  started by 1970-01-01 00:20:00 UTC
+    ├╌[2]╌ 20 "p"  orphan, started 1970-01-01 00:20:00 UTC
+    └╌[2]╌ 30 "p"  orphan, started 1970-01-01 00:30:00 UTC; {tie}; descendants shown above
+
+    [1] weak: 4 points
+          +4  same $A (2 of 3 sessions)
+
+    [2] weak: 4 points
+          +4  same $B (2 of 3 sessions)
+
+    """
+}
+
+test "a tied process that's asked about alone is still drawn under both origins" {
+  traces = with_variables([(10, "A=1"), (20, "B=2"), (30, "A=1 B=2")])
+  expect drawn([daemon(10), daemon(20), daemon(30)], [2], traces).count("╌ 30 \"p\"") == 2
 }

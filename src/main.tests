@@ -35,7 +35,7 @@ test "the caller's orphans are drawn, and nobody else's" with scenarios {
     add_process(20, "node", parent: 1, session: 20)
     expect drawn_pids("") == [20]
     expect run_command("").stdout
-      .starts_with("20 \"node\"  orphan, started 2027-01-15 08:20:00 UTC\n")
+      .starts_with("20 \"node\"  orphan, started 2027-01-15 08:20:00 UTC; origin unknown\n")
   })
 }
 
