@@ -1,5 +1,6 @@
 // What processes may have in common if they came from the same launch.
-import ./census { Census, Family }
+import graph { UnionFind }
+import ./census { Census }
 import ./environment { Variable }
 import ./process { Pid, Process, Traces }
 
@@ -7,6 +8,7 @@ pub type Clue =
   | login(u32)
   | group(Pid)
   | pipe(inode: u64)
+  | pipeline(first: Pid)
   | variables(List<Variable>)
   | burst(first: Pid)  // a run of processes that each started within a second of the last
 
@@ -21,16 +23,19 @@ const routine_variables: List<Text> = [
 // Returns the clues that each family holds in any of its members, by the family's head. A family
 // is left out if none of its members has traces.
 pub fn by_family(census: Census, traces: Map<Pid, Traces>) -> Map<Size, Set<Clue>> {
-  var held = Map<Size, Set<Clue>>()
+  var held = Map<Size, Set<Clue>>(), pipes = Map<u64, PipeUse>()
   for family in census.families() {
     for member in family.members {
       process = census.processes[member]
-      if traces.get(process.pid) is some(found) {
-        held.get_or_insert(family.head, Set()).extend(of_process(process, found))
+      found = traces.get(process.pid) else continue
+      held.get_or_insert(family.head, Set()).extend(of_process(process, found))
+      for end in found.pipes else [] {
+        pipes.get_or_insert(end.inode, PipeUse {}).add(family.head, end.descriptor)
       }
     }
   }
 
+  join_pipelines(edit held, pipes, census)
   add_bursts(edit held, census)
   held
 }
@@ -47,6 +52,40 @@ fn of_process(process: Process, traces: Traces) -> List<Clue> {
   }
 
   clues
+}
+
+// The families that have a pipe open, and which of them have it as standard input or output.
+type PipeUse { holders: Set<Size> = Set(), readers: Set<Size> = Set(), writers: Set<Size> = Set() }
+
+fn PipeUse.add(edit self, family: Size, descriptor: Int) {
+  @holders.add(family)
+  if descriptor == 0 { @readers.add(family) }
+  if descriptor == 1 { @writers.add(family) }
+}
+
+// Returns the two families that have the pipe, if it leads from one's output to the other's input.
+fn PipeUse.stages(self) -> (Size, Size)? {
+  [a, b] = @holders.keys() else return none
+  is_feed = (@writers.has(a) and @readers.has(b)) or (@writers.has(b) and @readers.has(a))
+  if is_feed { (a, b) } else { none }
+}
+
+// The pipes of `a | b | c` become one clue, or b would seem torn between two launches.
+fn join_pipelines(edit held: Map<Size, Set<Clue>>, pipes: Map<u64, PipeUse>, census: Census) {
+  var pipelines = UnionFind.new(), stages = Set<Size>()
+  for inode, pipe in pipes {
+    (a, b) = pipe.stages() else continue
+    _ = pipelines.union(a, b)
+    for stage in [a, b] {
+      _ = held.get_or_insert(stage, Set()).swap_remove(:pipe(inode))
+      stages.add(stage)
+    }
+  }
+
+  // A set's root is its smallest number, which is the oldest stage.
+  for stage in stages {
+    held.get_or_insert(stage, Set()).add(:pipeline(census.processes[pipelines.find(stage)].pid))
+  }
 }
 
 // Only a family's head counts, since its workers may start at any time.

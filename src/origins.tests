@@ -72,3 +72,33 @@ test "many workers don't make their launch's clues look common" {
   traces = with_variables(launched.map(process => (process.pid, "JOB=x")) + [(30, "")])
   expect shape(launched + [daemon(30)], traces).ends_with(", [10 20]")
 }
+
+// Each row has a process, and the pipes that are its standard input and output.
+fn piped(rows: [(Pid, u64, u64)]) -> Text {
+  traces = Map.of(rows, ((pid, input, output)) => {
+    ends = [PipeEnd { descriptor: 0, inode: input }, PipeEnd { descriptor: 1, inode: output }]
+    (pid, Traces { pipes: copy ends })
+  })
+
+  shape(daemons(traces.keys()), traces)
+}
+
+test "a pipeline is one launch, and not a tie for its middle stages" {
+  expect piped([(10, 1, 2), (20, 2, 3), (30, 3, 4), (40, 4, 5), (50, 6, 7)]) == "[10 20 30 40]"
+}
+
+test "pipelines that write to the same pipe stay apart, below one ancestor" {
+  var traces = Map<Pid, Traces>()
+  stages: List<(Pid, Int, u64)> = [(10, 1, 1), (20, 0, 1), (30, 1, 2), (40, 0, 2)]
+  for (pid, descriptor, inode) in stages {
+    traces[pid] = Traces {
+      pipes: [PipeEnd { descriptor, inode }, PipeEnd { descriptor: 2, inode: 9 }],
+    }
+  }
+
+  expect shape(daemons([10, 20, 30, 40]), traces) == "[[10 20] [30 40]]"
+}
+
+test "pipes that are only held in common make no pipeline" {
+  expect piped([(10, 1, 2), (20, 3, 2), (30, 3, 4)]) == "[10 20], [20 30]"
+}

@@ -29,7 +29,7 @@ pub fn points(clue: Clue, holders: Count, among: Count) -> Size {
 
   steps = rarity(holders, among)
   match clue {
-    :group(_) => 60 + 4 * steps
+    :group(_) | :pipeline(_) => 60 + 4 * steps
     :pipe(_) | :login(_) => 30 + 4 * steps
     :variables(bundle) => 4 * steps * min(bundle.size, 3)
     :burst(_) => steps

@@ -40,6 +40,7 @@ fn phrase(clue: Clue) -> Text {
     :login(login) => "same login, number {login}"
     :group(group) => "same process group, {group}"
     :pipe(inode) => "same pipe, inode {inode}"
+    :pipeline(first) => "joined by pipes, output to input, in the pipeline of process {first}"
     :variables(bundle) => "same {names(bundle)}"
     :burst(first) => "started in one burst, which began with process {first}"
   }
