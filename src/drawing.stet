@@ -91,6 +91,8 @@ fn Page.add_branch(edit self, id: NodeId, indent: Str) {
 
 // Returns the line that stands for a link.
 fn Page.stroke(edit self, origin: NodeId, basis: Basis) -> Text {
+  claim if basis is :observed { result == "──" } else { result.starts_with("╌[") }
+
   match basis {
     :observed => "──"
     :inferred(evidence) => {

@@ -39,6 +39,11 @@ fn Entry.new(take candidate: Candidate, scale: Scale) -> Entry {
 
 // Returns the positions of the highest score, unless that's 0.
 fn strongest(scores: [Size]) -> List<Size> {
+  claim every at in result { at < scores.size }
+  claim every at, score in scores {
+    result.has(at) == (score > 0 and every other in scores { other <= score })
+  }
+
   var positions = List<Size>()
   best = scores.max() else return positions
   for at, score in scores {

@@ -36,6 +36,12 @@ pub fn points(clue: Clue, holders: Count, among: Count) -> Size {
   }
 }
 
+pub proof fn rarer_weighs_no_less(clue: Clue, fewer: Count, more: Count, among: Count) {
+  require fewer <= more <= among
+
+  claim points(clue, fewer, among) >= points(clue, more, among)
+}
+
 // `held` has the clues of each member of the population. A clue is left out if nobody shares it, or
 // if it's worth nothing.
 pub fn Scale.new(held: Map<Size, Set<Clue>>, population: Population) -> Scale {

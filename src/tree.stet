@@ -25,6 +25,44 @@ pub type Evidence =
 pub type Tree { pub readonly nodes: List<Node> = [], pub readonly links: List<Link> = [] }
   claim every link in @links { link.origin < @nodes.size and link.child < @nodes.size }
   claim every link in @links { precedes(@nodes, link.origin, link.child) }
+  // A link is only called observed if the kernel reported it.
+  claim every link in @links {
+    if link.basis is :observed { is_reported_parent(@nodes[link.origin], @nodes[link.child]) }
+  }
+
+fn is_reported_parent(parent: Node, child: Node) -> Bool {
+  parent is :running(older) | :orphan(older)
+    and child is :running(younger)
+    and younger.parent == older.pid
+}
+
+// Each node in `line` is an origin of the next.
+pub spec fn Tree.is_lineage(self, line: [NodeId]) -> Bool {
+  every at in 1..line.size {
+    any link in @links { link.origin == line[at - 1] and link.child == line[at] }
+  }
+}
+
+// However distant an ancestor is, it didn't start after its descendant, and isn't that descendant.
+pub proof fn ancestors_are_older(tree: Tree, line: [NodeId]) {
+  require line.size >= 2, tree.is_lineage(line)
+
+  spec ancestor = line[0]
+  spec descendant = line[line.size - 1]
+  claim tree.nodes[ancestor].started() <= tree.nodes[descendant].started()
+  claim ancestor != descendant
+
+  lineage_follows_order(tree, line, line.size - 1)
+}
+
+proof fn lineage_follows_order(tree: Tree, line: [NodeId], at: Int) {
+  require 1 <= at < line.size, tree.is_lineage(line)
+
+  claim line[0] < tree.nodes.size and line[at] < tree.nodes.size
+  claim precedes(tree.nodes, line[0], line[at])
+
+  if at > 1 { lineage_follows_order(tree, line, at - 1) }
+}
 
 pub fn Node.started(self) -> Ticks {
   match self {
@@ -54,7 +92,7 @@ pub fn Tree.is_older(self, a: NodeId, than: NodeId) -> Bool { precedes(@nodes, a
 
 // Records that the kernel reports `parent` as the parent of `child`.
 pub fn Tree.observe(edit self, parent: NodeId, child: NodeId) {
-  require @is_older(parent, than: child)
+  require @is_older(parent, than: child), is_reported_parent(@nodes[parent], @nodes[child])
 
   @links.push(Link { origin: parent, child, basis: :observed })
 }
