@@ -96,7 +96,11 @@ pub fn Census.families(self) -> List<Family> {
 pub fn Census.sessions(self) -> List<Session> {
   var sessions = List<Session>(), position_of = Map<Pid, Size>()
   for family in @families() {
-    id = @processes[family.head].session
+    head = @processes[family.head]
+    id = head.session
+
+    // A leader is the first in its session, so anything older was in an earlier one with that ID.
+    if id == head.pid { position_of[head.pid] = sessions.size }
     position = if id is some(known) {
       position_of.get_or_insert(known, sessions.size)
     } else {

@@ -17,7 +17,9 @@ test "a session's orphans descend from its leader, whether or not that's still r
 }
 
 test "a process that started later isn't taken for the session's leader" {
-  expect shape([orphan(11, session: 20), daemon(20)]) == "S20[11 20]"
+  expect shape([orphan(11, session: 20), daemon(20)]) == "S20[11]"
+  expect shape([daemon(10), orphan(11, session: 20), Process { ..daemon(20), parent: 10 }])
+    == "10>20, S20[11]"
 }
 
 test "sessions from outside the namespace aren't taken to be the same one" {
