@@ -2,6 +2,10 @@
 //
 // The best supported groups are formed first. Each gets a placeholder, which is credited with just
 // the clues that all of its children hold, and then looks for an origin of its own.
+//
+// Placeholders that are connected through ties form a cluster, and aren't matched with each other.
+// Otherwise the launches of a parameter sweep would get one for every subset of the parameters.
+import graph { UnionFind }
 import ./scale { Profile, Scale, in_both }
 import ./tree { NodeId, Tree }
 
@@ -10,7 +14,7 @@ pub data Candidate { node: NodeId, profile: Profile, is_adrift: Bool }
 
 // A candidate's best match is worth at most `ceiling`. That never has to be raised, since a
 // placeholder holds no clue that its children lack.
-data Entry { candidate: Candidate, ceiling: Size }
+data Entry { candidate: Candidate, cluster: Size, ceiling: Size }
 
 // The origins that have the same support, which is the highest that's left.
 data Round { launches: Set<Profile> = Set(), running: List<Descent> = [] }
@@ -20,7 +24,7 @@ data Descent { origin: NodeId, child: NodeId, shared: Profile }
 // Links each candidate that's adrift to its best supported origins. Returns the nodes that are
 // still adrift, which may be new placeholders.
 pub fn gather(edit tree: Tree, candidates: [Candidate], scale: Scale) -> List<NodeId> {
-  var entries = candidates.map(candidate => Entry.new(candidate, scale))
+  var entries = List.filled_by(candidates.size, at => Entry.new(candidates[at], cluster: at, scale))
   while entries.map(entry => entry.ceiling).max() is some(level) and level > 0 {
     round = find_round(edit entries, level, tree, scale)
     apply(round, edit entries, edit tree, scale)
@@ -29,12 +33,10 @@ pub fn gather(edit tree: Tree, candidates: [Candidate], scale: Scale) -> List<No
   entries.filter(entry => entry.candidate.is_adrift).map(entry => entry.candidate.node)
 }
 
-fn Entry.new(take candidate: Candidate, scale: Scale) -> Entry {
+fn Entry.new(take candidate: Candidate, cluster: Size, scale: Scale) -> Entry {
   profile = candidate.profile
-  Entry {
-    ceiling: if candidate.is_adrift { scale.support(profile, profile) } else { 0 },
-    candidate,
-  }
+  ceiling = if candidate.is_adrift { scale.support(profile, profile) } else { 0 }
+  Entry { candidate, cluster, ceiling }
 }
 
 // Returns the positions of the highest score, unless that's 0.
@@ -53,14 +55,18 @@ fn strongest(scores: [Size]) -> List<Size> {
   positions
 }
 
-fn match_score(child: Candidate, other: Candidate, tree: Tree, scale: Scale) -> Size {
-  is_possible = if other.is_adrift {
-    other.node != child.node
+fn match_score(child: Entry, other: Entry, tree: Tree, scale: Scale) -> Size {
+  is_possible = if other.candidate.is_adrift {
+    other.cluster != child.cluster
   } else {
-    tree.is_older(other.node, than: child.node)
+    tree.is_older(other.candidate.node, than: child.candidate.node)
   }
 
-  if is_possible { scale.support(child.profile, other.profile) } else { 0 }
+  if is_possible {
+    scale.support(child.candidate.profile, other.candidate.profile)
+  } else {
+    0
+  }
 }
 
 // Finds the matches that are worth `level`, and lowers the ceilings of those that have none.
@@ -70,7 +76,7 @@ fn find_round(edit entries: List<Entry>, level: Size, tree: Tree, scale: Scale) 
     if entries[at].ceiling != level { continue }
 
     child = copy entries[at].candidate
-    scores = entries.map(entry => match_score(child, entry.candidate, tree, scale))
+    scores = entries.map(entry => match_score(entries[at], entry, tree, scale))
     best = strongest(scores)
     entries[at].ceiling = if best.first() is some(first) { scores[first] } else { 0 }
     if entries[at].ceiling < level { continue }
@@ -92,14 +98,18 @@ fn find_round(edit entries: List<Entry>, level: Size, tree: Tree, scale: Scale) 
 // A candidate is only removed at the end, so that it gets every origin that the round has for it.
 fn apply(round: Round, edit entries: List<Entry>, edit tree: Tree, scale: Scale) {
   var placed = Set<NodeId>(), launchers = Map<Profile, NodeId>()
+  var added = List<Entry>(), clusters = UnionFind.new()
   for profile in round.launches {
-    children = entries.filter_map(entry => {
-      Candidate { node, profile: held, is_adrift } = entry.candidate
-      if is_adrift and in_both(held, profile) == profile { node } else { none }
+    members = entries.filter(entry => {
+      entry.candidate.is_adrift and in_both(entry.candidate.profile, profile) == profile
     })
 
-    launchers[profile] = tree.add_placeholder(:launcher, children, :shared(scale.explain(profile)))
+    children = members.map(member => member.candidate.node)
+    node = tree.add_placeholder(:launcher, children, :shared(scale.explain(profile)))
+    launchers[profile] = node
     placed.extend(children)
+    for member in members { _ = clusters.union(members[0].cluster, member.cluster) }
+    added.push(Entry.new(Candidate { node, profile, is_adrift: true }, members[0].cluster, scale))
   }
 
   for Descent { origin, child, shared } in round.running {
@@ -113,7 +123,6 @@ fn apply(round: Round, edit entries: List<Entry>, edit tree: Tree, scale: Scale)
   }
 
   entries.retain(entry => not placed.has(entry.candidate.node))
-  for profile, node in launchers {
-    entries.push(Entry.new(Candidate { node, profile, is_adrift: true }, scale))
-  }
+  entries.append(added)
+  for edit entry in entries { entry.cluster = clusters.find(entry.cluster) }
 }

@@ -45,6 +45,11 @@ test "equally supported origins are both kept" {
   expect gathered("a *a a") == "2~3, [1 3]"
 }
 
+test "launches that are tied together aren't grouped by every subset of their clues" {
+  expect gathered("ace acf ade adf bce bcf bde bdf").count("[") == 12
+  expect gathered("xa xb xab x") == "[4 [1 3] [2 3]]"
+}
+
 test "a running process is only an origin of what started later" {
   expect gathered("*a a a") == "1~[2 3]"
   expect gathered("a *a") == ""
@@ -62,7 +67,7 @@ fn Member.letters(self) -> List<u8> {
 }
 
 // `eldest` is the position of the oldest process at or below it.
-data Modeled { label: Text, letters: List<u8>, eldest: Int, is_running: Bool }
+data Modeled { label: Text, letters: List<u8>, eldest: Size, is_running: Bool }
 
 // Weighs the letters as README.md describes, counting the bystanders that `gathered` adds.
 fn weight(letters: [u8], members: [Member]) -> Int {
@@ -86,11 +91,13 @@ fn modeled(members: [Member]) -> Text {
     })
   }
 
+  // Two processes have the same color once a chain of placeholders connects them.
+  var colors = List.filled_by(members.size, at => at)
   loop {
     var pairs = List<(Int, Modeled, Modeled, List<u8>)>()
     for child in open {
       for other in open {
-        if child.is_running or child == other { continue }
+        if child.is_running or colors[child.eldest] == colors[other.eldest] { continue }
         if other.is_running and other.eldest > child.eldest { continue }
         both = child.letters.filter(letter => other.letters.has(letter))
         if not both.is_empty() { pairs.push((weight(both, members), child, other, both)) }
@@ -105,6 +112,8 @@ fn modeled(members: [Member]) -> Text {
       children = open.filter(node => not node.is_running and letters.all(x => node.letters.has(x)))
       label = "[{children.map(node => node.label).sorted().join(" ")}]"
       eldest = children.map(node => node.eldest).sorted()[0]
+      joined = children.map(node => colors[node.eldest])
+      colors = colors.map(color => if joined.has(color) { joined[0] } else { color })
       added.push_unique(Modeled { label, letters, eldest, is_running: false })
     }
 
