@@ -1,0 +1,33 @@
+#!/usr/bin/env python3
+"""Runs the built program, $PROGRAM, on far more real processes than the dozens it's meant for."""
+import os
+import subprocess
+
+
+def report(environments):
+    """Starts a process in its own session for each environment, and returns what's drawn."""
+    sleepers = []
+    try:
+        for environment in environments:
+            sleepers.append(subprocess.Popen(
+                ["/bin/sleep", "90"], env=environment, start_new_session=True,
+                stdin=subprocess.DEVNULL, stdout=subprocess.DEVNULL, stderr=subprocess.DEVNULL))
+
+        # With this script named as a reaper, its children count as orphans.
+        command = [os.environ["PROGRAM"], "--only", "--reaper", str(os.getpid())]
+        command += [str(sleeper.pid) for sleeper in sleepers]
+        return subprocess.run(command, stdout=subprocess.PIPE, check=True, timeout=60).stdout.decode()
+    finally:
+        for sleeper in sleepers:
+            sleeper.kill()
+        for sleeper in sleepers:
+            sleeper.wait()
+
+
+nested = report({"TEAM": str(n // 100), "JOB": str(n // 5)} for n in range(2000))
+assert nested.count('"sleep"') == 2000
+assert nested.count("(vanished launcher") == 20 + 400
+
+# Each process differs by one flag from eight others, so it has eight equally supported origins.
+sweep = report({f"FLAG{bit}": str(n >> bit & 1) for bit in range(8)} for n in range(256))
+assert sweep.count("TIE: one of 8 ") == 256 * 8
