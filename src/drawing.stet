@@ -9,6 +9,7 @@ import ./wording
 const legend = """
   ├──     observed: the kernel reports this parent
   ├╌[1]╌  inferred from evidence [1], and may skip generations
+  orphan  its parent has exited, or is one that adopts orphans, such as init
   """
 
 // Shows the `wanted` nodes with their descendants, and every ancestor of those.
@@ -54,6 +55,8 @@ fn gap(what: Str, pids: [Pid]) -> Text {
 fn relatives(tree: Tree, wanted: [NodeId]) -> List<Bool> {
   edges = tree.links.map(link => (Int(link.origin), Int(link.child)))
   downward = Graph.from_edges(tree.nodes.size, edges) else panic("links join the tree's own nodes")
+
+  // allow(slow-guard): it's checked once in a run
   downward.ancestors(downward.reached(wanted.map(id => Int(id))))
 }
 

@@ -89,11 +89,11 @@ pub fn read_boot_time() -> Moment {
   fail Malformed { file: "/proc/stat" }
 }
 
-// Returns none if the file is out of reach: the process has exited, or doesn't let us look. The
-// kernel's "no such process", which a zombie gives too, arrives as `other`.
+// Returns none if the file is out of reach: the process has exited, is stuck, or doesn't let us
+// look. The kernel's "no such process", which a zombie gives too, arrives as `other`.
 fn unless_withheld<T>(read: fn() -> T fails io.Error) -> T? {
   some(read()) catch e {
-    if e.reason is :missing | :denied | :other { return none }
+    if e.reason is :missing | :denied | :busy | :other { return none }
     fail e
   }
 }

@@ -93,3 +93,13 @@ test "a process isn't given the traces of a later one with its ID" {
   add_traces(20)
   expect read_traces(processes, pipe_mount: 15).get(20) == Traces {}
 }
+
+test "an environment that takes too long to read is unknown" {
+  add_process(20)
+  add_traces(20)
+  processes = read_processes()
+  Fs.read.answer_next(:failed(:missing))
+  Fs.read.answer_next(:timed_out)
+  traces = read_traces(processes, pipe_mount: 15)
+  expect traces.get(20) == Traces { pipes: [PipeEnd { descriptor: 1, inode: 700 }] }
+}
