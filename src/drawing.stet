@@ -17,9 +17,13 @@ pub fn draw(tree: Tree, wanted: [NodeId], booted: Moment) -> Text {
   is_shown = relatives(tree, wanted)
   var links_from = List.filled(tree.nodes.size, List<Link>())
   var origin_counts = List.filled(tree.nodes.size, 0)
-  for link in tree.links.sorted_by(link => tree.nodes[link.child].started()) {
+  for link in tree.links {
     if is_shown[link.child] { links_from[link.origin].push(link) }
     origin_counts[link.child] += 1
+  }
+
+  for edit links in links_from {
+    links.sort_with((a, b) => tree.is_older(a.child, than: b.child))
   }
 
   var roots = List<NodeId>()
@@ -27,8 +31,9 @@ pub fn draw(tree: Tree, wanted: [NodeId], booted: Moment) -> Text {
     if is_shown[id] and count == 0 { roots.push(id) }
   }
 
+  roots.sort_with((a, b) => tree.is_older(a, than: b))
   var page = Page { tree, links_from, origin_counts, booted }
-  for root in roots.sorted_by(id => tree.nodes[id].started()) {
+  for root in roots {
     page.add_branch(root, indent: "")
     page.text.add("\n")
   }

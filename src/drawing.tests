@@ -83,3 +83,9 @@ test "a tied process that's asked about alone is still drawn under both origins"
   traces = with_variables([(10, "A=1"), (20, "B=2"), (30, "A=1 B=2")])
   expect drawn([daemon(10), daemon(20), daemon(30)], [2], traces).count("╌ 30 \"p\"") == 2
 }
+
+test "families that started in the same tick are drawn oldest first" {
+  processes =
+    [orphan(11, session: 10), daemon(12)].map(process => Process { ..process, started: 0 })
+  expect drawn(processes, [0, 1]).starts_with("(vanished leader of session 10)")
+}
