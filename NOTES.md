@@ -4,6 +4,9 @@
 - **Should command lines be shown?** They would say more than a name does, but a shell expands
   `--token "$TOKEN"` into them, and environment values may never be printed. So they aren't read.
 - **Which processes are "those processes"?** All the orphans of one account, unless some are named.
+- **May the names of variables be printed?** They are, as evidence. A process that has written over
+  its environment could make part of a value look like a name, so an environment is ignored if any
+  entry lacks an `=`. An overwrite that leaves an `=` in every entry can't be detected.
 
 ## Rules that must always hold
 1. No process is given an ancestor that started after it.
@@ -13,3 +16,20 @@
 5. Environment values are never printed.
 6. A rare clue never counts for less than a common one of its kind.
 7. Every orphan that I ask about is shown, and the evidence that's listed for a link is true.
+
+## Other rules that a user would notice
+- A process counts as an orphan if its parent adopts orphans, even if that parent really started it,
+  as init starts a service. Those parents are process 1, any named systemd, any given by `--reaper`,
+  and any with a child that's in another session and doesn't lead it.
+- An account's processes are those with its real user ID. Kernel threads and whence are left out.
+- The processes asked about are drawn with their descendants, and with every ancestor of those.
+- Only a session's leader is inferred to be a running ancestor, or a process whose session has no ID
+  in this namespace. Orphans that only share clues are drawn as relatives, below a placeholder.
+- A placeholder is credited with just the clues that all of its children hold.
+- Launchers that are already connected through a tie get no common ancestor for their own sake.
+- Sessions from different logins are never grouped, nor is one with a login and one without.
+- Variables that each shell or login sets afresh aren't clues: `_`, SHLVL, HOME, USER, LOGNAME, SHELL,
+  MAIL, LANG, TERM, COLORTERM and LS_COLORS. Named pipes aren't either.
+- Environments and pipes that couldn't be read are listed at the end, and the exit code is still 0.
+- If /proc is mounted with hidepid, a session's leader that's hidden is drawn as vanished.
+- Times are in UTC.
