@@ -4,9 +4,11 @@
 - **Should command lines be shown?** They would say more than a name does, but a shell expands
   `--token "$TOKEN"` into them, and environment values may never be printed. So they aren't read.
 - **Which processes are "those processes"?** All the orphans of one account, unless some are named.
-- **May the names of variables be printed?** They are, as evidence. A process that has written over
-  its environment could make part of a value look like a name, so an environment is ignored if any
-  entry lacks an `=`. An overwrite that leaves an `=` in every entry can't be detected.
+- **May the names of variables be printed?** Only those on a fixed list of well-known ones are, and
+  the rest are shown by their place. A process that splits a value in place, as `strtok` does, can make
+  part of it look exactly like a name, so printing any name that's found would break rule 5. The price
+  is that a project's own names have to be looked up. If such a part is itself a listed name, as in
+  `RUN=env,PWD=/srv`, it's taken for that variable, and the report says `$PWD`.
 
 ## Rules that must always hold
 1. No process is given an ancestor that started after it.
@@ -31,5 +33,6 @@
 - Variables that each shell or login sets afresh aren't clues: `_`, SHLVL, HOME, USER, LOGNAME, SHELL,
   MAIL, LANG, TERM, COLORTERM and LS_COLORS. Named pipes aren't either.
 - Environments and pipes that couldn't be read are listed at the end, and the exit code is still 0.
+  An environment counts as unread if any entry lacks an `=`, since it has been written over.
 - If /proc is mounted with hidepid, a session's leader that's hidden is drawn as vanished.
 - Times are in UTC.

@@ -29,13 +29,19 @@ It prints something like this, and a legend:
     └╌[4]╌ 11370 "sleep"  orphan, started 2027-01-08 17:00:07 UTC
 
     [1] weak: 4 points
-          +4  same $DEPLOY (2 of 3 sessions)
+          +4  same $11365:4 (2 of 3 sessions)
 
     [2] certain: everything in session 11364 descends from its leader
     ...
 
 A solid line (`├──`) is a parent that the kernel reports. A dashed one is inferred, and has the number
 of its evidence. A process with equally supported origins is drawn under each, and marked `TIE`.
+
+A well-known variable is shown by its name, as `$PWD` or `$SSH_CONNECTION` is. Any other is shown by
+its place, since what looks like a name may be part of a value. `$11365:4` is the fourth entry in that
+process's environment, and if it's safe to look, this prints its name:
+
+    tr '\0\n' '\n ' < /proc/11365/environ | sed -n '4s/=.*//p'
 
 ## How clues are weighed
 
@@ -63,8 +69,8 @@ points rank the evidence, and aren't probabilities.
   the page is only tested.
 - Among a process's possible origins, all that have the highest score are picked, unless that's 0.
   Scoring, linking and drawing them is only tested.
-- A variable's name, which is all that's kept as text outside one small module, stops before the
-  first `=`. That values leave no mark on the output is tested.
+- All that's kept of a variable, outside one small module, is where it was first seen, and its name
+  if that's on the program's own list. That values leave no mark on the output is tested.
 - Having fewer holders never lowers a clue's points. Counting the holders is only tested.
 
 **Only tested:** reading /proc, recognizing orphans, and the grouping, which is compared with a plain

@@ -1,7 +1,7 @@
 // What processes may have in common if they came from the same launch.
 import graph { UnionFind }
 import ./census { Census }
-import ./environment { Variable }
+import ./environment { KnownName, Variable }
 import ./process { Pid, Process, Traces }
 
 pub type Clue =
@@ -15,7 +15,7 @@ pub type Clue =
 const burst_gap_ticks = 100
 
 // Each shell or login sets these afresh, so equal values don't suggest a common ancestor.
-const routine_variables: List<Text> = [
+const routine_variables: List<KnownName> = [
   "_", "SHLVL", "HOME", "USER", "LOGNAME", "SHELL", "MAIL", "LANG", "TERM", "COLORTERM",
   "LS_COLORS",
 ]
@@ -46,9 +46,8 @@ fn of_process(process: Process, traces: Traces) -> List<Clue> {
   if process.group is some(group) { clues.push(:group(group)) }
   for end in traces.pipes else [] { clues.push(:pipe(end.inode)) }
   for variable in traces.variables else [] {
-    if not routine_variables.any(name => name.bytes == variable.name) {
-      clues.push(:variables([variable]))
-    }
+    if variable.name is some(name) and routine_variables.has(name) { continue }
+    clues.push(:variables([variable]))
   }
 
   clues

@@ -9,7 +9,7 @@ test "a family holds the clues of all its members that were looked into" {
   processes = [daemon(10), child(11, of: daemon(10)), daemon(20)]
   var traces = with_variables([(10, "JOB=a SHLVL=1")])
   traces[11] = Traces { login: 4, pipes: [PipeEnd { descriptor: 2, inode: 700 }] }
-  job = Variable { name: "JOB", number: 0 }
+  job = Variable { holder: 10, position: 1 }
   clues: List<Clue> = [:group(10), :group(11), :variables([job]), :login(4), :pipe(700), :burst(10)]
   expect held_by(processes, traces) == [Set.of(clues)]
 }

@@ -10,6 +10,7 @@ const legend = """
   ├──     observed: the kernel reports this parent
   ├╌[1]╌  inferred from evidence [1], and may skip generations
   orphan  its parent has exited, or is one that adopts orphans, such as init
+  $12:3   the variable that's entry 3 in /proc/12/environ
   """
 
 // Shows the `wanted` nodes with their descendants, and every ancestor of those.

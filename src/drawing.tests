@@ -71,10 +71,10 @@ test "a process is drawn under each of its equally supported origins" {
     └╌[2]╌ 30 "p"  orphan, started 1970-01-01 00:30:00 UTC; {tie}; descendants shown above
 
     [1] weak: 4 points
-          +4  same $A (2 of 3 sessions)
+          +4  same $10:1 (2 of 3 sessions)
 
     [2] weak: 4 points
-          +4  same $B (2 of 3 sessions)
+          +4  same $20:1 (2 of 3 sessions)
 
     """
 }
@@ -88,4 +88,24 @@ test "families that started in the same tick are drawn oldest first" {
   processes =
     [orphan(11, session: 10), daemon(12)].map(process => Process { ..process, started: 0 })
   expect drawn(processes, [0, 1]).starts_with("(vanished leader of session 10)")
+}
+
+test "no part of a value is printed after it was split in place" {
+  (kept, split_off) = each(
+    ("API_KEYS=Zmlyc3RrZXk=", "c2Vjb25kU0VDUkVUa2V5MQ=="),
+    ("API_KEYS=Zmlyc3RrZXk=", "c2Vjb25ka2V5MDE="),
+    ("TOKENS=AKIAFIRST=admin", "AKIASECOND=deploy"),
+  )
+
+  environment = "{kept} {split_off}"
+  traces = with_variables([(10, environment), (20, environment), (30, "")])
+  expect drawn([daemon(10), daemon(20), daemon(30)], [0, 1], traces) == """
+    (vanished launcher 1)  started by 1970-01-01 00:10:00 UTC
+    ├╌[1]╌ 10 "p"  orphan, started 1970-01-01 00:10:00 UTC
+    └╌[1]╌ 20 "p"  orphan, started 1970-01-01 00:20:00 UTC
+
+    [1] weak: 8 points
+          +8  same $10:1, $10:2 (2 of 3 sessions)
+
+    """
 }

@@ -1,21 +1,33 @@
 fn block(entries: [Str]) -> List<u8> { entries.flat_map(entry => concat([entry, [0]])) }
 
-test "variables have the same number only if the name and the value are the same" {
+fn place(holder: Pid, position: Size) -> Variable { Variable { holder, position } }
+
+test "variables are only equal if the name and the value are the same" {
   var numbering = Numbering.new()
-  first = numbering.parse(block(["A=x=y", "B="]))
-  second = numbering.parse(block(["B=x=y", "A=x=z", "A=x=y"]))
-  expect first == [Variable { name: "A", number: 0 }, Variable { name: "B", number: 1 }]
-  expect second?.map(variable => Int(variable.number)) == [2, 3, 0]
+  expect numbering.parse(10, block(["A=x=y", "B="])) == [place(10, 1), place(10, 2)]
+  expect numbering.parse(20, block(["B=x=y", "A=x=z", "A=x=y"]))
+    == [place(20, 1), place(20, 2), place(10, 1)]
+}
+
+test known_name {
+  "PWD=/srv"     => "PWD"
+  "PWD="         => "PWD"
+  "TMUX_PANE=%1" => "TMUX_PANE"
+  "PWDx=/srv"    => none
+  "xPWD=/srv"    => none
+  "X=PWD=/srv"   => none
+  "=PWD"         => none
 }
 
 test "an empty environment has no variables" {
   var numbering = Numbering.new()
-  expect numbering.parse([]) == List<Variable>()
+  expect numbering.parse(10, []) == List<Variable>()
 }
 
-test "no name is taken from an environment that was written over" {
+test "nothing is taken from an environment that was plainly written over" {
   var numbering = Numbering.new()
-  expect numbering.parse(block(["worker process", "c2VjcmV0==", "A=1"])) is none
-  expect numbering.parse(block(["", "c2VjcmV0=="])) is none
-  expect numbering.parse("c2VjcmV0==") is none
+  expect numbering.parse(10, block(["A=1", "worker process", "c2VjcmV0=="])) is none
+  expect numbering.parse(11, block(["", "c2VjcmV0=="])) is none
+  expect numbering.parse(12, "c2VjcmV0==") is none
+  expect numbering.parse(13, block(["A=1"])) == [place(13, 1)]
 }

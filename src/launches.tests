@@ -12,7 +12,7 @@ fn gathered(words: Str) -> Text {
     tree.add_process(daemon(Pid(at + 1)), is_orphan: not word.has('*'))
     letters = word.bytes.filter(byte => byte.is_letter())
     held[at] =
-      Set.of(letters.map(letter => Clue.variables([Variable { name: [letter], number: 0 }])))
+      Set.of(letters.map(letter => Clue.variables([Variable { holder: 1, position: letter }])))
   }
 
   count = tree.nodes.size

@@ -151,13 +151,17 @@ pub fn read_traces(processes: [Process], pipe_mount: Int?) -> Map<Pid, Traces> {
   for process in processes {
     pid = process.pid
     var traces = Traces { login: read_login(pid) }
-    if unless_withheld(() => io.read("/proc/{pid}/environ")) is some(environ) {
-      traces.variables = numbering.parse(environ)
-    }
-
+    environ = unless_withheld(() => io.read("/proc/{pid}/environ"))
     if pipe_mount is some(mount) { traces.pipes = unless_withheld(() => read_pipes(pid, mount)) }
 
-    all_traces[pid] = if is_still_running(process) { traces } else { Traces {} }
+    // The environment is numbered last, so that no variable is said to be in the wrong process.
+    if not is_still_running(process) {
+      traces = Traces {}
+    } else if environ is some(entries) {
+      traces.variables = numbering.parse(pid, entries)
+    }
+
+    all_traces[pid] = traces
   }
 
   all_traces

@@ -73,7 +73,7 @@ test "a process's login, variables and pipes are read" {
   add_traces(20)
   expect read_traces(read_processes(), pipe_mount: 15).get(20) == Traces {
     login: 42,
-    variables: [Variable { name: "TOKEN", number: 0 }],
+    variables: [Variable { holder: 20, position: 1 }],
     pipes: [PipeEnd { descriptor: 1, inode: 700 }],
   }
 }
@@ -92,6 +92,15 @@ test "a process isn't given the traces of a later one with its ID" {
   write("/proc/20/stat", stat_line(20, "later", parent: 1, session: 0, started: 900))
   add_traces(20)
   expect read_traces(processes, pipe_mount: 15).get(20) == Traces {}
+}
+
+test "a variable isn't said to be in a process whose ID was reused" {
+  for pid in [20, 21] { add_process(pid) }
+  processes = read_processes()
+  write("/proc/20/stat", stat_line(20, "later", parent: 1, session: 0, started: 900))
+  for pid in [20, 21] { add_traces(pid) }
+  expect read_traces(processes, pipe_mount: 15).get(21)?.variables
+    == [Variable { holder: 21, position: 1 }]
 }
 
 test "an environment that takes too long to read is unknown" {

@@ -18,13 +18,15 @@ data Sample {
   session: SmallPid?,
   has_login: Bool,
   values: [Few?; 3],
+  is_split: Bool,  // It has cut its values at their commas, in place.
   pipes: [Few?; 2],
   is_examined: Bool,
 }
 
 data Machine { census: Census, traces: Map<Pid, Traces> }
 
-// Process 1 is left out, so that its children are orphans. Each value begins with `prefix`.
+// Process 1 is left out, so that its children are orphans. Each part of a value begins with
+// `prefix`.
 fn machine(samples: [Sample], prefix: Str = "hunter2") -> Machine {
   var processes = List<Process>(), traces = Map<Pid, Traces>(), numbering = Numbering.new()
   for at, sample in samples.first_items(12) {
@@ -41,8 +43,11 @@ fn machine(samples: [Sample], prefix: Str = "hunter2") -> Machine {
     })
 
     var environ = "", pipes = List<PipeEnd>()
+    comma = if sample.is_split { "\u{0}" } else { "," }
     for name, value in sample.values {
-      if value is some(number) { environ.add("V{name}={prefix}={number}\u{0}") }
+      if value is some(number) {
+        environ.add("V{name}={prefix}={number}{comma}{prefix}{name}={number}\u{0}")
+      }
     }
 
     for descriptor, pipe in sample.pipes {
@@ -51,7 +56,7 @@ fn machine(samples: [Sample], prefix: Str = "hunter2") -> Machine {
 
     login: u32? = if sample.has_login { u32(at % 2) } else { none }
     if sample.is_examined or at % 2 == 0 {
-      traces[pid] = Traces { login, variables: numbering.parse(environ), pipes }
+      traces[pid] = Traces { login, variables: numbering.parse(pid, environ), pipes }
     }
   }
 
@@ -142,7 +147,7 @@ test "what's listed for a link is held below it, and elsewhere too" (samples: Li
 test "the values in an environment leave no mark on what's printed" (samples: List<Sample>) {
   text = machine(samples, prefix: "hunter2").drawn()
   expect not text.contains("hunter2")
-  expect text == machine(samples, prefix: "another secret").drawn()
+  expect text == machine(samples, prefix: "ANOTHER_SECRET").drawn()
 }
 
 test "the order of /proc's listing doesn't matter" (samples: List<Sample>) {

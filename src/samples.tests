@@ -19,7 +19,7 @@ pub fn with_variables(environments: [(Pid, Str)]) -> Map<Pid, Traces> {
   var numbering = Numbering.new(), traces = Map<Pid, Traces>()
   for (pid, words) in environments {
     environ = words.words().list().flat_map(word => concat([word, [0]]))
-    traces[pid] = Traces { variables: numbering.parse(environ), pipes: [] }
+    traces[pid] = Traces { variables: numbering.parse(pid, environ), pipes: [] }
   }
 
   traces

@@ -1,4 +1,4 @@
-fn variable(number: Size) -> Clue { :variables([Variable { name: "V", number }]) }
+fn variable(position: Size) -> Clue { :variables([Variable { holder: 1, position }]) }
 
 fn scale_of(held: [List<Clue>]) -> Scale {
   var by_member = Map<Size, Set<Clue>>()

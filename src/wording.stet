@@ -1,5 +1,4 @@
 // Puts the evidence for a link into words.
-import printf
 import ./clues { Clue }
 import ./environment { Variable }
 import ./scale { Finding }
@@ -47,9 +46,12 @@ fn phrase(clue: Clue) -> Text {
 }
 
 fn names(bundle: [Variable]) -> Text {
-  all = bundle
-    .map(variable => "${printf.replace_control_chars(variable.name.utf8_lossy())}")
-    .sorted()
+  named = bundle.filter_map(variable => variable.name).sorted().map(name => "${name}")
+  unnamed = bundle
+    .filter(variable => variable.name is none)
+    .sorted_by(variable => (variable.holder, variable.position))
+    .map(variable => "${variable.holder}:{variable.position}")
+  all = named + unnamed
   first = all.first_items(names_listed).join(", ")
   if all.size > names_listed { "{first} and {all.size - names_listed} more" } else { first }
 }

@@ -67,7 +67,10 @@ session=$(cut -d ' ' -f 6 "/proc/$(cat lone.pid)/stat")
 check "$(origins_of lone)" = "(vanished leader of session $session)"
 check "$(origins_of torn)" = "$(origins_of batch; origins_of cache)"
 says 'TIE: one of 2 equally supported origins'
-says 'same $DEPLOY_KEY (2 of 8 sessions)'
+# The evidence for web and worker leads to their variable.
+place=$(sed -n 's/.*same \$\([0-9]*:[0-9]*\) (2 of 8 sessions)$/\1/p' out |
+  grep -e "^$(cat web.pid):" -e "^$(cat worker.pid):")
+check "$(tr '\0' '\n' < "/proc/${place%:*}/environ" | sed -n "${place#*:}p")" = DEPLOY_KEY=hunter2-red
 says "in the pipeline of process $(cat tail.pid)"
 says "same pipe, inode $(stat -L -c %i "/proc/$(cat left.pid)/fd/1") "
 check "$(grep -c -e hunter2 -e "Couldn't" out)" = 0
