@@ -33,6 +33,7 @@
 - Variables that each shell or login sets afresh aren't clues: `_`, SHLVL, HOME, USER, LOGNAME, SHELL,
   MAIL, LANG, TERM, COLORTERM and LS_COLORS. Named pipes aren't either.
 - Environments and pipes that couldn't be read are listed at the end, and the exit code is still 0.
-  An environment counts as unread if any entry lacks an `=`, since it has been written over.
+  An environment counts as unread if any entry lacks an `=`, since it has been written over. Such a
+  process still counts in "2 of 7", as one that lacks the clue.
 - If /proc is mounted with hidepid, a session's leader that's hidden is drawn as vanished.
 - Times are in UTC.

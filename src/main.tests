@@ -1,12 +1,46 @@
 // These tests run the real main on a simulated machine, with a made-up /proc.
+import exec { Exec }
+import system { At, Fs }
 import server/scenarios { CommandResult, run_command, write_file }
-import ./fake_proc { stat_line, status_lines }
+import ./fake_proc { Record, fdinfo_lines, pipe_mount, stat_line, status_lines }
+import ./process { PipeEnd }
+import ./samples { child, daemon, orphan }
+
+// Hides the program's own descriptors until it has opened its pipe.
+type OwnDescriptors { earlier_pipes: Int }
+
+OwnDescriptors is Fs {
+  fn list(self, at: At) -> Fs.list {
+    is_own = at is :path(path) and "{path}" == "/proc/self/fdinfo"
+    if is_own and Exec.pipe.calls.size == @earlier_pipes { :ok([]) } else { Fs.list(at) }
+  }
+
+  forward begin,
+    read,
+    write,
+    list_with_stat,
+    stat_path,
+    prefetch,
+    mkdir,
+    mkdir_above,
+    rename,
+    remove
+}
+
+fn main_with_own_descriptors() -> u8 {
+  with Fs = OwnDescriptors { earlier_pipes: Exec.pipe.calls.size } { main() }
+}
 
 fn with_machine(scene: fn()) {
+  own_pipe = fdinfo_lines(pipe_mount, inode: 9999)
   scenarios.run(
-    main,
+    main_with_own_descriptors,
     autostart: false,
-    files: [("/proc/stat", "cpu 1 2\nbtime 1800000000\n"), ("/proc/self/fdinfo/0", "")],
+    files: [
+      ("/proc/stat", "cpu 1 2\nbtime 1800000000\n"),
+      ("/proc/self/fdinfo/3", own_pipe),
+      ("/proc/self/fdinfo/4", own_pipe),
+    ],
     scene,
   )
 }
@@ -91,5 +125,133 @@ test "the whole account is looked into, or with --only just the families named" 
     add_process(30, "cron", parent: 1, session: 30, user: 7)
     expect run_command("10").stdout.contains("Couldn't read the environment of 10, 11, 20.\n")
     expect run_command("--only 10").stdout.contains("Couldn't read the environment of 10, 11.\n")
+  })
+}
+
+fn add_records(records: [Record]) {
+  for record in records {
+    for (name, text) in record.files() { write_file("/proc/{record.process.pid}/{name}", text) }
+  }
+}
+
+fn recorded(process: Process, login: u32, variables: Str, pipes: [(Int, u64)] = []) -> Record {
+  Record {
+    process,
+    login,
+    environment: "PATH=/bin HOME=/home/{login} {variables}".words().map(word => "{word}"),
+    pipes: pipes.map(((descriptor, inode)) => PipeEnd { descriptor, inode }),
+  }
+}
+
+// What two contractors left running as user 1000, and a process of root's that looks like theirs.
+fn add_leftovers() {
+  feeder = orphan(101, session: 100)
+  filter = Process { ..orphan(102, session: 100), group: 101, started: feeder.started + 1 }
+  server = orphan(110, session: 100)
+  split_keys = "API_KEYS=Zmlyc3RrZXk= c2Vjb25kU0VDUkVUa2V5MQ=="
+  add_records([
+    recorded(Process { ..daemon(50), user: 0 }, login: 5, split_keys, [(2, 800)]),
+    recorded(feeder, login: 5, "PWD=/srv", [(1, 700)]),
+    recorded(filter, login: 5, "PWD=/srv", [(0, 700)]),
+    recorded(server, login: 5, ""),
+    recorded(child(111, of: server), login: 5, "PWD=/srv"),
+    recorded(daemon(200), login: 5, split_keys, [(2, 800)]),
+    recorded(daemon(210), login: 5, split_keys, [(2, 800)]),
+    recorded(daemon(300), login: 6, "TMUX=a"),
+    recorded(daemon(310), login: 6, "JOB=b"),
+    recorded(daemon(320), login: 6, "TMUX=a JOB=b"),
+    Record { process: daemon(400) },
+  ])
+}
+
+const tie = "TIE: one of 2 equally supported origins"
+
+test "a whole account is explained from its clues" with scenarios {
+  with_machine(() => {
+    add_leftovers()
+    report = """
+      (vanished launcher 1)  started by 2027-01-15 09:41:00 UTC
+      ├╌[1]╌ (vanished leader of session 100)  started by 2027-01-15 09:41:00 UTC
+      │      ├╌[2]╌ (vanished launcher 2)  started by 2027-01-15 09:41:00 UTC
+      │      │      ├╌[3]╌ 101 "p"  orphan, started 2027-01-15 09:41:00 UTC
+      │      │      └╌[3]╌ 102 "p"  orphan, started 2027-01-15 09:41:00 UTC
+      │      └╌[2]╌ 110 "p"  orphan, started 2027-01-15 09:50:00 UTC
+      │             └── 111 "p"  started 2027-01-15 09:51:00 UTC
+      └╌[1]╌ (vanished launcher 3)  started by 2027-01-15 11:20:00 UTC
+             ├╌[4]╌ 200 "p"  orphan, started 2027-01-15 11:20:00 UTC
+             └╌[4]╌ 210 "p"  orphan, started 2027-01-15 11:30:00 UTC
+
+      (vanished launcher 4)  started by 2027-01-15 13:00:00 UTC
+      ├╌[5]╌ 300 "p"  orphan, started 2027-01-15 13:00:00 UTC
+      └╌[5]╌ 320 "p"  orphan, started 2027-01-15 13:20:00 UTC; {tie}
+
+      (vanished launcher 5)  started by 2027-01-15 13:10:00 UTC
+      ├╌[6]╌ 310 "p"  orphan, started 2027-01-15 13:10:00 UTC
+      └╌[6]╌ 320 "p"  orphan, started 2027-01-15 13:20:00 UTC; {tie}
+
+      400 "p"  orphan, started 2027-01-15 14:40:00 UTC; origin unknown
+
+      [1] fair: 38 points
+           +38  same login, number 5 (3 of 7 sessions)
+
+      [2] certain: everything in session 100 descends from its leader
+           +34  same login, number 5 (5 of 9 families)
+           +12  same $PWD (3 of 9 families)
+
+      [3] strong: 156 points
+           +76  same process group, 101 (2 of 9 families)
+           +76  joined by pipes, output to input, in the pipeline of process 101 (2 of 9 families)
+            +4  started in one burst, which began with process 101 (2 of 9 families)
+
+      [4] strong: 104 points
+           +42  same pipe, inode 800 (2 of 7 sessions)
+           +38  same login, number 5 (3 of 7 sessions)
+           +24  same $200:3, $200:4 (2 of 7 sessions)
+
+      [5] strong: 50 points
+           +38  same login, number 6 (3 of 7 sessions)
+           +12  same $TMUX (2 of 7 sessions)
+
+      [6] strong: 50 points
+           +38  same login, number 6 (3 of 7 sessions)
+           +12  same $310:3 (2 of 7 sessions)
+
+      ├──     observed: the kernel reports this parent
+      ├╌[1]╌  inferred from evidence [1], and may skip generations
+      orphan  its parent has exited, or is one that adopts orphans, such as init
+      $12:3   the variable that's entry 3 in /proc/12/environ
+      Couldn't read the environment of 400.
+      Couldn't read the pipes of 400.
+
+      """
+    expect run_command("--user 1000") == CommandResult { stdout: report }
+  })
+}
+
+test "a clue is weighed against the whole account, or with --only the others named" with scenarios {
+  with_machine(() => {
+    add_leftovers()
+    alone = run_command("320").stdout
+    expect drawn_pids("320") == [320, 320] and alone.count(tie) == 2
+    expect alone.contains("+12  same $TMUX (2 of 7 sessions)\n")
+
+    among_three = run_command("--only 300 320 400").stdout
+    expect drawn_pids("--only 300 320 400") == [300, 320, 400] and not among_three.contains(tie)
+
+    // The environment of 400 can't be read, so it isn't known to have PATH.
+    expect among_three.contains("+8  same $PATH, $TMUX (2 of 3 sessions)\n")
+  })
+}
+
+test "on a kernel that gives no inodes, the report says that pipes weren't read" with scenarios {
+  with_machine(() => {
+    add_leftovers()
+    for end in [3, 4] {
+      write_file("/proc/self/fdinfo/{end}", "pos:\t0\nmnt_id:\t{pipe_mount}\n")
+    }
+
+    report = run_command("--only 200 210").stdout
+    expect report.ends_with("Couldn't read the pipes of 200, 210.\n")
+    expect not report.contains("same pipe")
   })
 }
