@@ -1,0 +1,175 @@
+// Generates machines for tests, and runs the program's logic on them.
+import random { Rng }
+import ./census { Census }
+import ./drawing
+import ./environment { Numbering }
+import ./fake_proc { Record, environ }
+import ./origins
+import ./process { Pid, PipeEnd, Process, Traces }
+import ./tree { Tree }
+
+// Only this user's processes are looked into.
+pub const account: u32 = 1000
+
+pub data Machine { records: List<Record> }
+
+pub data Recipe { samples: List<Sample>, seed: u32 }
+
+// Each part of a value in their environments begins with `secret`.
+pub fn Recipe.machines(self, secret: Str = "hunter2") -> List<Machine> {
+  lived = List.filled_by(3, index => lived_in(random.stream(@seed, index), secret))
+  [scrambled(@samples, secret)] + lived
+}
+
+type Few = Int where 0 <= it <= 3
+type SmallPid = Int where 1 <= it <= 8
+
+pub data Sample {
+  started: Few,
+  parent: SmallPid?,
+  group: SmallPid?,
+  session: SmallPid?,
+  has_login: Bool,
+  values: [Few?; 3],
+  is_split: Bool,
+  pipes: [Few?; 2],
+  is_examined: Bool,
+}
+
+// This machine needn't be consistent, since /proc changes while it's read. Process 1 is left out.
+fn scrambled(samples: [Sample], secret: Str) -> Machine {
+  var records = List<Record>()
+  for at, sample in samples.first_items(12) {
+    var environment = List<Text>(), pipes = List<PipeEnd>()
+    for name, value in sample.values {
+      if value is some(number) {
+        environment.push("V{name}={secret}={number},{secret}{name}={number}")
+      }
+    }
+
+    for descriptor, pipe in sample.pipes {
+      if pipe is some(inode) { pipes.push(PipeEnd { descriptor, inode: u64(inode) }) }
+    }
+
+    records.push(Record {
+      process: Process {
+        pid: Pid(at + 2),
+        name: "p",
+        started: sample.started * 70,
+        parent: sample.parent else 1,
+        group: sample.group,
+        session: sample.session,
+        user: if sample.is_examined or at % 2 == 0 { account } else { 0 },
+      },
+      login: if sample.has_login { u32(at % 2) } else { none },
+      environment: if sample.is_split { split_in_place(environment) } else { environment },
+      pipes,
+    })
+  }
+
+  Machine { records }
+}
+
+// This is what /proc shows after a process has cut its values at their commas, as strtok does.
+fn split_in_place(environment: [Text]) -> List<Text> {
+  environment.flat_map(entry => entry.split(',').map(part => "{part}"))
+}
+
+// Plays a history in which processes start one another, and then about a third of them exit. Few
+// scrambled machines have deep trees, pipelines or ties between running origins, but these do.
+fn lived_in(take rng: Rng, secret: Str) -> Machine {
+  init = Process { pid: 1, name: "p", started: 0, parent: none, group: 1, session: 1, user: 0 }
+  var records: List<Record> = [Record { process: init, environment: [], pipes: [] }]
+  for _ in 0..rng.between(6, 24) { start_another(edit records, edit rng, secret) }
+
+  records.retain(record => record.process.pid == 1 or rng.chance(0.65))
+  running = records.map(record => record.process.pid)
+  for edit record in records {
+    if record.process.parent is some(parent) and not running.has(parent) {
+      record.process.parent = 1
+    }
+
+    match rng.below(16) {
+      0 => record.environment = none
+      1 => record.pipes = none
+      2 => record.environment = ["worker", secret] + (record.environment else [])
+      3 | 4 => record.environment = split_in_place(record.environment else [])
+      else => {}
+    }
+  }
+
+  Machine { records }
+}
+
+// The child inherits everything, and then changes some of it.
+fn start_another(edit records: List<Record>, edit rng: Rng, secret: Str) {
+  pid = Pid(records.size + 1)
+  previous = records.size - 1
+  var child = copy records[rng.below(records.size)]
+  child.process.parent = child.process.pid
+  child.process.pid = pid
+  child.process.started = records[previous].process.started + [0, 1, 100, 101, 6000][rng.below(5)]
+  child.process.user = if rng.chance(0.9) { account } else { 0 }
+  if rng.chance(0.4) { child.process.group = pid }
+  if rng.chance(if child.process.session == 1 { 0.8 } else { 0.4 }) {
+    child.process.session = pid
+    child.process.group = pid
+  }
+
+  if rng.chance(if child.process.parent == 1 { 0.4 } else { 0.05 }) { child.login = u32(pid) }
+  for _ in 0..rng.below(3) { child.export(edit rng, secret) }
+  match rng.below(8) {
+    0 => child.open_pipe(descriptor: 2, inode: u64(pid))
+    1 | 2 => {
+      records[previous].open_pipe(descriptor: 1, inode: u64(pid))
+      child.open_pipe(descriptor: 0, inode: u64(pid))
+    }
+    3 | 4 => child.pipes = List<PipeEnd>()
+    else => {}
+  }
+
+  records.push(child)
+}
+
+fn Record.export(edit self, edit rng: Rng, secret: Str) {
+  name = ["PWD", "TMUX", "SHLVL", "JOB", "PART", "SHARD", "KEYS"][rng.below(7)]
+  value = "{secret}{rng.below(2)}"
+  others = (@environment else []).filter(entry => not entry.starts_with("{name}="))
+  @environment = others + ["{name}={if name == "KEYS" { "{value}=,{value}==" } else { value }}"]
+}
+
+fn Record.open_pipe(edit self, descriptor: Int, inode: u64) {
+  others = (@pipes else []).filter(end => end.descriptor != descriptor)
+  @pipes = others + [PipeEnd { descriptor, inode }]
+}
+
+pub fn Machine.pids(self) -> List<Pid> { @records.map(record => record.process.pid) }
+
+pub fn Machine.record(self, pid: Int) -> Record {
+  @records.first_where(record => record.process.pid == pid) else panic("there's no such process")
+}
+
+fn Machine.census(self) -> Census { Census.new(@records.map(record => record.process), []) }
+
+pub fn Machine.traces(self) -> Map<Pid, Traces> {
+  var traces = Map<Pid, Traces>(), numbering = Numbering.new()
+  for process in @census().processes.filter(process => process.user == account) {
+    Record { login, environment, pipes, .. } = @record(process.pid)
+    variables = if environment is some(entries) {
+      numbering.parse(process.pid, environ(entries))
+    } else {
+      none
+    }
+
+    traces[process.pid] = Traces { login, variables, pipes }
+  }
+
+  traces
+}
+
+pub fn Machine.tree(self) -> Tree { origins.reconstruct(@census(), @traces()) }
+
+pub fn Machine.drawn(self, wanted: [Pid]) -> Text {
+  census = @census()
+  drawing.draw(@tree(), wanted.filter_map(pid => census.find(pid)), Moment.epoch())
+}
