@@ -5,6 +5,7 @@ import ./drawing
 import ./environment { Numbering }
 import ./fake_proc { Record, environ }
 import ./origins
+import ./pages { Page }
 import ./process { Pid, PipeEnd, Process, Traces }
 import ./tree { Tree }
 
@@ -173,3 +174,5 @@ pub fn Machine.drawn(self, wanted: [Pid]) -> Text {
   census = @census()
   drawing.draw(@tree(), wanted.filter_map(pid => census.find(pid)), Moment.epoch())
 }
+
+pub fn Machine.page(self) -> Page { pages.read(@drawn(@pids())) }

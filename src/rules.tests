@@ -1,8 +1,11 @@
 // Tries the rules in NOTES.md on generated machines, from the processes to the printed text.
+import random
 import ./clues { Clue }
+import ./pages { DrawnLink, Page }
+import ./wording
 import ./machines { Machine, Recipe }
 import ./process { Pid, Process, Traces }
-import ./tree { NodeId, Tree }
+import ./tree { Link, NodeId, Tree }
 
 // Returns the running processes at or below a node. A cycle would keep this from ending.
 fn below(tree: Tree, id: NodeId) -> List<Process> {
@@ -33,6 +36,82 @@ test "every process and every link is drawn, each link in its own way" (recipe: 
     // The legend has one more of each.
     expect text.count("── ") == links.count(link => link.basis is :observed) + 1
     expect text.count("╌[") == links.count(link => link.basis is :inferred(_)) + 1
+  }
+}
+
+// Returns what a page should hold if all of the tree is drawn.
+fn page_of(tree: Tree) -> Page {
+  var page = Page {}, labels = List<Text>()
+  for id, node in tree.nodes {
+    (label, verb) = match node {
+      :running(process) => ("{process.pid}", "started")
+      :orphan(process) => ("{process.pid}", "orphan, started")
+      :vanished(placeholder) => match placeholder.role {
+        :session_leader(session) => ("vanished leader of session {session}", "started by")
+        :launcher => ("vanished launcher {id}", "started by")
+      }
+    }
+
+    origins = tree.links.count(link => link.child == id)
+    page.captions[label] = pages.caption(verb, node.started(), origins)
+    labels.push(label)
+  }
+
+  for Link { origin, child, basis } in tree.links {
+    note = if basis is :inferred(evidence) {
+      pages.read_note(wording.evidence(evidence))
+    } else {
+      none
+    }
+
+    page.links.push(DrawnLink { origin: labels[origin], child: labels[child], note })
+  }
+
+  page
+}
+
+// Returns all of a machine's processes, then one of them, then a few.
+fn requests(machine: Machine, seed: u32) -> List<List<Pid>> {
+  var rng = random.new(seed)
+  pids = machine.pids()
+  [pids, rng.sample(pids, min(1, pids.size)), pids.filter(_ => rng.chance(0.25))]
+}
+
+test "each line hangs under its own origin, and its number leads to its evidence" (recipe: Recipe) {
+  for machine in recipe.machines() {
+    whole = page_of(machine.tree())
+    for wanted in requests(machine, recipe.seed) {
+      expect pages.read(machine.drawn(wanted)).outline()
+        == whole.around(wanted.map(pid => "{pid}")).outline()
+    }
+  }
+}
+
+// Returns the time in a caption, which sorts as text.
+fn start_shown(caption: Str) -> Str { caption.cut_text(" UTC").0.last_bytes(19) }
+
+test "whichever processes are asked about, the printed text keeps rules 1 to 3" (recipe: Recipe) {
+  for machine in recipe.machines() {
+    for wanted in requests(machine, recipe.seed) {
+      page = pages.read(machine.drawn(wanted))
+      expect wanted.all(pid => page.captions.has("{pid}"))
+      for label, caption in page.captions {
+        for ancestor in page.ancestors(label) {
+          expect ancestor != label
+          expect start_shown(page.captions[ancestor]) <= start_shown(caption)
+          if ancestor.to_int() is some(older) and label.to_int() is some(younger) {
+            expect machine.record(older).process.started <= machine.record(younger).process.started
+          }
+        }
+      }
+
+      for link in page.links {
+        child = link.child.to_int().map(pid => machine.record(pid).process)
+        is_reported = child?.parent is some(parent) and "{parent}" == link.origin
+        is_orphan = page.captions[link.child].starts_with("orphan")
+        expect (link.note is none) == (is_reported and not is_orphan)
+      }
+    }
   }
 }
 

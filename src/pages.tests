@@ -1,0 +1,166 @@
+// Reads a report back as a person would, going only by its indents, strokes and numbers.
+import time
+
+// A process's label is its ID, and a placeholder's is what's in its parentheses. `captions` has
+// what follows each label, apart from a process's name.
+pub data Page { captions: Map<Text, Text> = Map(), links: List<DrawnLink> = [] }
+
+// It has a note if its stroke is dashed.
+pub data DrawnLink { origin: Text, child: Text, note: Note? }
+
+// Findings are sorted by their phrases.
+pub data Note { verdict: Text, findings: List<Listed> }
+
+pub data Listed { points: Int, phrase: Text, holders: Int, among: Int, population: Text }
+
+pub fn Note.total(self) -> Int { @findings.sum(finding => finding.points) }
+
+// Returns the caption that a node should have, on a machine that booted in 1970.
+pub fn caption(verb: Str, started: Int, origins: Int) -> Text {
+  moment = Moment.from_seconds(started / 100)
+  remark = match origins {
+    0 if verb.starts_with("orphan") => "; origin unknown"
+    0 | 1 => ""
+    else => "; TIE: one of {origins} equally supported origins"
+  }
+
+  "{verb} {time.date(moment)} {time.time_of_day(moment)} UTC{remark}"
+}
+
+fn number(digits: Str) -> Int { digits.to_int() else panic("a number is missing") }
+
+fn halves(text: Str, separator: Str) -> (Text, Text) {
+  (before, some(after)) = text.cut_text(separator) else panic("{separator} is missing: {text}")
+  ("{before}", "{after}")
+}
+
+pub fn read_note(text: Str) -> Note {
+  lines = text.lines()
+  findings = lines[1..].map(line => {
+    (points, rest) = halves(line.trim(), "  ")
+    (phrase, counts) = halves(rest, " (")
+    [holders, "of", among, population] = counts.trim_suffix(")").words().list() else {
+      panic("the counts are missing")
+    }
+
+    Listed {
+      points: number(points),
+      phrase,
+      holders: number(holders),
+      among: number(among),
+      population,
+    }
+  })
+
+  expect findings.map(finding => -finding.points).is_sorted()
+  Note { verdict: lines[0], findings: findings.sorted_by(finding => finding.phrase[..]) }
+}
+
+// A line of the drawing. It has a corner unless it's a root, and `column` is where its label
+// starts.
+data Line { corner: Int?, note_number: Int?, column: Int, label: Text, caption: Text }
+
+fn read_line(text: Str) -> Line {
+  var rest = text[..], corner: Int? = none, note_number: Int? = none
+  for mark in ["├", "└"] {
+    (indent, some(after)) = text.cut_text(mark) else continue
+    (stroke, some(subject)) = after.cut(' ') else panic("a stroke leads nowhere")
+    if stroke != "──" {
+      note_number = number(stroke.strip_prefix("╌[")?.strip_suffix("]╌") else panic("odd stroke"))
+    }
+
+    corner = indent.char_count()
+    rest = subject
+  }
+
+  (subject, caption) = halves(rest, "  ")
+  label = subject.trim_suffix(" \"p\"").trim_chars(parentheses)
+  Line { corner, note_number, column: text.char_count() - rest.char_count(), label, caption }
+}
+
+const parentheses = ascii_set("()")
+const shown_above = "; descendants shown above"
+
+pub fn read(report: Str) -> Page {
+  var lines = List<Line>(), notes = List<Note>()
+  paragraphs = report.split_text("\n\n").list()
+  for paragraph in paragraphs[..paragraphs.size - 1] {  // The last is the legend.
+    if paragraph.strip_prefix("[{notes.size + 1}] ") is some(note) {
+      notes.push(read_note(note))
+    } else {
+      lines.append(paragraph.lines().map(line => read_line(line)))
+    }
+  }
+
+  expect Set.of(lines.filter_map(line => line.note_number)).size == notes.size
+
+  var page = Page {}
+  for at, line in lines {
+    // A node that's drawn again says the same, and points back if it has descendants.
+    caption = line.caption.trim_suffix(shown_above)
+    expect page.captions.get_or_insert(line.label, caption) == caption
+    expect line.caption.ends_with(shown_above) == page.links.any(link => link.origin == line.label)
+
+    // A corner hangs from the first character of its origin's label.
+    corner = line.corner else continue
+    origin = lines[..at].last_where(above => above.column <= corner) else panic("it has no origin")
+    expect origin.column == corner
+    note = line.note_number.map(n => notes[n - 1])
+    page.links.push(DrawnLink { origin: origin.label, child: line.label, note })
+  }
+
+  page
+}
+
+pub fn Page.links_to(self, child: Str) -> List<DrawnLink> {
+  @links.filter(link => link.child == child)
+}
+
+// Includes the label itself only if it's on a cycle.
+pub fn Page.ancestors(self, label: Str) -> Set<Text> {
+  var found = List<Text>()
+  for link in @links_to(label) { found.push_unique(link.origin) }
+
+  var at = 0
+  while at < found.size {
+    for link in @links_to(found[at]) { found.push_unique(link.origin) }
+    at += 1
+  }
+
+  Set.of(found)
+}
+
+// Keeps the nodes that are wanted, their descendants, and every ancestor of those.
+pub fn Page.around(self, wanted: [Text]) -> Page {
+  var kept = Set<Text>()
+  for label, _ in @captions {
+    lineage = @ancestors(label).union(Set.of([label]))
+    if wanted.any(asked => lineage.has(asked)) { kept.add_all(lineage) }
+  }
+
+  Page {
+    captions: Map.of_pairs(@captions.filter_map((label, caption) => if kept.has(label) {
+      (label, caption)
+    } else {
+      none
+    })),
+    links: @links.filter(link => kept.has(link.child)),
+  }
+}
+
+// Describes every link and node, in a way that doesn't depend on how the launchers are numbered.
+pub fn Page.outline(self) -> Text {
+  nodes = @captions.map((label, caption) => "{@name(label)}: {caption}")
+  links = @links.map(link => {
+    stroke = if link.note is some(note) { "{note}" } else { "observed" }
+    "{@name(link.origin)} -> {@name(link.child)}: {stroke}"
+  })
+
+  (nodes + links).sorted().join("\n")
+}
+
+fn Page.name(self, label: Str) -> Text {
+  if not label.starts_with("vanished launcher") { return "{label}" }
+  children = @links.filter(link => link.origin == label).map(link => @name(link.child))
+  "[{children.sorted().join(", ")}]"
+}
