@@ -27,6 +27,11 @@ pub fn caption(verb: Str, started: Int, origins: Int) -> Text {
   "{verb} {time.date(moment)} {time.time_of_day(moment)} UTC{remark}"
 }
 
+// Returns the verdict that a weighed link should have.
+pub fn verdict(points: Int) -> Text {
+  "{if points < 16 { "weak" } else if points < 40 { "fair" } else { "strong" }}: {points} points"
+}
+
 fn number(digits: Str) -> Int { digits.to_int() else panic("a number is missing") }
 
 fn halves(text: Str, separator: Str) -> (Text, Text) {

@@ -1,10 +1,10 @@
 // Tries the rules in NOTES.md on generated machines, from the processes to the printed text.
 import random
-import ./clues { Clue }
+import ./facts { Unit }
 import ./pages { DrawnLink, Page }
 import ./wording
 import ./machines { Machine, Recipe }
-import ./process { Pid, Process, Traces }
+import ./process { Pid, Process }
 import ./tree { Link, NodeId, Tree }
 
 // Returns the running processes at or below a node. A cycle would keep this from ending.
@@ -130,35 +130,41 @@ test "a node only has several origins if they have the same support" (recipe: Re
   }
 }
 
-fn holds(all_traces: Map<Pid, Traces>, process: Process, clue: Clue) -> Bool {
-  traces = all_traces.get(process.pid) else return false
-  match clue {
-    :login(login) => traces.login == login
-    :group(group) => process.group == group
-    :pipe(inode) => (traces.pipes else []).any(end => end.inode == inode)
-    :pipeline(_) => not (traces.pipes else []).is_empty()
-    :variables([variable]) => (traces.variables else []).has(variable)
-    :variables(_) => panic("a bundle is checked one variable at a time")
-    :burst(_) => true
+// Returns the families or sessions that a label stands for. For a launcher, they're those below it.
+fn units_at(label: Str, page: Page, units: [Unit]) -> List<Unit> {
+  if label.starts_with("vanished launcher") {
+    return page.links
+      .filter(link => link.origin == label)
+      .flat_map(link => units_at(link.child, page, units))
   }
+
+  found = units.filter(unit => unit.label == label)
+  expect found.size == 1
+  found
 }
 
-test "what's listed for a link is held below it, and elsewhere too" (recipe: Recipe) {
+test "all that's listed for a link is true of both its ends, with its counts" (recipe: Recipe) {
   for machine in recipe.machines() {
-    (tree, traces) = (machine.tree(), machine.traces())
-    for link in tree.links {
-      :inferred(:shared(findings) | :same_session(_, findings)) = link.basis else continue
-      for finding in findings {
-        clues: List<Clue> = if finding.clue is :variables(bundle) {
-          bundle.map(variable => Clue.variables([variable]))
-        } else {
-          [finding.clue]
-        }
+    (page, families, sessions) = (machine.page(), facts.families(machine), facts.sessions(machine))
+    for link in page.links {
+      note = link.note else continue
+      var ends = List<Unit>()
+      if note.verdict.starts_with("certain") {
+        ends = families.filter(family => family.top == link.origin)
+        expect units_at(link.child, page, families).all(family => ends.has(family))
 
-        for clue in clues {
-          expect below(tree, link.child).any(process => holds(traces, process, clue))
-          expect below(tree, link.origin).count(process => holds(traces, process, clue)) >= 2
-        }
+        id = ends[0].members[0].process.session else panic("its session has no ID")
+        expect note.verdict == "certain: everything in session {id} descends from its leader"
+      } else {
+        units = if note.findings[0].population == "families" { families } else { sessions }
+        ends = units_at(link.origin, page, units) + units_at(link.child, page, units)
+        expect note.findings.any(finding => not finding.phrase.starts_with("started in one burst"))
+        expect note.verdict == pages.verdict(note.total())
+      }
+
+      for finding in note.findings {
+        expect Set.of(ends.map(end => end.label)).size >= 2
+        expect ends.all(end => end.findings.has(finding))
       }
     }
   }

@@ -1,0 +1,211 @@
+// A slow, plain account of a machine's families, sessions and clues, written from README.md and
+// NOTES.md. It works from the raw records, and must share no code with the program.
+import ./fake_proc { Record }
+import ./machines { Machine, account }
+import ./pages { Listed }
+
+// The generated IDs never wrap around.
+fn Record.age(self) -> (Int, Int) { (@process.started, @process.pid) }
+
+fn Record.label(self) -> Text { "{@process.pid}" }
+
+fn oldest_first(machine: Machine) -> List<Record> {
+  machine.records.sorted_by(record => record.age())
+}
+
+fn examined(records: [Record]) -> List<Record> {
+  records.filter(record => record.process.user == account)
+}
+
+fn reported_parent(machine: Machine, child: Record) -> Record? {
+  machine.records.first_where(record => record.process.pid == child.process.parent)
+}
+
+pub fn is_orphan(machine: Machine, record: Record) -> Bool {
+  parent = reported_parent(machine, record) else return record.process.parent == 1
+  adopts = machine.records.any(other => {
+    other.process.parent == parent.process.pid
+      and other.process.started >= parent.process.started
+      and other.process.session != parent.process.session
+      and other.process.session != other.process.pid
+  })
+
+  parent.process.pid == 1 or adopts or parent.age() >= record.age()
+}
+
+pub fn real_parent(machine: Machine, child: Record) -> Record? {
+  if is_orphan(machine, child) { none } else { reported_parent(machine, child) }
+}
+
+fn head_of(machine: Machine, record: Record) -> Record {
+  parent = real_parent(machine, record) else return record
+  if parent.process.session == record.process.session { head_of(machine, parent) } else { record }
+}
+
+// Returns the label of what's at the top of a family's session.
+fn top_of(machine: Machine, head: Record) -> Text {
+  id = head.process.session else return head.label()
+  has_leader = machine.records.any(leader => {
+    leader.process.pid == id
+      and leader.process.session == id
+      and leader.age() <= head.age()
+      and head_of(machine, leader) == leader
+  })
+
+  if has_leader { "{id}" } else { "vanished leader of session {id}" }
+}
+
+// A family or a session. Its members are listed oldest first, and `findings` are the clues that it
+// shares with any other.
+pub data Unit {
+  label: Text,
+  top: Text,
+  members: List<Record>,
+  clues: Set<Text> = Set(),
+  findings: List<Listed> = [],
+}
+
+pub fn families(machine: Machine) -> List<Unit> {
+  var units = oldest_first(machine)
+    .group_by(record => head_of(machine, record).label())
+    .map((label, members) => Unit { label, top: top_of(machine, members[0]), members })
+  all = copy units
+  for edit unit in units { unit.clues = clues_of(unit, all) }
+  weighed(machine, units, "families")
+}
+
+pub fn sessions(machine: Machine) -> List<Unit> {
+  units = families(machine).group_by(family => family.top).map((top, parts) => Unit {
+    label: top,
+    top,
+    members: parts.flat_map(family => family.members).sorted_by(member => member.age()),
+    clues: Set.of(parts.flat_map(family => family.clues.keys())),
+  })
+
+  weighed(machine, units, "sessions")
+}
+
+// A variable is its whole entry. Any other clue is the phrase that describes it, which has no =.
+fn clues_of(family: Unit, all: [Unit]) -> Set<Text> {
+  var clues = Set<Text>()
+  for member in examined(family.members) {
+    if member.login is some(login) { clues.add("same login, number {login}") }
+    if member.process.group is some(group) { clues.add("same process group, {group}") }
+    clues.extend(entries(member).filter(entry => not entry.starts_with("SHLVL=")))
+    clues.add("started in one burst, which began with process {burst_start(family, all)}")
+    for end in member.pipes else [] {
+      clues.add(
+        if stages(end.inode, all).is_empty() {
+          "same pipe, inode {end.inode}"
+        } else {
+          "joined by pipes, output to input, in the pipeline of process {first_stage(family, all)}"
+        }
+      )
+    }
+  }
+
+  clues
+}
+
+fn entries(record: Record) -> List<Text> {
+  all = record.environment else []
+  if all.all(entry => entry.has('=')) { copy all } else { [] }
+}
+
+pub fn Unit.age(self) -> (Int, Int) { @members[0].age() }
+
+pub fn Unit.is_examined(self) -> Bool { not examined(@members).is_empty() }
+
+fn burst_start(family: Unit, all: [Unit]) -> Text {
+  head = family.members[0]
+  earlier = all.first_where(other => {
+    other.is_examined()
+      and other.age() < family.age()
+      and head.process.started - other.members[0].process.started <= 100
+  })
+
+  if earlier is some(other) { burst_start(other, all) } else { family.label }
+}
+
+fn Unit.descriptors(self, inode: u64) -> List<Int> {
+  ends = examined(@members).flat_map(member => copy member.pipes else [])
+  ends.filter(end => end.inode == inode).map(end => end.descriptor)
+}
+
+// Returns the two families that a pipe joins, if one's output is the other's input and nobody else
+// has it.
+fn stages(inode: u64, all: [Unit]) -> List<Text> {
+  [a, b] = all.filter(family => not family.descriptors(inode).is_empty()) else return []
+  is_feed = [(a, b), (b, a)].any(((writer, reader)) => {
+    writer.descriptors(inode).has(1) and reader.descriptors(inode).has(0)
+  })
+
+  if is_feed { [a.label, b.label] } else { [] }
+}
+
+fn first_stage(family: Unit, all: [Unit]) -> Text {
+  ends = all.flat_map(other => other.members).flat_map(member => copy member.pipes else [])
+  joints = Set.of(ends.map(end => end.inode)).map(inode => stages(inode, all))
+  var pipeline = Set.of([family.label])
+  for _ in all {
+    for joint in joints {
+      if joint.any(stage => pipeline.has(stage)) { pipeline.extend(joint) }
+    }
+  }
+
+  all.filter(other => pipeline.has(other.label))[0].label
+}
+
+fn weighed(machine: Machine, take units: List<Unit>, population: Str) -> List<Unit> {
+  among = units.count(unit => unit.is_examined())
+  all_clues = Set.of(units.flat_map(unit => unit.clues.keys())).keys()
+  for holding, clues in all_clues.group_by(clue => units.map(unit => unit.clues.has(clue))) {
+    holders = holding.count(holds => holds)
+    rarity =
+      (2.0 * (F64(among) / F64(holders)).log2() + 1e-9).floor().to_int() else panic("no holders")
+    var worths =
+      clues.filter(clue => not clue.has('=')).map(phrase => (phrase, points(phrase, rarity)))
+    variables = clues.filter(clue => clue.has('='))
+    worths.push((variables_phrase(machine, variables), 4 * rarity * min(variables.size, 3)))
+    for (phrase, worth) in worths {
+      for at, edit unit in units {
+        if holding[at] and holders >= 2 and worth > 0 {
+          unit.findings.push(Listed { points: worth, phrase, holders, among, population })
+        }
+      }
+    }
+  }
+
+  for edit unit in units { unit.findings.sort_by(finding => finding.phrase[..]) }
+  units
+}
+
+fn points(phrase: Str, rarity: Int) -> Int {
+  match phrase.words().list() {
+    ["same", "process", ..] | ["joined", ..] => 60 + 4 * rarity
+    ["same", ..] => 30 + 4 * rarity
+    else => rarity
+  }
+}
+
+// PWD and TMUX are the only well-known names among the generated clues.
+fn variables_phrase(machine: Machine, variables: [Text]) -> Text {
+  var names = List<Text>()
+  for name in ["PWD", "TMUX"] {
+    names.append(variables.filter(entry => entry.starts_with("{name}=")).map(_ => "${name}"))
+  }
+
+  var left =
+    variables.filter(entry => not entry.starts_with("PWD=") and not entry.starts_with("TMUX="))
+  var places = List<(Int, Int)>()
+  for record in examined(oldest_first(machine)) {
+    for at, entry in entries(record) {
+      if left.has(entry) { places.push((record.process.pid, at + 1)) }
+      left.retain(other => other != entry)
+    }
+  }
+
+  names.append(places.sorted().map(((pid, position)) => "${pid}:{position}"))
+  more = if names.size > 5 { " and {names.size - 5} more" } else { "" }
+  "same {names.first_items(5).join(", ")}{more}"
+}
