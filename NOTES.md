@@ -29,7 +29,8 @@
   in this namespace. Orphans that only share clues are drawn as relatives, below a placeholder.
 - A placeholder is credited with just the clues that all of its children hold.
 - Launchers that are already connected through a tie get no common ancestor for their own sake.
-- Sessions from different logins are never grouped, nor is one with a login and one without.
+- Sessions from different logins are never grouped, nor is one with a login and one without. A
+  session that holds several logins counts as being from the earliest.
 - Variables that each shell or login sets afresh aren't clues: `_`, SHLVL, HOME, USER, LOGNAME, SHELL,
   MAIL, LANG, TERM, COLORTERM and LS_COLORS. Named pipes aren't either.
 - Environments and pipes that couldn't be read are listed at the end, and the exit code is still 0.

@@ -55,6 +55,9 @@ fn top_of(machine: Machine, head: Record) -> Text {
   if has_leader { "{id}" } else { "vanished leader of session {id}" }
 }
 
+// Two values of $PWD may read the same, so a clue is also known by which units hold it.
+pub data Shared { listed: Listed, holding: List<Bool> }
+
 // A family or a session. Its members are listed oldest first, and `findings` are the clues that it
 // shares with any other.
 pub data Unit {
@@ -62,7 +65,7 @@ pub data Unit {
   top: Text,
   members: List<Record>,
   clues: Set<Text> = Set(),
-  findings: List<Listed> = [],
+  findings: List<Shared> = [],
 }
 
 pub fn families(machine: Machine) -> List<Unit> {
@@ -114,7 +117,10 @@ fn entries(record: Record) -> List<Text> {
 
 pub fn Unit.age(self) -> (Int, Int) { @members[0].age() }
 
-pub fn Unit.is_examined(self) -> Bool { not examined(@members).is_empty() }
+// Logins are numbered in rising order, and a session is from the earliest that it holds.
+pub fn Unit.login(self) -> u32? { examined(@members).filter_map(member => member.login).min() }
+
+fn Unit.is_examined(self) -> Bool { not examined(@members).is_empty() }
 
 fn burst_start(family: Unit, all: [Unit]) -> Text {
   head = family.members[0]
@@ -170,13 +176,13 @@ fn weighed(machine: Machine, take units: List<Unit>, population: Str) -> List<Un
     for (phrase, worth) in worths {
       for at, edit unit in units {
         if holding[at] and holders >= 2 and worth > 0 {
-          unit.findings.push(Listed { points: worth, phrase, holders, among, population })
+          listed = Listed { points: worth, phrase, holders, among, population }
+          unit.findings.push(Shared { listed, holding })
         }
       }
     }
   }
 
-  for edit unit in units { unit.findings.sort_by(finding => finding.phrase[..]) }
   units
 }
 

@@ -76,16 +76,13 @@ fn join_sessions(edit tree: Tree, session_clues: Map<NodeId, Set<Clue>>) {
   for node, held in session_clues {
     is_adrift = tree.nodes[node] is :orphan(_) | :vanished(_)
     candidate = Candidate { node, profile: scale.profile(node), is_adrift }
-    by_login.get_or_insert(first_login(held), []).push(candidate)
+    by_login.get_or_insert(earliest_login(held), []).push(candidate)
   }
 
   for _, candidates in by_login { _ = launches.gather(edit tree, candidates, scale) }
 }
 
-fn first_login(held: Set<Clue>) -> u32? {
-  for clue in held {
-    if clue is :login(login) { return login }
-  }
-
-  none
+// A session may hold several, as cron's does. Linux numbers them in rising order.
+fn earliest_login(held: Set<Clue>) -> u32? {
+  held.filter_map(clue => if clue is :login(login) { login } else { none }).min()
 }

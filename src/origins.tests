@@ -61,6 +61,15 @@ test "a login holds its sessions together, and apart from any other's" {
   expect shape(daemons([10, 20, 30, 40]), traces) == "[10 30], [20 40]"
 }
 
+test "sessions that hold the same logins are equal origins, whichever member has which" {
+  shells = daemons([11, 12]).map(shell => Process { ..shell, parent: 10 })
+  jobs = [child(21, of: shells[0]), child(22, of: shells[1])]
+  logins: List<(Pid, u32)> = [(11, 1), (21, 2), (12, 2), (22, 1), (30, 1)]
+  traces = Map.of(logins, ((pid, login)) => (pid, Traces { login }))
+  expect shape(daemons([10, 30]) + shells + jobs, traces)
+    == "10>11, 10>12, 11>21, 11~30, 12>22, 12~30"
+}
+
 test "start times decide between origins that are otherwise alike" {
   traces = with_variables([(10, "A=1"), (20, "B=1"), (21, "A=1 B=1"), (30, "")])
   soon_after = Process { ..daemon(21), started: daemon(20).started + 5 }

@@ -8,10 +8,14 @@ pub data Page { captions: Map<Text, Text> = Map(), links: List<DrawnLink> = [] }
 // It has a note if its stroke is dashed.
 pub data DrawnLink { origin: Text, child: Text, note: Note? }
 
-// Findings are sorted by their phrases.
 pub data Note { verdict: Text, findings: List<Listed> }
 
 pub data Listed { points: Int, phrase: Text, holders: Int, among: Int, population: Text }
+
+// Sorts the findings, since those with equal points may be printed in any order.
+pub fn Note.new(verdict: Str, findings: [Listed]) -> Note {
+  Note { verdict, findings: findings.sorted_by(finding => "{finding}") }
+}
 
 pub fn Note.total(self) -> Int { @findings.sum(finding => finding.points) }
 
@@ -58,7 +62,7 @@ pub fn read_note(text: Str) -> Note {
   })
 
   expect findings.map(finding => -finding.points).is_sorted()
-  Note { verdict: lines[0], findings: findings.sorted_by(finding => finding.phrase[..]) }
+  Note.new(lines[0], findings)
 }
 
 // A line of the drawing. It has a corner unless it's a root, and `column` is where its label

@@ -164,7 +164,9 @@ test "all that's listed for a link is true of both its ends, with its counts" (r
 
       for finding in note.findings {
         expect Set.of(ends.map(end => end.label)).size >= 2
-        expect ends.all(end => end.findings.has(finding))
+        expect ends[0].findings.any(shared => {
+          shared.listed == finding and ends.all(end => end.findings.has(shared))
+        })
       }
     }
   }

@@ -1,0 +1,196 @@
+// A slow, plain model of the whole report, and a direct check that no tied origin is dropped.
+import ./facts { Shared }
+import ./machines { Machine, Recipe }
+import ./pages { DrawnLink, Note, Page }
+
+// `age` is that of the oldest process at or below it. One that isn't adrift has a known origin.
+data Contender { label: Text, age: (Int, Int), findings: List<Shared>, is_adrift: Bool }
+
+// Those that may be grouped together: the families of a session, or the sessions of a login. In a
+// session, whatever is left over descends from the leader.
+data Contest { contenders: List<Contender>, leader: (Text, Note)? = none }
+
+fn in_common(a: [Shared], b: [Shared]) -> List<Shared> { a.filter(finding => b.has(finding)) }
+
+fn support(a: Contender, b: Contender) -> Int {
+  both = in_common(a.findings, b.findings)
+  is_timing_alone = both.all(finding => finding.listed.phrase.starts_with("started in one burst"))
+  if is_timing_alone { 0 } else { both.sum(finding => finding.listed.points) }
+}
+
+fn contests(machine: Machine) -> List<Contest> {
+  var all = List<Contest>()
+  for top, families in facts.families(machine).group_by(family => family.top) {
+    id = families[0].members[0].process.session else continue
+    common = families[0].findings.filter(finding => {
+      families.size > 1 and families.all(family => family.findings.has(finding))
+    })
+
+    contenders = families.filter(family => family.label != top).map(family => {
+      findings = family.findings.filter(finding => not common.has(finding))
+      Contender { label: family.label, age: family.age(), findings, is_adrift: true }
+    })
+
+    verdict = "certain: everything in session {id} descends from its leader"
+    note = Note.new(verdict, common.map(finding => finding.listed))
+    all.push(Contest { contenders, leader: (top, note) })
+  }
+
+  for _, sessions in facts.sessions(machine).group_by(session => session.login()) {
+    all.push(Contest {
+      contenders: sessions.map(session => Contender {
+        label: session.label,
+        age: session.age(),
+        findings: session.findings,
+        is_adrift: session.label.starts_with("vanished")
+          or facts.is_orphan(machine, session.members[0]),
+      }),
+    })
+  }
+
+  all
+}
+
+// `starts` has the wording and the time of each node's start.
+type Model { starts: Map<Text, (Text, Int)> = Map(), links: List<DrawnLink> = [] }
+
+fn Model.link(edit self, origin: Contender, child: Contender) {
+  findings = in_common(origin.findings, child.findings).map(finding => finding.listed)
+  note = Note.new(pages.verdict(support(origin, child)), findings)
+  @links.push(DrawnLink { origin: origin.label, child: child.label, note })
+}
+
+// Compares every pair afresh in each round. Returns those that are still adrift at the end.
+fn Model.settle(edit self, contenders: [Contender]) -> List<Contender> {
+  var open = copy contenders
+
+  // Two have the same color once a chain of launchers connects them.
+  var colors = Map.of(contenders, contender => (contender.age, contender.label))
+  loop {
+    var pairs = List<(Contender, Contender)>()
+    for child in open.filter(contender => contender.is_adrift) {
+      for other in open {
+        is_possible = if other.is_adrift {
+          colors[other.age] != colors[child.age]
+        } else {
+          other.age < child.age
+        }
+
+        if is_possible and support(child, other) > 0 { pairs.push((child, other)) }
+      }
+    }
+
+    best = pairs.map(((child, other)) => support(child, other)).max() else break
+    pairs.retain(((child, other)) => support(child, other) == best)
+
+    var launchers = List<Contender>(), placed = Set.of(pairs.map(((child, _)) => child.label))
+    for (child, other) in pairs {
+      findings = in_common(child.findings, other.findings)
+      if not other.is_adrift or launchers.any(launcher => launcher.findings == findings) {
+        continue
+      }
+
+      children = open.filter(one => one.is_adrift and in_common(findings, one.findings) == findings)
+      age = children.map(one => one.age).sorted()[0]
+      launcher = Contender {
+        label: "vanished launcher {@starts.size}",
+        age,
+        findings,
+        is_adrift: true,
+      }
+
+      @starts[launcher.label] = ("started by", age.0)
+      for one in children { @link(launcher, one) }
+
+      joined = children.map(one => colors[one.age])
+      for _, edit color in colors {
+        if joined.has(color) { color = joined[0] }
+      }
+
+      launchers.push(launcher)
+    }
+
+    for (child, other) in pairs {
+      is_through_launcher = launchers.any(launcher => {
+        launcher.findings == in_common(child.findings, other.findings) and other.age < launcher.age
+      })
+
+      if not other.is_adrift and not is_through_launcher { @link(other, child) }
+    }
+
+    open = open.filter(contender => not placed.has(contender.label)) + launchers
+  }
+
+  open.filter(contender => contender.is_adrift)
+}
+
+fn modeled(machine: Machine) -> Page {
+  var model = Model {}
+  for record in machine.records {
+    label = "{record.process.pid}"
+    verb = if facts.is_orphan(machine, record) { "orphan, started" } else { "started" }
+    model.starts[label] = (verb, record.process.started)
+    if facts.real_parent(machine, record) is some(parent) {
+      model.links.push(DrawnLink { origin: "{parent.process.pid}", child: label, note: none })
+    }
+  }
+
+  for session in facts.sessions(machine) {
+    if session.label.starts_with("vanished") {
+      model.starts[session.label] = ("started by", session.age().0)
+    }
+  }
+
+  for contest in contests(machine) {
+    left_over = model.settle(contest.contenders)
+    (origin, note) = contest.leader else continue
+    for child in left_over {
+      model.links.push(DrawnLink { origin, child: child.label, note })
+    }
+  }
+
+  var page = Page { links: model.links }
+  for label, (verb, started) in model.starts {
+    page.captions[label] = pages.caption(verb, started, origins: page.links_to(label).size)
+  }
+
+  page
+}
+
+test "the report agrees with a plain model" (recipe: Recipe) {
+  for machine in recipe.machines() {
+    expect machine.page().outline() == modeled(machine).outline()
+  }
+}
+
+// Returns the weighed origins that a node is drawn under, and their points, which are 0 if it has
+// none.
+fn weighed_origins(page: Page, child: Contender) -> (List<Text>, Int) {
+  links =
+    page.links_to(child.label).filter(link => link.note?.verdict.ends_with("points") else false)
+  (links.map(link => link.origin), links.first()?.note?.total() else 0)
+}
+
+// This knows nothing of the rounds in which groups are formed, so it can't share a slip in them.
+test "whatever is as well supported as an origin that's shown is shown too" (recipe: Recipe) {
+  for machine in recipe.machines() {
+    page = machine.page()
+    for contest in contests(machine) {
+      for child in contest.contenders.filter(contender => contender.is_adrift) {
+        (origins, points) = weighed_origins(page, child)
+        for other in contest.contenders {
+          if other == child or support(child, other) < max(points, 1) { continue }
+
+          if other.is_adrift {
+            // They have a launcher in common, unless the other has a better match elsewhere.
+            (its_origins, its_points) = weighed_origins(page, other)
+            expect its_points > support(child, other)
+              or origins.any(origin => its_origins.has(origin))
+          } else if other.age < child.age {
+            expect page.ancestors(child.label).has(other.label)
+          }
+        }
+      }
+    }
+  }
+}
