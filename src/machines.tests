@@ -139,9 +139,10 @@ fn Record.export(edit self, edit rng: Rng, secret: Str) {
   @environment = others + ["{name}={if name == "KEYS" { "{value}=,{value}==" } else { value }}"]
 }
 
+// Keeps them in the order of their descriptors, as /proc lists them.
 fn Record.open_pipe(edit self, descriptor: Int, inode: u64) {
   others = (@pipes else []).filter(end => end.descriptor != descriptor)
-  @pipes = others + [PipeEnd { descriptor, inode }]
+  @pipes = (others + [PipeEnd { descriptor, inode }]).sorted_by(end => end.descriptor)
 }
 
 pub fn Machine.pids(self) -> List<Pid> { @records.map(record => record.process.pid) }

@@ -2,7 +2,9 @@
 import exec { Exec }
 import system { At, Fs }
 import server/scenarios { CommandResult, run_command, write_file }
+import ./facts
 import ./fake_proc { Record, fdinfo_lines, pipe_mount, stat_line, status_lines }
+import ./machines { Recipe, account }
 import ./process { PipeEnd }
 import ./samples { child, daemon, orphan }
 
@@ -253,5 +255,26 @@ test "on a kernel that gives no inodes, the report says that pipes weren't read"
     report = run_command("--only 200 210").stdout
     expect report.ends_with("Couldn't read the pipes of 200, 210.\n")
     expect not report.contains("same pipe")
+  })
+}
+
+// The other tests on generated machines skip /proc and main, so this ties them to the real thing.
+test "a generated account gets the same report through /proc" (recipe: Recipe, pick: u8)
+    with scenarios {
+  machines = recipe.machines()
+  machine = machines[pick % machines.size]
+  orphans = machine.records
+    .filter(record => record.process.user == account and facts.is_orphan(machine, record))
+    .map(record => record.process.pid)
+  expected = if orphans.is_empty() {
+    "This account has no orphaned processes.\n"
+  } else {
+    machine.drawn(orphans) + drawing.gaps(machine.traces())
+  }
+
+  with_machine(() => {
+    write_file("/proc/stat", "btime 0\n")
+    add_records(machine.records)
+    expect run_command("--user {account}") == CommandResult { stdout: expected }
   })
 }
