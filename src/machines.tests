@@ -122,8 +122,9 @@ fn start_another(edit records: List<Record>, edit rng: Rng, secret: Str) {
   match rng.below(8) {
     0 => child.open_pipe(descriptor: 2, inode: u64(pid))
     1 | 2 => {
-      records[previous].open_pipe(descriptor: 1, inode: u64(pid))
-      child.open_pipe(descriptor: 0, inode: u64(pid))
+      // Mostly it's from output to input, but not always.
+      records[previous].open_pipe(descriptor: if rng.chance(0.9) { 1 } else { 2 }, inode: u64(pid))
+      child.open_pipe(descriptor: if rng.chance(0.9) { 0 } else { 3 }, inode: u64(pid))
     }
     3 | 4 => child.pipes = List<PipeEnd>()
     else => {}
