@@ -77,6 +77,12 @@ type Page {
   // The links from one origin share a note if they have the same evidence.
   note_numbers: Map<(NodeId, Evidence), Size> = Map(),
 }
+  // No two notes have the same number.
+  claim every key, number in @note_numbers {
+    number <= @note_numbers.size and every other, its_number in @note_numbers {
+      if its_number == number { other == key }
+    }
+  }
 
 // Finishes the current line with this node. One with several origins is drawn under each, but its
 // descendants only the first time.
@@ -101,6 +107,9 @@ fn Page.add_branch(edit self, id: NodeId, indent: Str) {
 // Returns the line that stands for a link.
 fn Page.stroke(edit self, origin: NodeId, basis: Basis) -> Text {
   claim if basis is :observed { result == "──" } else { result.starts_with("╌[") }
+  claim if basis is :inferred(evidence) {
+    @note_numbers.get((origin, evidence)) is some(number) and result == "╌[{number}]╌"
+  }
 
   match basis {
     :observed => "──"

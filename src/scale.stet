@@ -15,6 +15,13 @@ pub data Finding { clue: Clue, holders: Count, among: Count, population: Populat
 pub type Profile = List<Size>
 
 pub type Scale { findings: List<Finding>, profiles: Map<Size, Profile> }
+  claim every finding in @findings { is_weighed(finding) }
+
+// At least two hold it, and its points are the ones that its counts call for.
+pub spec fn is_weighed(finding: Finding) -> Bool {
+  2 <= finding.holders <= finding.among
+    and finding.points == points(finding.clue, finding.holders, finding.among)
+}
 
 // Rises by two each time that the holders' share is halved.
 fn rarity(holders: Count, among: Count) -> Int {
@@ -36,10 +43,48 @@ pub fn points(clue: Clue, holders: Count, among: Count) -> Size {
   }
 }
 
+// Bundles of variables are only alike if they're the same size.
+pub spec fn is_same_kind(a: Clue, b: Clue) -> Bool {
+  match a {
+    :login(_) => b is :login(_)
+    :group(_) => b is :group(_)
+    :pipe(_) => b is :pipe(_)
+    :pipeline(_) => b is :pipeline(_)
+    :variables(bundle) => b is :variables(other) and other.size == bundle.size > 0
+    :burst(_) => b is :burst(_)
+  }
+}
+
 pub proof fn rarer_weighs_no_less(clue: Clue, fewer: Count, more: Count, among: Count) {
   require fewer <= more <= among
 
   claim points(clue, fewer, among) >= points(clue, more, among)
+}
+
+// Points that ignored rarity would meet the claim above, but not this one.
+pub proof fn rarer_outweighs_its_kind(rare: Finding, common: Finding) {
+  require is_weighed(rare), is_weighed(common), is_same_kind(rare.clue, common.clue)
+  require rare.among == common.among
+
+  claim if rare.holders <= common.holders { rare.points >= common.points }
+  claim if 2 * rare.holders <= common.holders { rare.points > common.points }
+
+  if rare.holders <= common.holders { rarity_rises(rare.holders, common.holders, rare.among) }
+}
+
+proof fn rarity_rises(fewer: Count, more: Count, among: Count) {
+  require fewer <= more <= among
+
+  claim rarity(fewer, among) >= rarity(more, among)
+  claim if 2 * fewer <= more { rarity(fewer, among) > rarity(more, among) }
+
+  spec low = among * among / (more * more)
+  spec high = among * among / (fewer * fewer)
+  prove 1 <= low <= high
+  prove if 2 * fewer <= more { 2 * low <= high } by {
+    prove 2 * fewer * fewer <= more * more
+    prove 2 * low * (fewer * fewer) <= low * (more * more) <= among * among
+  }
 }
 
 // `held` has the clues of each member of the population. A clue is left out if nobody shares it, or
@@ -47,6 +92,8 @@ pub proof fn rarer_weighs_no_less(clue: Clue, fewer: Count, more: Count, among: 
 pub fn Scale.new(held: Map<Size, Set<Clue>>, population: Population) -> Scale {
   var findings = List<Finding>(), profiles = Map<Size, Profile>()
   for clue, members in holders_of_shared(held) {
+    invariant every finding in findings { is_weighed(finding) }
+
     (holders, among) = (Count(members.size), Count(held.size))
     finding = Finding { clue, holders, among, population, points: points(clue, holders, among) }
     if finding.points == 0 { continue }
@@ -63,6 +110,8 @@ pub fn Scale.profile(self, member: Size) -> Profile { copy @profiles.get(member)
 
 // Variables are inherited in bulk, so those with exactly the same holders are made into one clue.
 fn holders_of_shared(held: Map<Size, Set<Clue>>) -> Map<Clue, List<Size>> {
+  claim every _, members in result { members.size >= 2 }
+
   var holders = Map<Clue, List<Size>>()
   for member, clues in held {
     for clue in clues { holders.get_or_insert(clue, []).push(member) }
@@ -70,6 +119,9 @@ fn holders_of_shared(held: Map<Size, Set<Clue>>) -> Map<Clue, List<Size>> {
 
   var common = Map<Clue, List<Size>>(), bundles = Map<List<Size>, List<Variable>>()
   for clue, members in holders {
+    invariant every _, kept in common { kept.size >= 2 }
+    invariant every kept, _ in bundles { kept.size >= 2 }
+
     if members.size < 2 { continue }
     if clue is :variables(variables) {
       bundles.get_or_insert(members, []).extend(variables)
@@ -78,7 +130,12 @@ fn holders_of_shared(held: Map<Size, Set<Clue>>) -> Map<Clue, List<Size>> {
     }
   }
 
-  for members, bundle in bundles { common[:variables(bundle)] = members }
+  for members, bundle in bundles {
+    invariant every _, kept in common { kept.size >= 2 }
+
+    common[:variables(bundle)] = members
+  }
+
   common
 }
 
@@ -98,6 +155,8 @@ fn each_in_both(a: [Size], b: [Size], visit: fn(Size)) {
 }
 
 pub fn in_both(a: [Size], b: [Size]) -> Profile {
+  claim every position in result { a.has(position) and b.has(position) }
+
   var both = List<Size>()
   each_in_both(a, b, position => both.push(position))
   both
@@ -117,5 +176,8 @@ pub fn Scale.support(self, a: [Size], b: [Size]) -> Size {
 
 // Returns a profile's findings, weightiest first.
 pub fn Scale.explain(self, profile: [Size]) -> List<Finding> {
+  claim result.size == profile.size
+  claim every finding in result { is_weighed(finding) }
+
   profile.map(position => @findings[position]).sorted_by(finding => -finding.points)
 }
