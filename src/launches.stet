@@ -75,24 +75,50 @@ fn find_round(edit entries: List<Entry>, level: Size, tree: Tree, scale: Scale) 
   for at in 0..entries.size {
     if entries[at].ceiling != level { continue }
 
-    child = copy entries[at].candidate
     scores = entries.map(entry => match_score(entries[at], entry, tree, scale))
-    best = strongest(scores)
-    entries[at].ceiling = if best.first() is some(first) { scores[first] } else { 0 }
-    if entries[at].ceiling < level { continue }
-
-    for position in best {
-      other = entries[position].candidate
-      shared = in_both(child.profile, other.profile)
-      if other.is_adrift {
-        round.launches.add(shared)
-      } else {
-        round.running.push(Descent { origin: other.node, child: child.node, shared })
-      }
-    }
+    entries[at].ceiling = round.offer(entries[at].candidate, entries, scores, level)
   }
 
   round
+}
+
+// `scores` has the child's support for each entry. Returns the highest, and if that reaches
+// `level`, keeps every entry that has it.
+fn Round.offer(edit self, child: Candidate, entries: [Entry], scores: [Size], level: Size) -> Size {
+  proved require scores.size == entries.size
+
+  claim every score in scores { score <= result }
+  claim result == 0 or scores.has(result)
+  claim every at, score in scores {
+    if score == result >= level > 0 { keeps(self, child, entries[at].candidate) }
+  }
+
+  best = strongest(scores)
+  highest = scores[best.first() else return 0]
+  if highest < level { return highest }
+
+  for done, position in best {
+    invariant every earlier in best[..done] { keeps(self, child, entries[earlier].candidate) }
+
+    other = entries[position].candidate
+    shared = in_both(child.profile, other.profile)
+    if other.is_adrift {
+      @launches.add(shared)
+    } else {
+      @running.push(Descent { origin: other.node, child: child.node, shared })
+    }
+  }
+
+  highest
+}
+
+// The round will give them a launcher, or make the other the child's origin if it isn't adrift.
+spec fn keeps(round: Round, child: Candidate, other: Candidate) -> Bool {
+  if other.is_adrift {
+    return round.launches.has(in_both(child.profile, other.profile))
+  }
+
+  any descent in round.running { descent.origin == other.node and descent.child == child.node }
 }
 
 // A candidate is only removed at the end, so that it gets every origin that the round has for it.
