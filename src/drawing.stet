@@ -144,7 +144,8 @@ fn Page.title(edit self, id: NodeId, role: Role) -> Text {
 
 // A process chooses its own name, so that's quoted, and can't pass for a part of the drawing.
 fn name(process: Process) -> Text {
-  "{process.pid} \"{printf.replace_control_chars(process.name).replace("\"", "\\\"")}\""
+  escaped = printf.replace_control_chars(process.name).replace(`\`, `\\`).replace(`"`, `\"`)
+  "{process.pid} \"{escaped}\""
 }
 
 fn clock_time(booted: Moment, started: Ticks) -> Text {

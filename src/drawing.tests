@@ -39,6 +39,11 @@ test "a name can't forge a line or control the terminal" {
     == "10 \"\\\"�└── 9�[2J\"  orphan, started 1970-01-01 00:10:00 UTC; origin unknown\n"
 }
 
+test "a name can't close its own quotes with a backslash" {
+  forger = Process { ..daemon(10), name: `\"  ╌[1]╌ 9` }
+  expect drawn([forger], [0]).starts_with(`10 "\\\"  ╌[1]╌ 9"  orphan`)
+}
+
 test "an inferred link is dashed, and points to its evidence" {
   processes = [
     orphan(11, session: 10),
