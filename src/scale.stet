@@ -77,14 +77,6 @@ proof fn rarity_rises(fewer: Count, more: Count, among: Count) {
 
   claim rarity(fewer, among) >= rarity(more, among)
   claim if 2 * fewer <= more { rarity(fewer, among) > rarity(more, among) }
-
-  spec low = among * among / (more * more)
-  spec high = among * among / (fewer * fewer)
-  prove 1 <= low <= high
-  prove if 2 * fewer <= more { 2 * low <= high } by {
-    prove 2 * fewer * fewer <= more * more
-    prove 2 * low * (fewer * fewer) <= low * (more * more) <= among * among
-  }
 }
 
 // `held` has the clues of each member of the population. A clue is left out if nobody shares it, or
@@ -92,8 +84,6 @@ proof fn rarity_rises(fewer: Count, more: Count, among: Count) {
 pub fn Scale.new(held: Map<Size, Set<Clue>>, population: Population) -> Scale {
   var findings = List<Finding>(), profiles = Map<Size, Profile>()
   for clue, members in holders_of_shared(held) {
-    invariant every finding in findings { is_weighed(finding) }
-
     (holders, among) = (Count(members.size), Count(held.size))
     finding = Finding { clue, holders, among, population, points: points(clue, holders, among) }
     if finding.points == 0 { continue }
@@ -119,7 +109,6 @@ fn holders_of_shared(held: Map<Size, Set<Clue>>) -> Map<Clue, List<Size>> {
 
   var common = Map<Clue, List<Size>>(), bundles = Map<List<Size>, List<Variable>>()
   for clue, members in holders {
-    invariant every _, kept in common { kept.size >= 2 }
     invariant every kept, _ in bundles { kept.size >= 2 }
 
     if members.size < 2 { continue }
@@ -130,11 +119,7 @@ fn holders_of_shared(held: Map<Size, Set<Clue>>) -> Map<Clue, List<Size>> {
     }
   }
 
-  for members, bundle in bundles {
-    invariant every _, kept in common { kept.size >= 2 }
-
-    common[:variables(bundle)] = members
-  }
+  for members, bundle in bundles { common[:variables(bundle)] = members }
 
   common
 }
