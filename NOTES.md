@@ -3,6 +3,7 @@
 ## Open questions about the spec
 - **Should command lines be shown?** They would say more than a name does, but a shell expands
   `--token "$TOKEN"` into them, and environment values may never be printed. So they aren't read.
+  A process's name is shown, even if it took that name from a value.
 - **Which processes are "those processes"?** All the orphans of one account, unless some are named.
 - **May the names of variables be printed?** Only those on a fixed list of well-known ones are, and
   the rest are shown by their place. A process that splits a value in place, as `strtok` does, can make

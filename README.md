@@ -61,18 +61,40 @@ points rank the evidence, and aren't probabilities.
 
 ## What's proved, and what's tested
 
-**Proved:**
-- No tree holds an ancestor, however distant, that started after its descendant, or a cycle, or a
-  link called observed that the kernel didn't report. This rests on a check of every link as it's
-  added, which would stop the program. That the check never fails is only tested.
-- An observed link gets a solid stroke, and an inferred one a dashed stroke. Putting the strokes on
-  the page is only tested.
-- Among a process's possible origins, all that have the highest score are picked, unless that's 0.
-  Scoring, linking and drawing them is only tested.
-- All that's kept of a variable, outside one small module, is where it was first seen, and its name
-  if that's on the program's own list. That values leave no mark on the output is tested.
-- Having fewer holders never lowers a clue's points. Counting the holders is only tested.
+The numbers are those of the rules in NOTES.md.
 
-**Only tested:** reading /proc, recognizing orphans, and the grouping, which is compared with a plain
-model. The rules are also tried on generated machines, and the built program on real orphans and on
-2,000 processes. 5,000 took about a second, and 4,096 that were all tied with each other took 16.
+**Checked at run time** (1, 2, 3): as each link is added, the program stops unless the origin is the
+older node and, if the link is called observed, the kernel reported it. That this check never fails is
+only tested.
+
+**Proved:**
+- (1, 2, 3) Given that check, no tree holds an ancestor, however distant, that started after its
+  descendant, or a cycle, or a link called observed that the kernel didn't report.
+- (3) An observed link gets a solid stroke. An inferred one gets a dashed stroke, with a number that
+  no other evidence has. Putting the strokes and the evidence on the page is only tested.
+- (4) When a process's best match is picked, every match with the same score is kept with it, unless
+  that's 0. Scoring them, and turning them into links, is only tested.
+- (5) An entry in an environment is turned into the place where it was first seen, and its name if
+  that's on the program's own list. That nothing else which is read from an environment reaches the
+  output is only tested.
+- (6) Of two clues of one kind that are counted among the same number, the one with fewer holders
+  never has fewer points, and with half as many it has more. Groups of variables are one kind if
+  they're the same size. Counting the holders is only tested.
+- (7) A clue that's weighed is counted as having at least two holders, and has the points that the
+  formula gives for its counts. What two candidates are found to have in common is among the clues of
+  each. That the clues, the counts and the formula are right is only tested.
+
+**Tested on generated machines,** both scrambled ones and ones with a history of forks and exits, some
+of whose environments were split in place or written over. The printed report is read back, and:
+- Each line hangs under its own origin, its number leads to its own evidence, and rules 1 to 3 hold,
+  whether all of the processes are asked about or only some.
+- Whatever is as well supported as an origin that's shown is shown too.
+- Each line of evidence is true of both ends of its link, with the right counts and points.
+- It's the same whatever the secrets in the environments are.
+- It agrees with a slow, plain model of the whole job, and the real `main` prints the same for the
+  account's orphans on a made-up /proc.
+
+**Tested by examples:** the options, and a /proc that's unreadable, malformed or changing. The built
+program is run on real orphans and on 2,000 processes, but only with `--only`, so whole accounts and
+logins are tried on the made-up /proc alone. 5,000 processes took about a second, and 4,096 that were
+all tied with each other took 16.
