@@ -54,6 +54,18 @@ test "a daemon is traced to the running shell that shares its variables" {
   expect shape(daemons([10, 20]) + shells, traces) == "10>11, 10>12, 12~20"
 }
 
+// Process 21 is a pane of the server 20, and the orphan 30 has the same variable as both.
+fn job_beside_a_pane(session: Pid) -> Text {
+  traces = with_variables([(20, "A=1"), (21, "A=1"), (30, "A=1"), (40, ""), (50, "")])
+  pane = Process { ..daemon(21), parent: 20 }
+  shape(daemons([20, 40, 50]) + [pane, orphan(30, session)], traces)
+}
+
+test "a vanished leader is only traced to a process that started before it" {
+  expect job_beside_a_pane(session: 25) == "20>21, 21~S25[30], [20 S25[30]]"
+  expect job_beside_a_pane(session: 10) == "20>21, [20 S10[30]]"
+}
+
 test "a login holds its sessions together, and apart from any other's" {
   var traces = with_variables([(10, "APP=x"), (20, "APP=x"), (30, ""), (40, "")])
   logins: List<(Pid, u32)> = [(10, 1), (20, 2), (30, 1), (40, 2)]
