@@ -12,7 +12,9 @@ import ./tree { Tree }
 // Only this user's processes are looked into.
 pub const account: u32 = 1000
 
-pub data Machine { records: List<Record> }
+// `births` has every process that there ever was, oldest first, as it was when it started. It's
+// empty if the machine has no history.
+pub data Machine { records: List<Record>, births: List<Process> = [] }
 
 pub data Recipe { samples: List<Sample>, seed: u32 }
 
@@ -83,6 +85,7 @@ fn lived_in(take rng: Rng, secret: Str) -> Machine {
   var records: List<Record> = [Record { process: init, environment: [], pipes: [] }]
   for _ in 0..rng.between(6, 24) { start_another(edit records, edit rng, secret) }
 
+  births = records.map(record => record.process)
   records.retain(record => record.process.pid == 1 or rng.chance(0.65))
   running = records.map(record => record.process.pid)
   for edit record in records {
@@ -99,7 +102,7 @@ fn lived_in(take rng: Rng, secret: Str) -> Machine {
     }
   }
 
-  Machine { records }
+  Machine { records, births }
 }
 
 // The child inherits everything, and then changes some of it.

@@ -115,6 +115,24 @@ test "whichever processes are asked about, the printed text keeps rules 1 to 3" 
   }
 }
 
+// Returns none for a launcher, which stands for no process in particular.
+fn place_in_history(machine: Machine, label: Str) -> Int? {
+  pid = try label.trim_prefix("vanished leader of session ").to_int()
+  try machine.births.find_where(process => process.pid == pid)
+}
+
+test "an ancestor really started first, even if it or its descendant has exited" (recipe: Recipe) {
+  for machine in recipe.machines() {
+    page = machine.page()
+    for label, _ in page.captions {
+      descendant = place_in_history(machine, label) else continue
+      for ancestor in page.ancestors(label) {
+        if place_in_history(machine, ancestor) is some(place) { expect place < descendant }
+      }
+    }
+  }
+}
+
 test "a node only has several origins if they have the same support" (recipe: Recipe) {
   for machine in recipe.machines() {
     for _, links in machine.tree().links.group_by(link => link.child) {
