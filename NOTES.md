@@ -28,6 +28,8 @@
 - The processes asked about are drawn with their descendants, and with every ancestor of those.
 - Only a session's leader is inferred to be a running ancestor, or a process whose session has no ID
   in this namespace. Orphans that only share clues are drawn as relatives, below a placeholder.
+- A session's vanished leader isn't traced to a process whose ID shows that it started later. If IDs
+  have gone all the way round since, there's no telling. Its "started by" never rests on IDs.
 - A placeholder is credited with just the clues that all of its children hold.
 - Launchers that are already connected through a tie get no common ancestor for their own sake.
 - Sessions from different logins are never grouped, nor is one with a login and one without. A

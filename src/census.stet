@@ -61,6 +61,22 @@ pub fn Census.parentage(self, at: Size) -> Parentage {
   if parent < at { :observed(parent) } else { :adopted }
 }
 
+// Returns the position that the leader of a process's session has, or would have if it were still
+// running. IDs are handed out in turn, so the leader came before those that were given the IDs
+// between its own and this process's.
+pub fn Census.leader_position(self, at: Size) -> Size {
+  Process { pid, session, .. } = @processes[at]
+  leader = session else return at
+  var position = at
+  while position > 0 and is_between(leader, @processes[position - 1].pid, pid) { position -= 1 }
+  position
+}
+
+// Counting up from `first`, and wrapping around if need be, `pid` comes before `last`.
+fn is_between(first: Pid, pid: Pid, last: Pid) -> Bool {
+  if first <= last { first < pid < last } else { first < pid or pid < last }
+}
+
 // Returns these processes and their observed descendants.
 pub fn Census.with_descendants(self, tops: [Size]) -> List<Process> {
   var included = Set.of(tops), processes = List<Process>()

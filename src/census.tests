@@ -37,3 +37,10 @@ test "IDs that wrap around within one tick keep their order" {
   processes = pids.reversed().map(pid => Process { ..daemon(pid), started: 5 })
   expect Census.new(processes, []).processes.map(process => process.pid) == pids
 }
+
+test "a vanished leader is placed by its ID, even if IDs wrap around" {
+  pids: List<Pid> = [32_000, 32_760, 32_766, 310, 320]
+  (session, position) = each((Pid(32_750), 1), (Pid(32_767), 3), (Pid(305), 3), (Pid(315), 4))
+  processes = List.filled_by(pids.size, at => Process { ..orphan(pids[at], session), started: at })
+  expect Census.new(processes, []).leader_position(4) == position
+}

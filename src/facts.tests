@@ -117,6 +117,22 @@ fn entries(record: Record) -> List<Text> {
 
 pub fn Unit.age(self) -> (Int, Int) { @members[0].age() }
 
+// Returns the age of the oldest process that a session's origin has to be older than. That's one of
+// its own, unless those just before it got their IDs after its vanished leader did.
+pub fn Unit.deadline(self, machine: Machine) -> (Int, Int) { deadline_of(machine, @members[0]) }
+
+fn deadline_of(machine: Machine, member: Record) -> (Int, Int) {
+  id = member.process.session else return member.age()
+  var deadline = member.age()
+  for record in reverse oldest_first(machine).filter(record => record.age() < member.age()) {
+    turn = (record.process.pid - id).floor_mod(32_768)
+    if not (0 < turn < (member.process.pid - id).floor_mod(32_768)) { break }
+    deadline = record.age()
+  }
+
+  deadline
+}
+
 // Logins are numbered in rising order, and a session is from the earliest that it holds.
 pub fn Unit.login(self) -> u32? { examined(@members).filter_map(member => member.login).min() }
 

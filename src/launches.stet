@@ -10,7 +10,9 @@ import ./scale { Profile, Scale, in_both }
 import ./tree { NodeId, Tree }
 
 // One that isn't adrift is a running process whose own origin is known. It may be another's.
-pub data Candidate { node: NodeId, profile: Profile, is_adrift: Bool }
+// Only the processes before `started_before` may be its own origin. For a placeholder, that can be
+// earlier than any process below it.
+pub data Candidate { node: NodeId, profile: Profile, is_adrift: Bool, started_before: NodeId }
 
 // A candidate's best match is worth at most `ceiling`. That never has to be raised, since a
 // placeholder holds no clue that its children lack.
@@ -26,7 +28,7 @@ data Descent { origin: NodeId, child: NodeId, shared: Profile }
 pub fn gather(edit tree: Tree, candidates: [Candidate], scale: Scale) -> List<NodeId> {
   var entries = List.filled_by(candidates.size, at => Entry.new(candidates[at], cluster: at, scale))
   while entries.map(entry => entry.ceiling).max() is some(level) and level > 0 {
-    round = find_round(edit entries, level, tree, scale)
+    round = find_round(edit entries, level, scale)
     apply(round, edit entries, edit tree, scale)
   }
 
@@ -55,11 +57,11 @@ fn strongest(scores: [Size]) -> List<Size> {
   positions
 }
 
-fn match_score(child: Entry, other: Entry, tree: Tree, scale: Scale) -> Size {
+fn match_score(child: Entry, other: Entry, scale: Scale) -> Size {
   is_possible = if other.candidate.is_adrift {
     other.cluster != child.cluster
   } else {
-    tree.is_older(other.candidate.node, than: child.candidate.node)
+    other.candidate.node < child.candidate.started_before
   }
 
   if is_possible {
@@ -70,12 +72,12 @@ fn match_score(child: Entry, other: Entry, tree: Tree, scale: Scale) -> Size {
 }
 
 // Finds the matches that are worth `level`, and lowers the ceilings of those that have none.
-fn find_round(edit entries: List<Entry>, level: Size, tree: Tree, scale: Scale) -> Round {
+fn find_round(edit entries: List<Entry>, level: Size, scale: Scale) -> Round {
   var round = Round {}
   for at in 0..entries.size {
     if entries[at].ceiling != level { continue }
 
-    scores = entries.map(entry => match_score(entries[at], entry, tree, scale))
+    scores = entries.map(entry => match_score(entries[at], entry, scale))
     entries[at].ceiling = round.offer(entries[at].candidate, entries, scores, level)
   }
 
@@ -123,7 +125,7 @@ spec fn keeps(round: Round, child: Candidate, other: Candidate) -> Bool {
 
 // A candidate is only removed at the end, so that it gets every origin that the round has for it.
 fn apply(round: Round, edit entries: List<Entry>, edit tree: Tree, scale: Scale) {
-  var placed = Set<NodeId>(), launchers = Map<Profile, NodeId>()
+  var placed = Set<NodeId>(), launchers = Map<Profile, Candidate>()
   var added = List<Entry>(), clusters = UnionFind.new()
   for profile in round.launches {
     members = entries.filter(entry => {
@@ -132,17 +134,17 @@ fn apply(round: Round, edit entries: List<Entry>, edit tree: Tree, scale: Scale)
 
     children = members.map(member => member.candidate.node)
     node = tree.add_placeholder(:launcher, children, :shared(scale.explain(profile)))
-    launchers[profile] = node
+    started_before = members.map(member => member.candidate.started_before).sorted()[0]
+    launcher = Candidate { node, profile, is_adrift: true, started_before }
+    launchers[profile] = launcher
     placed.extend(children)
     for member in members { _ = clusters.union(members[0].cluster, member.cluster) }
-    added.push(Entry.new(Candidate { node, profile, is_adrift: true }, members[0].cluster, scale))
+    added.push(Entry.new(launcher, members[0].cluster, scale))
   }
 
   for Descent { origin, child, shared } in round.running {
     // This is no second origin, if the next round will link it to the child's new placeholder.
-    if launchers.get(shared) is some(launcher) and tree.is_older(origin, than: launcher) {
-      continue
-    }
+    if launchers.get(shared) is some(launcher) and origin < launcher.started_before { continue }
 
     tree.infer(origin, child, :shared(scale.explain(shared)))
     placed.add(child)

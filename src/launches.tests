@@ -19,7 +19,8 @@ fn gathered(words: Str) -> Text {
   for bystander in count..2 * count { held[bystander] = Set() }
   scale = Scale.new(held, :sessions)
   candidates = List.filled_by(count, node => {
-    Candidate { node, profile: scale.profile(node), is_adrift: tree.nodes[node] is :orphan(_) }
+    is_adrift = tree.nodes[node] is :orphan(_)
+    Candidate { node, profile: scale.profile(node), is_adrift, started_before: node }
   })
 
   _ = gather(edit tree, candidates, scale)

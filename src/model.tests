@@ -3,8 +3,15 @@ import ./facts { Shared }
 import ./machines { Machine, Recipe }
 import ./pages { DrawnLink, Note, Page }
 
-// `age` is that of the oldest process at or below it. One that isn't adrift has a known origin.
-data Contender { label: Text, age: (Int, Int), findings: List<Shared>, is_adrift: Bool }
+// `age` is that of the oldest process at or below it, and an origin's has to be below `deadline`.
+// One that isn't adrift has a known origin.
+data Contender {
+  label: Text,
+  age: (Int, Int),
+  deadline: (Int, Int),
+  findings: List<Shared>,
+  is_adrift: Bool,
+}
 
 // Those that may be grouped together: the families of a session, or the sessions of a login. In a
 // session, whatever is left over descends from the leader.
@@ -28,7 +35,8 @@ fn contests(machine: Machine) -> List<Contest> {
 
     contenders = families.filter(family => family.label != top).map(family => {
       findings = family.findings.filter(finding => not common.has(finding))
-      Contender { label: family.label, age: family.age(), findings, is_adrift: true }
+      age = family.age()
+      Contender { label: family.label, age, deadline: age, findings, is_adrift: true }
     })
 
     verdict = "certain: everything in session {id} descends from its leader"
@@ -41,6 +49,7 @@ fn contests(machine: Machine) -> List<Contest> {
       contenders: sessions.map(session => Contender {
         label: session.label,
         age: session.age(),
+        deadline: session.deadline(machine),
         findings: session.findings,
         is_adrift: session.label.starts_with("vanished")
           or facts.is_orphan(machine, session.members[0]),
@@ -73,7 +82,7 @@ fn Model.settle(edit self, contenders: [Contender]) -> List<Contender> {
         is_possible = if other.is_adrift {
           colors[other.age] != colors[child.age]
         } else {
-          other.age < child.age
+          other.age < child.deadline
         }
 
         if is_possible and support(child, other) > 0 { pairs.push((child, other)) }
@@ -95,6 +104,7 @@ fn Model.settle(edit self, contenders: [Contender]) -> List<Contender> {
       launcher = Contender {
         label: "vanished launcher {@starts.size}",
         age,
+        deadline: children.map(one => one.deadline).sorted()[0],
         findings,
         is_adrift: true,
       }
@@ -112,7 +122,8 @@ fn Model.settle(edit self, contenders: [Contender]) -> List<Contender> {
 
     for (child, other) in pairs {
       is_through_launcher = launchers.any(launcher => {
-        launcher.findings == in_common(child.findings, other.findings) and other.age < launcher.age
+        launcher.findings == in_common(child.findings, other.findings)
+          and other.age < launcher.deadline
       })
 
       if not other.is_adrift and not is_through_launcher { @link(other, child) }
@@ -186,7 +197,7 @@ test "whatever is as well supported as an origin that's shown is shown too" (rec
             (its_origins, its_points) = weighed_origins(page, other)
             expect its_points > support(child, other)
               or origins.any(origin => its_origins.has(origin))
-          } else if other.age < child.age {
+          } else if other.age < child.deadline {
             expect page.ancestors(child.label).has(other.label)
           }
         }

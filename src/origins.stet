@@ -23,7 +23,7 @@ pub fn reconstruct(census: Census, traces: Map<Pid, Traces>) -> Tree {
     }
   }
 
-  join_sessions(edit tree, session_clues)
+  join_sessions(edit tree, census, session_clues)
   tree
 }
 
@@ -49,7 +49,7 @@ fn join_session(edit tree: Tree, census: Census, session: Session, scale: Scale)
   common = if heads.size > 1 { common_profile(heads, scale) } else { [] }
   candidates = heads[if is_leader_running { 1 } else { 0 }..].map(node => {
     profile = scale.profile(node).filter(position => not common.has(position))
-    Candidate { node, profile, is_adrift: true }
+    Candidate { node, profile, is_adrift: true, started_before: node }
   })
 
   children = launches.gather(edit tree, candidates, scale)
@@ -70,12 +70,13 @@ fn common_profile(heads: [NodeId], scale: Scale) -> Profile {
 
 // Finds the origins of sessions, such as those that setsid or a daemon starts. Two logins are never
 // one launch, however alike they look.
-fn join_sessions(edit tree: Tree, session_clues: Map<NodeId, Set<Clue>>) {
+fn join_sessions(edit tree: Tree, census: Census, session_clues: Map<NodeId, Set<Clue>>) {
   scale = Scale.new(session_clues, :sessions)
   var by_login = Map<u32?, List<Candidate>>()
   for node, held in session_clues {
     is_adrift = tree.nodes[node] is :orphan(_) | :vanished(_)
-    candidate = Candidate { node, profile: scale.profile(node), is_adrift }
+    started_before = census.leader_position(tree.eldest(node))
+    candidate = Candidate { node, profile: scale.profile(node), is_adrift, started_before }
     by_login.get_or_insert(earliest_login(held), []).push(candidate)
   }
 

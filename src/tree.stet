@@ -7,8 +7,7 @@ pub type NodeId = Size
 
 pub type Node = running(Process) | orphan(Process) | vanished(Placeholder)
 
-// An ancestor that has exited. All we know of its start is that it came before that of `eldest`,
-// the oldest process below it.
+// An ancestor that has exited. It started before `eldest`, the oldest process below it.
 pub data Placeholder { role: Role, eldest: NodeId, started_by: Ticks }
 
 pub type Role = session_leader(Pid) | launcher
@@ -87,6 +86,9 @@ pub fn Tree.new() -> Tree { Tree {} }
 pub fn Tree.add_process(edit self, take process: Process, is_orphan: Bool) {
   @nodes.push(if is_orphan { :orphan(process) } else { :running(process) })
 }
+
+// Returns the oldest process at or below a node.
+pub fn Tree.eldest(self, id: NodeId) -> NodeId { eldest_below(@nodes, id) }
 
 pub fn Tree.is_older(self, a: NodeId, than: NodeId) -> Bool { precedes(@nodes, a, than) }
 
