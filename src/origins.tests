@@ -22,6 +22,15 @@ test "a process that started later isn't taken for the session's leader" {
     == "10>20, S20[11]"
 }
 
+// As after `setsid server > >(logger) &`, in a script that led session 10.
+test "a process that starts a child and then leaves its session keeps its children" {
+  server = daemon(11)
+  logger = Process { ..orphan(12, session: 10), parent: 11 }
+  expect shape([server, logger, child(13, of: server)]) == "11>12, 11>13"
+  expect shape([server, Process { ..logger, session: none }]) == "11>12"
+  expect shape([daemon(10), Process { ..server, parent: 10 }, logger]) == "10>11, 11>12"
+}
+
 test "sessions from outside the namespace aren't taken to be the same one" {
   pids: List<Pid> = [11, 12]
   expect shape(pids.map(pid => Process { ..daemon(pid), session: none, group: none })) == ""
