@@ -12,8 +12,8 @@ import ./tree { Tree }
 // Only this user's processes are looked into.
 pub const account: u32 = 1000
 
-// `births` has every process that there ever was, oldest first, as it was when it started. It's
-// empty if the machine has no history.
+// `births` has every process that there ever was, oldest first, with the parent that started it.
+// It's empty if the machine has no history.
 pub data Machine { records: List<Record>, births: List<Process> = [] }
 
 pub data Recipe { samples: List<Sample>, seed: u32 }
@@ -83,7 +83,10 @@ fn split_in_place(environment: [Text]) -> List<Text> {
 fn lived_in(take rng: Rng, secret: Str) -> Machine {
   init = Process { pid: 1, name: "p", started: 0, parent: none, group: 1, session: 1, user: 0 }
   var records: List<Record> = [Record { process: init, environment: [], pipes: [] }]
-  for _ in 0..rng.between(6, 24) { start_another(edit records, edit rng, secret) }
+  for _ in 0..rng.between(6, 24) {
+    start_another(edit records, edit rng, secret)
+    if rng.chance(0.15) { records[rng.below(records.size)].leave_session() }
+  }
 
   births = records.map(record => record.process)
   records.retain(record => record.process.pid == 1 or rng.chance(0.65))
@@ -134,6 +137,13 @@ fn start_another(edit records: List<Record>, edit rng: Rng, secret: Str) {
   }
 
   records.push(child)
+}
+
+// It calls setsid, which Linux refuses to a group's leader. Its children stay where they are.
+fn Record.leave_session(edit self) {
+  if @process.group == @process.pid { return }
+  @process.session = @process.pid
+  @process.group = @process.pid
 }
 
 fn Record.export(edit self, edit rng: Rng, secret: Str) {

@@ -133,6 +133,20 @@ test "an ancestor really started first, even if it or its descendant has exited"
   }
 }
 
+test "a process hangs from its real parent if that's running, or is an orphan" (recipe: Recipe) {
+  for machine in recipe.machines() {
+    page = machine.page()
+    for birth in machine.births.filter(process => machine.pids().has(process.pid)) {
+      (label, some(parent)) = ("{birth.pid}", birth.parent) else continue
+      if parent != 1 and machine.pids().has(parent) {
+        expect page.links_to(label) == [DrawnLink { origin: "{parent}", child: label, note: none }]
+      } else {
+        expect page.captions[label].starts_with("orphan")
+      }
+    }
+  }
+}
+
 test "a node only has several origins if they have the same support" (recipe: Recipe) {
   for machine in recipe.machines() {
     for _, links in machine.tree().links.group_by(link => link.child) {
