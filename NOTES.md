@@ -23,7 +23,8 @@
 ## Other rules that a user would notice
 - A process counts as an orphan if its parent adopts orphans, even if that parent really started it,
   as init starts a service. Those parents are process 1, any named systemd, any given by `--reaper`,
-  and any with a child that's in another session and doesn't lead it.
+  and any with a child that's in another session and doesn't lead it, unless the parent may have left
+  that session itself. A child that was left behind in that way counts as part of its parent's family.
 - An account's processes are those with its real user ID. Kernel threads and whence are left out.
 - The processes asked about are drawn with their descendants, and with every ancestor of those.
 - Only a session's leader is inferred to be a running ancestor, or a process whose session has no ID

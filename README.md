@@ -46,8 +46,9 @@ process's environment, and if it's safe to look, this prints its name:
 ## How clues are weighed
 
 Everything in a session descends from its leader. Clues then group the *families* within a session
-(a process and its observed descendants there), and after that the sessions themselves. A clue's
-rarity is 2 × log2(all ÷ holders), rounded down, counting the account's families or sessions.
+(a process and its observed descendants, down to any that leads a session), and after that the
+sessions themselves. A clue's rarity is 2 × log2(all ÷ holders), rounded down, counting the account's
+families or sessions.
 
 | Clue | Points |
 |-|-|

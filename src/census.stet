@@ -24,18 +24,25 @@ pub fn Census.new(unsorted: [Process], reapers: [Pid]) -> Census {
 
   // Linux doesn't say which processes are subreapers, so they have to be recognized.
   census.reapers.add(1)
-  for process in processes {
+  for at, process in processes {
     if process.name == "systemd" { census.reapers.add(process.pid) }
-    parent = processes[census.find(process.parent else continue) else continue]
-    if was_born_elsewhere(process, parent) { census.reapers.add(parent.pid) }
+    parent = census.find(process.parent else continue) else continue
+    if parent < at and census.was_born_elsewhere(at, parent) {
+      census.reapers.add(processes[parent].pid)
+    }
   }
 
   census
 }
 
-// A child is born into its parent's session, and can only leave it to lead a new one.
-fn was_born_elsewhere(child: Process, parent: Process) -> Bool {
-  parent.started <= child.started and child.session != parent.session and child.session != child.pid
+// A child is born into its parent's session, and either can only leave it to lead a new one.
+fn Census.was_born_elsewhere(self, child_at: Size, parent_at: Size) -> Bool {
+  (child, parent) = (@processes[child_at], @processes[parent_at])
+  if child.session == parent.session or child.session == child.pid { return false }
+
+  // The parent can only have left a session that's older than itself.
+  is_older_session = child.session is none or @leader_position(child_at) <= parent_at
+  not (parent.session == parent.pid and is_older_session)
 }
 
 // Within one tick, IDs are handed out in rising order, unless they wrap around.
@@ -88,7 +95,8 @@ pub fn Census.with_descendants(self, tops: [Size]) -> List<Process> {
   processes
 }
 
-// A process and its observed descendants in the same session. The head is the first member.
+// A process and its observed descendants, down to any that has started a session of its own. The
+// head is the first member.
 pub data Family { head: Size, members: List<Size> }
 
 // The families are listed oldest first. One whose session has no ID here is alone in its own.
@@ -97,7 +105,7 @@ pub data Session { id: Pid?, families: List<Family> }
 pub fn Census.families(self) -> List<Family> {
   var families = List<Family>(), family_of = List<Size>()
   for at, process in @processes {
-    if @parentage(at) is :observed(parent) and @processes[parent].session == process.session {
+    if @parentage(at) is :observed(parent) and process.session != process.pid {
       family_of.push(family_of[parent])
       families[family_of[parent]].members.push(at)
     } else {

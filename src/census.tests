@@ -44,3 +44,9 @@ test "a vanished leader is placed by its ID, even if IDs wrap around" {
   processes = List.filled_by(pids.size, at => Process { ..orphan(pids[at], session), started: at })
   expect Census.new(processes, []).leader_position(4) == position
 }
+
+test "a child in an older session doesn't give a reaper away, if the parent may have left that" {
+  stray = Process { ..orphan(12, session: 9), parent: 10 }
+  expect parentage_of(12, [daemon(10), stray]) == :observed(0)
+  expect parentage_of(12, [orphan(10, session: 8), stray]) == :adopted
+}

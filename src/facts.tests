@@ -21,13 +21,20 @@ fn reported_parent(machine: Machine, child: Record) -> Record? {
   machine.records.first_where(record => record.process.pid == child.process.parent)
 }
 
+// The parent leads a session, and the one that its child is in began before it did.
+fn may_have_left(machine: Machine, parent: Record, child: Record) -> Bool {
+  parent.process.session == parent.process.pid
+    and (child.process.session is none or deadline_of(machine, child) <= parent.age())
+}
+
 pub fn is_orphan(machine: Machine, record: Record) -> Bool {
   parent = reported_parent(machine, record) else return record.process.parent == 1
   adopts = machine.records.any(other => {
     other.process.parent == parent.process.pid
-      and other.process.started >= parent.process.started
+      and other.age() > parent.age()
       and other.process.session != parent.process.session
       and other.process.session != other.process.pid
+      and not may_have_left(machine, parent, other)
   })
 
   parent.process.pid == 1 or adopts or parent.age() >= record.age()
@@ -39,7 +46,7 @@ pub fn real_parent(machine: Machine, child: Record) -> Record? {
 
 fn head_of(machine: Machine, record: Record) -> Record {
   parent = real_parent(machine, record) else return record
-  if parent.process.session == record.process.session { head_of(machine, parent) } else { record }
+  if record.process.session == record.process.pid { record } else { head_of(machine, parent) }
 }
 
 // Returns the label of what's at the top of a family's session.
