@@ -49,6 +49,19 @@ test "a pipe joins daemons whose environments can't be read" {
   expect shape(daemons([10, 20, 30]), traces) == "[10 30]"
 }
 
+test "an environment that can't be read doesn't make a common variable a clue" {
+  var traces = with_variables([(10, "PATH=/bin"), (20, "PATH=/bin")])
+  traces[30] = Traces { variables: none, pipes: [] }
+  expect shape(daemons([10, 20, 30]), traces) == ""
+}
+
+test "an environment that can't be read doesn't set a job apart from the rest of its session" {
+  var traces = with_variables([(11, "TTY=1"), (12, "TTY=1"), (20, "")])
+  traces[13] = Traces { variables: none, pipes: [] }
+  pids: List<Pid> = [11, 12, 13]
+  expect shape(pids.map(pid => orphan(pid, session: 10)) + [daemon(20)], traces) == "S10[11 12 13]"
+}
+
 test "a session's jobs are told apart" {
   pids: List<Pid> = [11, 12, 13, 14]
   jobs =
