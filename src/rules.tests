@@ -3,7 +3,7 @@ import random
 import ./facts { Unit }
 import ./pages { DrawnLink, Page }
 import ./wording
-import ./machines { Machine, Recipe }
+import ./machines { Machine, Recipe, account }
 import ./process { Pid, Process }
 import ./tree { Link, NodeId, Tree }
 
@@ -210,6 +210,45 @@ test "the values in an environment leave no mark on what's printed" (recipe: Rec
     text = machine.drawn(machine.pids())
     expect not text.contains("hunter2")
     expect text == others[at].drawn(machine.pids())
+  }
+}
+
+// Gives a variable to each process that's wanted, if its environment can be read.
+fn with_export(take machine: Machine, is_wanted: fn(Process) -> Bool) -> Machine {
+  for edit record in machine.records {
+    if is_wanted(record.process) and edit record.environment is some(entries) {
+      entries.push("EXTRA=1")
+    }
+  }
+
+  machine
+}
+
+test "a variable that nobody is seen to lack leaves no mark on what's printed" (recipe: Recipe) {
+  for machine in recipe.machines() {
+    pids = machine.pids()
+    expect with_export(machine, _ => true).drawn(pids) == machine.drawn(pids)
+  }
+}
+
+// Lists the links within sessions that rest on weighed clues.
+fn weighed_in_sessions(machine: Machine) -> List<Int> {
+  notes = machine.page().links.filter_map(link => link.note)
+  notes
+    .filter(note => note.verdict.ends_with("points") and note.findings[0].population == "families")
+    .map(note => note.total())
+    .sorted()
+}
+
+test "a variable that's all over one session doesn't group its families" (recipe: Recipe) {
+  for generated in recipe.machines() {
+    var machine = copy generated
+    for edit record in machine.records { record.process.user = account }
+    for _, families in facts.families(machine).group_by(family => family.top) {
+      pids = families.flat_map(family => family.members).map(member => member.process.pid)
+      exported = with_export(machine, process => pids.has(process.pid))
+      expect weighed_in_sessions(exported) == weighed_in_sessions(machine)
+    }
   }
 }
 
