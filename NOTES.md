@@ -38,7 +38,8 @@
 - Variables that each shell or login sets afresh aren't clues: `_`, SHLVL, HOME, USER, LOGNAME, SHELL,
   MAIL, LANG, TERM, COLORTERM and LS_COLORS. Named pipes aren't either.
 - Environments and pipes that couldn't be read are listed at the end, and the exit code is still 0.
-  An environment counts as unread if any entry lacks an `=`, since it has been written over. Such a
-  process still counts in "2 of 7", as one that lacks the clue.
+  An environment counts as unread if any entry lacks an `=`, since it has been written over.
+- A clue doesn't divide a session if all of its families hold it, or may in what couldn't be read. A
+  family that wasn't looked into, since it's another account's or left out by `--only`, holds nothing.
 - If /proc is mounted with hidepid, a session's leader that's hidden is drawn as vanished.
 - Times are in UTC.

@@ -48,7 +48,8 @@ process's environment, and if it's safe to look, this prints its name:
 Everything in a session descends from its leader. Clues then group the *families* within a session
 (a process and its observed descendants, down to any that leads a session), and after that the
 sessions themselves. A clue's rarity is 2 × log2(all ÷ holders), rounded down, counting the account's
-families or sessions.
+families or sessions. For a variable or a pipe, "all" leaves out those in which no environment, or no
+list of pipes, could be read.
 
 | Clue | Points |
 |-|-|

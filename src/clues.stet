@@ -12,6 +12,26 @@ pub type Clue =
   | variables(List<Variable>)
   | burst(first: Pid)  // a run of processes that each started within a second of the last
 
+// Where a clue is found. A process's IDs and its start are always known, but the rest may not be.
+pub type Source = identity | environment | descriptors
+
+pub fn Clue.source(self) -> Source {
+  match self {
+    :login(_) | :group(_) | :burst(_) => :identity
+    :variables(_) => :environment
+    :pipe(_) | :pipeline(_) => :descriptors
+  }
+}
+
+// The clues of some processes, and the sources that could be read for any of them. They aren't
+// known to lack a clue from another source.
+pub data Holdings { clues: Set<Clue> = Set(), sources: Set<Source> = Set() }
+
+pub fn Holdings.add_all(edit self, other: Holdings) {
+  @clues.add_all(other.clues)
+  @sources.add_all(other.sources)
+}
+
 const burst_gap_ticks = 100
 
 // Each shell or login sets these afresh, so equal values don't suggest a common ancestor.
@@ -22,13 +42,13 @@ const routine_variables: List<KnownName> = [
 
 // Returns the clues that each family holds in any of its members, by the family's head. A family
 // is left out if none of its members has traces.
-pub fn by_family(census: Census, traces: Map<Pid, Traces>) -> Map<Size, Set<Clue>> {
-  var held = Map<Size, Set<Clue>>(), pipes = Map<u64, PipeUse>()
+pub fn by_family(census: Census, traces: Map<Pid, Traces>) -> Map<Size, Holdings> {
+  var held = Map<Size, Holdings>(), pipes = Map<u64, PipeUse>()
   for family in census.families() {
     for member in family.members {
       process = census.processes[member]
       found = traces.get(process.pid) else continue
-      held.get_or_insert(family.head, Set()).extend(of_process(process, found))
+      held.get_or_insert(family.head, Holdings {}).add_all(of_process(process, found))
       for end in found.pipes else [] {
         pipes.get_or_insert(end.inode, PipeUse {}).add(family.head, end.descriptor)
       }
@@ -40,17 +60,20 @@ pub fn by_family(census: Census, traces: Map<Pid, Traces>) -> Map<Size, Set<Clue
   held
 }
 
-fn of_process(process: Process, traces: Traces) -> List<Clue> {
-  var clues = List<Clue>()
-  if traces.login is some(login) { clues.push(:login(login)) }
-  if process.group is some(group) { clues.push(:group(group)) }
-  for end in traces.pipes else [] { clues.push(:pipe(end.inode)) }
+fn of_process(process: Process, traces: Traces) -> Holdings {
+  var clues = Set<Clue>(), sources = Set.of([Source.identity])
+  if traces.variables is not none { sources.add(:environment) }
+  if traces.pipes is not none { sources.add(:descriptors) }
+
+  if traces.login is some(login) { clues.add(:login(login)) }
+  if process.group is some(group) { clues.add(:group(group)) }
+  for end in traces.pipes else [] { clues.add(:pipe(end.inode)) }
   for variable in traces.variables else [] {
     if variable.name is some(name) and routine_variables.has(name) { continue }
-    clues.push(:variables([variable]))
+    clues.add(:variables([variable]))
   }
 
-  clues
+  Holdings { clues, sources }
 }
 
 // The families that have a pipe open, and which of them have it as standard input or output.
@@ -70,25 +93,25 @@ fn PipeUse.stages(self) -> (Size, Size)? {
 }
 
 // The pipes of `a | b | c` become one clue, or b would seem torn between two launches.
-fn join_pipelines(edit held: Map<Size, Set<Clue>>, pipes: Map<u64, PipeUse>, census: Census) {
+fn join_pipelines(edit held: Map<Size, Holdings>, pipes: Map<u64, PipeUse>, census: Census) {
   var pipelines = UnionFind.new(), stages = Set<Size>()
   for inode, pipe in pipes {
     (a, b) = pipe.stages() else continue
     _ = pipelines.union(a, b)
     for stage in [a, b] {
-      _ = held.get_or_insert(stage, Set()).swap_remove(:pipe(inode))
+      _ = held[stage].clues.swap_remove(:pipe(inode))
       stages.add(stage)
     }
   }
 
   // A set's root is its smallest number, which is the oldest stage.
   for stage in stages {
-    held.get_or_insert(stage, Set()).add(:pipeline(census.processes[pipelines.find(stage)].pid))
+    held[stage].clues.add(:pipeline(census.processes[pipelines.find(stage)].pid))
   }
 }
 
 // Only a family's head counts, since its workers may start at any time.
-fn add_bursts(edit held: Map<Size, Set<Clue>>, census: Census) {
+fn add_bursts(edit held: Map<Size, Holdings>, census: Census) {
   heads = held.keys()
   var first = census.processes[heads.first() else return].pid
   for at, head in heads {
@@ -97,6 +120,6 @@ fn add_bursts(edit held: Map<Size, Set<Clue>>, census: Census) {
       first = process.pid
     }
 
-    held.get_or_insert(head, Set()).add(:burst(first))
+    held[head].clues.add(:burst(first))
   }
 }

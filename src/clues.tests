@@ -2,7 +2,7 @@ import ./process { PipeEnd }
 import ./samples { child, daemon, with_variables }
 
 fn held_by(processes: [Process], traces: Map<Pid, Traces>) -> List<Set<Clue>> {
-  by_family(Census.new(processes, []), traces).values()
+  by_family(Census.new(processes, []), traces).values().map(held => held.clues)
 }
 
 test "a family holds the clues of all its members that were looked into" {

@@ -117,9 +117,25 @@ fn clues_of(family: Unit, all: [Unit]) -> Set<Text> {
   clues
 }
 
+fn has_intact_environment(record: Record) -> Bool {
+  record.environment is some(all) and all.all(entry => entry.has('='))
+}
+
 fn entries(record: Record) -> List<Text> {
-  all = record.environment else []
-  if all.all(entry => entry.has('=')) { copy all } else { [] }
+  if has_intact_environment(record) { copy record.environment else [] } else { [] }
+}
+
+// It was examined, and if it held the clue with this phrase, that could be seen.
+fn Unit.would_show(self, phrase: Str) -> Bool {
+  examined(@members).any(member => match phrase.words().list() {
+    ["same", "pipe,", ..] | ["joined", ..] => member.pipes is not none
+    ["same", "process" | "login,", ..] | ["started", ..] => true
+    else => has_intact_environment(member)
+  })
+}
+
+pub fn Unit.may_hold(self, finding: Shared) -> Bool {
+  @findings.has(finding) or (@is_examined() and not @would_show(finding.listed.phrase))
 }
 
 pub fn Unit.age(self) -> (Int, Int) { @members[0].age() }
@@ -186,17 +202,17 @@ fn first_stage(family: Unit, all: [Unit]) -> Text {
 }
 
 fn weighed(machine: Machine, take units: List<Unit>, population: Str) -> List<Unit> {
-  among = units.count(unit => unit.is_examined())
   all_clues = Set.of(units.flat_map(unit => unit.clues.keys())).keys()
   for holding, clues in all_clues.group_by(clue => units.map(unit => unit.clues.has(clue))) {
     holders = holding.count(holds => holds)
-    rarity =
-      (2.0 * (F64(among) / F64(holders)).log2() + 1e-9).floor().to_int() else panic("no holders")
-    var worths =
-      clues.filter(clue => not clue.has('=')).map(phrase => (phrase, points(phrase, rarity)))
     variables = clues.filter(clue => clue.has('='))
-    worths.push((variables_phrase(machine, variables), 4 * rarity * min(variables.size, 3)))
-    for (phrase, worth) in worths {
+    var phrases = clues.filter(clue => not clue.has('='))
+    if not variables.is_empty() { phrases.push(variables_phrase(machine, variables)) }
+    for phrase in phrases {
+      among = units.count(unit => unit.would_show(phrase))
+      exact_rarity = 2.0 * (F64(among) / F64(holders)).log2()
+      rarity = (exact_rarity + 1e-9).floor().to_int() else panic("no holders")
+      worth = points(phrase, rarity, variables.size)
       for at, edit unit in units {
         if holding[at] and holders >= 2 and worth > 0 {
           listed = Listed { points: worth, phrase, holders, among, population }
@@ -209,10 +225,11 @@ fn weighed(machine: Machine, take units: List<Unit>, population: Str) -> List<Un
   units
 }
 
-fn points(phrase: Str, rarity: Int) -> Int {
+fn points(phrase: Str, rarity: Int, variables: Int) -> Int {
   match phrase.words().list() {
     ["same", "process", ..] | ["joined", ..] => 60 + 4 * rarity
-    ["same", ..] => 30 + 4 * rarity
+    ["same", "pipe," | "login,", ..] => 30 + 4 * rarity
+    ["same", ..] => 4 * rarity * min(variables, 3)
     else => rarity
   }
 }

@@ -1,4 +1,4 @@
-import ./clues { Clue }
+import ./clues { Clue, Holdings, Source }
 import ./environment { Variable }
 import ./process { Pid }
 import ./samples { daemon }
@@ -7,16 +7,17 @@ import ./shapes
 // Gathers processes 1, 2, 3 and so on, from a word for each. A letter is a variable that it holds,
 // and a * means that it isn't adrift. As many again hold nothing, so that every letter is rare.
 fn gathered(words: Str) -> Text {
-  var tree = Tree.new(), held = Map<Size, Set<Clue>>()
+  var tree = Tree.new(), held = Map<Size, Holdings>()
+  sources = Set.of([Source.environment])
   for at, word in words.words().list() {
     tree.add_process(daemon(Pid(at + 1)), is_orphan: not word.has('*'))
     letters = word.bytes.filter(byte => byte.is_letter())
-    held[at] =
-      Set.of(letters.map(letter => Clue.variables([Variable { holder: 1, position: letter }])))
+    clues = letters.map(letter => Clue.variables([Variable { holder: 1, position: letter }]))
+    held[at] = Holdings { clues: Set.of(clues), sources }
   }
 
   count = tree.nodes.size
-  for bystander in count..2 * count { held[bystander] = Set() }
+  for bystander in count..2 * count { held[bystander] = Holdings { sources } }
   scale = Scale.new(held, :sessions)
   candidates = List.filled_by(count, node => {
     is_adrift = tree.nodes[node] is :orphan(_)

@@ -198,25 +198,25 @@ test "a whole account is explained from its clues" with scenarios {
 
       [2] certain: everything in session 100 descends from its leader
            +34  same login, number 5 (5 of 9 families)
-           +12  same $PWD (3 of 9 families)
+            +8  same $PWD (3 of 8 families)
 
       [3] strong: 156 points
            +76  same process group, 101 (2 of 9 families)
-           +76  joined by pipes, output to input, in the pipeline of process 101 (2 of 9 families)
+           +76  joined by pipes, output to input, in the pipeline of process 101 (2 of 8 families)
             +4  started in one burst, which began with process 101 (2 of 9 families)
 
       [4] strong: 104 points
-           +42  same pipe, inode 800 (2 of 7 sessions)
+           +42  same pipe, inode 800 (2 of 6 sessions)
            +38  same login, number 5 (3 of 7 sessions)
-           +24  same $200:3, $200:4 (2 of 7 sessions)
+           +24  same $200:3, $200:4 (2 of 6 sessions)
 
       [5] strong: 50 points
            +38  same login, number 6 (3 of 7 sessions)
-           +12  same $TMUX (2 of 7 sessions)
+           +12  same $TMUX (2 of 6 sessions)
 
       [6] strong: 50 points
            +38  same login, number 6 (3 of 7 sessions)
-           +12  same $310:3 (2 of 7 sessions)
+           +12  same $310:3 (2 of 6 sessions)
 
       ├──     observed: the kernel reports this parent
       ├╌[1]╌  inferred from evidence [1], and may skip generations
@@ -235,13 +235,15 @@ test "a clue is weighed against the whole account, or with --only the others nam
     add_leftovers()
     alone = run_command("320").stdout
     expect drawn_pids("320") == [320, 320] and alone.count(tie) == 2
-    expect alone.contains("+12  same $TMUX (2 of 7 sessions)\n")
+    expect alone.contains("+12  same $TMUX (2 of 6 sessions)\n")
 
     among_three = run_command("--only 300 320 400").stdout
     expect drawn_pids("--only 300 320 400") == [300, 320, 400] and not among_three.contains(tie)
 
-    // The environment of 400 can't be read, so it isn't known to have PATH.
-    expect among_three.contains("+8  same $PATH, $TMUX (2 of 3 sessions)\n")
+    // The environment of 400 can't be read, so nobody is seen to lack PATH or TMUX.
+    expect among_three.contains(
+      "fair: 34 points\n     +34  same login, number 6 (2 of 3 sessions)\n\n"
+    )
   })
 }
 

@@ -34,7 +34,7 @@ fn contests(machine: Machine) -> List<Contest> {
     })
 
     contenders = families.filter(family => family.label != top).map(family => {
-      findings = family.findings.filter(finding => not common.has(finding))
+      findings = family.findings.filter(finding => not families.all(one => one.may_hold(finding)))
       age = family.age()
       Contender { label: family.label, age, deadline: age, findings, is_adrift: true }
     })

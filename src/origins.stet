@@ -3,7 +3,7 @@
 // The kernel's records come first: who is whose parent, which session each process is in, and which
 // login each session came from. Weighed clues only fill in what those leave open.
 import ./census { Census, Session }
-import ./clues { Clue }
+import ./clues { Holdings }
 import ./launches { Candidate }
 import ./process { Pid, Traces }
 import ./scale { Profile, Scale, in_both }
@@ -11,14 +11,14 @@ import ./tree { Evidence, NodeId, Tree }
 
 // A process has the same position in the tree's nodes as in the census.
 pub fn reconstruct(census: Census, traces: Map<Pid, Traces>) -> Tree {
-  var tree = observed_tree(census), session_clues = Map<NodeId, Set<Clue>>()
+  var tree = observed_tree(census), session_clues = Map<NodeId, Holdings>()
   family_clues = clues.by_family(census, traces)
   family_scale = Scale.new(family_clues, :families)
   for session in census.sessions() {
     top = join_session(edit tree, census, session, family_scale)
     for family in session.families {
       if family_clues.get(family.head) is some(held) {
-        session_clues.get_or_insert(top, Set()).add_all(held)
+        session_clues.get_or_insert(top, Holdings {}).add_all(held)
       }
     }
   }
@@ -45,14 +45,15 @@ fn join_session(edit tree: Tree, census: Census, session: Session, scale: Scale)
   id = session.id else return heads[0]
   is_leader_running = census.processes[heads[0]].pid == id
 
-  // What every family holds came from the leader, so it can't tell the session's launches apart.
-  common = if heads.size > 1 { common_profile(heads, scale) } else { [] }
+  // What every family may hold could have come from the leader, so it can't tell launches apart.
+  ignored = scale.maybe_common(heads)
   candidates = heads[if is_leader_running { 1 } else { 0 }..].map(node => {
-    profile = scale.profile(node).filter(position => not common.has(position))
+    profile = scale.profile(node).filter(position => not ignored.has(position))
     Candidate { node, profile, is_adrift: true, started_before: node }
   })
 
   children = launches.gather(edit tree, candidates, scale)
+  common = if heads.size > 1 { common_profile(heads, scale) } else { [] }
   evidence = Evidence.same_session(id, also: scale.explain(common))
   if not is_leader_running {
     return tree.add_placeholder(:session_leader(id), children, evidence)
@@ -70,7 +71,7 @@ fn common_profile(heads: [NodeId], scale: Scale) -> Profile {
 
 // Finds the origins of sessions, such as those that setsid or a daemon starts. Two logins are never
 // one launch, however alike they look.
-fn join_sessions(edit tree: Tree, census: Census, session_clues: Map<NodeId, Set<Clue>>) {
+fn join_sessions(edit tree: Tree, census: Census, session_clues: Map<NodeId, Holdings>) {
   scale = Scale.new(session_clues, :sessions)
   var by_login = Map<u32?, List<Candidate>>()
   for node, held in session_clues {
@@ -84,6 +85,6 @@ fn join_sessions(edit tree: Tree, census: Census, session_clues: Map<NodeId, Set
 }
 
 // A session may hold several, as cron's does. Linux numbers them in rising order.
-fn earliest_login(held: Set<Clue>) -> u32? {
-  held.filter_map(clue => if clue is :login(login) { login } else { none }).min()
+fn earliest_login(held: Holdings) -> u32? {
+  held.clues.filter_map(clue => if clue is :login(login) { login } else { none }).min()
 }

@@ -62,6 +62,12 @@ test "an environment that can't be read doesn't set a job apart from the rest of
   expect shape(pids.map(pid => orphan(pid, session: 10)) + [daemon(20)], traces) == "S10[11 12 13]"
 }
 
+test "pipes that can't be read don't set a job apart from the rest of its session" {
+  holder = Traces { pipes: [PipeEnd { descriptor: 2, inode: 700 }] }
+  traces = Map<Pid, Traces>.of_pairs([(11, holder), (12, holder), (13, Traces {})])
+  expect shape(traces.keys().map(pid => orphan(pid, session: 10)), traces) == "S10[11 12 13]"
+}
+
 test "a session's jobs are told apart" {
   pids: List<Pid> = [11, 12, 13, 14]
   jobs =

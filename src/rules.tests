@@ -226,8 +226,7 @@ fn with_export(take machine: Machine, is_wanted: fn(Process) -> Bool) -> Machine
 
 test "a variable that nobody is seen to lack leaves no mark on what's printed" (recipe: Recipe) {
   for machine in recipe.machines() {
-    pids = machine.pids()
-    expect with_export(machine, _ => true).drawn(pids) == machine.drawn(pids)
+    expect with_export(machine, _ => true).page().outline() == machine.page().outline()
   }
 }
 

@@ -1,5 +1,5 @@
 // Weighs clues by how few hold them.
-import ./clues { Clue }
+import ./clues { Clue, Holdings, Source }
 import ./environment { Variable }
 
 // There can't be more families or sessions than there are process IDs.
@@ -9,12 +9,17 @@ pub type Count = Int where 1 <= it <= 4_194_304
 // launch's clues look common.
 pub type Population = families | sessions
 
+// `among` counts those for which the clue could be looked for.
 pub data Finding { clue: Clue, holders: Count, among: Count, population: Population, points: Size }
 
 // Positions in a scale's findings, in rising order.
 pub type Profile = List<Size>
 
-pub type Scale { findings: List<Finding>, profiles: Map<Size, Profile> }
+pub type Scale {
+  findings: List<Finding>,
+  profiles: Map<Size, Profile>,
+  sources: Map<Size, Set<Source>>,
+}
   claim every finding in @findings { is_weighed(finding) }
 
 // At least two hold it, and its points are the ones that its counts call for.
@@ -81,10 +86,12 @@ proof fn rarity_rises(fewer: Count, more: Count, among: Count) {
 
 // `held` has the clues of each member of the population. A clue is left out if nobody shares it, or
 // if it's worth nothing.
-pub fn Scale.new(held: Map<Size, Set<Clue>>, population: Population) -> Scale {
+pub fn Scale.new(held: Map<Size, Holdings>, population: Population) -> Scale {
+  sources = Map.of_pairs(held.map((member, holdings) => (member, holdings.sources)))
+  searched = Map.of(Source.all, source => (source, sources.count((_, read) => read.has(source))))
   var findings = List<Finding>(), profiles = Map<Size, Profile>()
   for clue, members in holders_of_shared(held) {
-    (holders, among) = (Count(members.size), Count(held.size))
+    (holders, among) = (Count(members.size), Count(searched[clue.source()]))
     finding = Finding { clue, holders, among, population, points: points(clue, holders, among) }
     if finding.points == 0 { continue }
 
@@ -92,19 +99,34 @@ pub fn Scale.new(held: Map<Size, Set<Clue>>, population: Population) -> Scale {
     findings.push(finding)
   }
 
-  Scale { findings, profiles }
+  Scale { findings, profiles, sources }
 }
 
 // It's empty if the member shares no clue, or wasn't weighed.
 pub fn Scale.profile(self, member: Size) -> Profile { copy @profiles.get(member) else [] }
 
+// Returns the findings that each of these members holds, or may hold in what couldn't be read.
+pub fn Scale.maybe_common(self, members: [Size]) -> Set<Size> {
+  var positions = Set.of(members.flat_map(member => @profile(member)))
+  for member in members {
+    profile = @profile(member)
+    positions.retain(position => profile.has(position) or @is_unread(member, position))
+  }
+
+  positions
+}
+
+fn Scale.is_unread(self, member: Size, position: Size) -> Bool {
+  @sources.get(member) is some(sources) and not sources.has(@findings[position].clue.source())
+}
+
 // Variables are inherited in bulk, so those with exactly the same holders are made into one clue.
-fn holders_of_shared(held: Map<Size, Set<Clue>>) -> Map<Clue, List<Size>> {
+fn holders_of_shared(held: Map<Size, Holdings>) -> Map<Clue, List<Size>> {
   claim every _, members in result { members.size >= 2 }
 
   var holders = Map<Clue, List<Size>>()
-  for member, clues in held {
-    for clue in clues { holders.get_or_insert(clue, []).push(member) }
+  for member, holdings in held {
+    for clue in holdings.clues { holders.get_or_insert(clue, []).push(member) }
   }
 
   var common = Map<Clue, List<Size>>(), bundles = Map<List<Size>, List<Variable>>()

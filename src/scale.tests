@@ -1,8 +1,11 @@
 fn variable(position: Size) -> Clue { :variables([Variable { holder: 1, position }]) }
 
 fn scale_of(held: [List<Clue>]) -> Scale {
-  var by_member = Map<Size, Set<Clue>>()
-  for member, clues in held { by_member[member] = Set.of(clues) }
+  var by_member = Map<Size, Holdings>()
+  for member, clues in held {
+    by_member[member] = Holdings { clues: Set.of(clues), sources: Set.of(Source.all) }
+  }
+
   Scale.new(by_member, :sessions)
 }
 
