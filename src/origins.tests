@@ -150,6 +150,21 @@ test "pipelines that write to the same pipe stay apart, below one ancestor" {
   expect shape(daemons([10, 20, 30, 40]), traces) == "[[10 20] [30 40]]"
 }
 
+// As after `(a &) | cat &` and `(b &) | cat &`, in the running shell 10.
+test "two pipelines aren't one because a stage of each has the same parent" {
+  shell = daemon(10)
+  stages: List<(Pid, Int, u64)> = [(11, 1, 1), (12, 0, 1), (21, 1, 2), (22, 0, 2)]
+  var traces = with_variables([(10, ""), (30, "")])
+  for (pid, descriptor, inode) in stages {
+    traces[pid] = Traces { pipes: [PipeEnd { descriptor, inode }] }
+  }
+
+  pids: List<Pid> = [11, 21, 30]
+  processes = [shell, child(12, of: shell), child(22, of: shell)]
+  expect shape(pids.map(pid => orphan(pid, session: 10)) + processes, traces)
+    == "10>12, 10>22, 10~11, 10~21, 10~30"
+}
+
 test "pipes that are only held in common make no pipeline" {
   expect piped([(10, 1, 2), (20, 3, 2), (30, 3, 4)]) == "[10 20], [20 30]"
 }
