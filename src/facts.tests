@@ -108,7 +108,8 @@ fn clues_of(family: Unit, all: [Unit]) -> Set<Text> {
         if stages(end.inode, all).is_empty() {
           "same pipe, inode {end.inode}"
         } else {
-          "joined by pipes, output to input, in the pipeline of process {first_stage(family, all)}"
+          first = first_stage(end.inode, all)
+          "joined by pipes, output to input, in the pipeline of process {first}"
         }
       )
     }
@@ -188,17 +189,23 @@ fn stages(inode: u64, all: [Unit]) -> List<Text> {
   if is_feed { [a.label, b.label] } else { [] }
 }
 
-fn first_stage(family: Unit, all: [Unit]) -> Text {
-  ends = all.flat_map(other => other.members).flat_map(member => copy member.pipes else [])
-  joints = Set.of(ends.map(end => end.inode)).map(inode => stages(inode, all))
-  var pipeline = Set.of([family.label])
-  for _ in all {
-    for joint in joints {
-      if joint.any(stage => pipeline.has(stage)) { pipeline.extend(joint) }
-    }
-  }
+fn Record.standard_pipes(self) -> List<u64> {
+  (@pipes else []).filter(end => end.descriptor <= 1).map(end => end.inode)
+}
 
-  all.filter(other => pipeline.has(other.label))[0].label
+// Follows a pipe both ways, into each process that has it as input or output and out of its other
+// side. Returns the oldest process that's reached.
+fn first_stage(inode: u64, all: [Unit]) -> Text {
+  records = examined(all.flat_map(family => family.members)).sorted_by(record => record.age())
+  var pipes = Set.of([inode])
+  loop {
+    reached = records.filter(record => record.standard_pipes().any(pipe => pipes.has(pipe)))
+    further = reached
+      .flat_map(record => record.standard_pipes())
+      .filter(pipe => not pipes.has(pipe) and not stages(pipe, all).is_empty())
+    if further.is_empty() { return reached[0].label() }
+    pipes.extend(further)
+  }
 }
 
 fn weighed(machine: Machine, take units: List<Unit>, population: Str) -> List<Unit> {
