@@ -50,7 +50,7 @@ pub fn by_family(census: Census, traces: Map<Pid, Traces>) -> Map<Size, Holdings
       found = traces.get(process.pid) else continue
       held.get_or_insert(family.head, Holdings {}).add_all(of_process(process, found))
       for end in found.pipes else [] {
-        pipes.get_or_insert(end.inode, PipeUse {}).add(family.head, end.descriptor)
+        pipes.get_or_insert(end.inode, PipeUse {}).add(family.head, member, end.descriptor)
       }
     }
   }
@@ -76,37 +76,44 @@ fn of_process(process: Process, traces: Traces) -> Holdings {
   Holdings { clues, sources }
 }
 
-// The families that have a pipe open, and which of them have it as standard input or output.
-type PipeUse { holders: Set<Size> = Set(), readers: Set<Size> = Set(), writers: Set<Size> = Set() }
+// The families that have a pipe open, and which of them have it as standard input or output. The
+// `stages` are the processes that do.
+type PipeUse {
+  holders: Set<Size> = Set(),
+  readers: Set<Size> = Set(),
+  writers: Set<Size> = Set(),
+  stages: List<Size> = [],
+}
 
-fn PipeUse.add(edit self, family: Size, descriptor: Int) {
+fn PipeUse.add(edit self, family: Size, process: Size, descriptor: Int) {
   @holders.add(family)
   if descriptor == 0 { @readers.add(family) }
   if descriptor == 1 { @writers.add(family) }
+  if descriptor <= 1 { @stages.push(process) }
 }
 
-// Returns the two families that have the pipe, if it leads from one's output to the other's input.
-fn PipeUse.stages(self) -> (Size, Size)? {
-  [a, b] = @holders.keys() else return none
-  is_feed = (@writers.has(a) and @readers.has(b)) or (@writers.has(b) and @readers.has(a))
-  if is_feed { (a, b) } else { none }
+// Just two families have the pipe, and it leads from one's output to the other's input.
+fn PipeUse.is_feed(self) -> Bool {
+  [a, b] = @holders.keys() else return false
+  (@writers.has(a) and @readers.has(b)) or (@writers.has(b) and @readers.has(a))
 }
 
-// The pipes of `a | b | c` become one clue, or b would seem torn between two launches.
+// The pipes of `a | b | c` become one clue, or b would seem torn between two launches. They're
+// chained through processes, since one family may have stages in several pipelines.
 fn join_pipelines(edit held: Map<Size, Holdings>, pipes: Map<u64, PipeUse>, census: Census) {
-  var pipelines = UnionFind.new(), stages = Set<Size>()
-  for inode, pipe in pipes {
-    (a, b) = pipe.stages() else continue
-    _ = pipelines.union(a, b)
-    for stage in [a, b] {
-      _ = held[stage].clues.swap_remove(:pipe(inode))
-      stages.add(stage)
-    }
+  feeds = pipes.entry_list().filter(pipe => pipe.value.is_feed())
+  var pipelines = UnionFind.new()
+  for feed in feeds {
+    for stage in feed.value.stages { _ = pipelines.union(feed.value.stages[0], stage) }
   }
 
-  // A set's root is its smallest number, which is the oldest stage.
-  for stage in stages {
-    held[stage].clues.add(:pipeline(census.processes[pipelines.find(stage)].pid))
+  for feed in feeds {
+    // A set's root is its smallest number, which is the oldest stage.
+    first = census.processes[pipelines.find(feed.value.stages[0])].pid
+    for family in feed.value.holders {
+      _ = held[family].clues.swap_remove(:pipe(feed.key))
+      held[family].clues.add(:pipeline(first))
+    }
   }
 }
 
