@@ -33,7 +33,7 @@ fn main_with_own_descriptors() -> u8 {
   with Fs = OwnDescriptors { earlier_pipes: Exec.pipe.calls.size } { main() }
 }
 
-fn with_machine(scene: fn()) {
+fn with_empty_proc(scene: fn()) {
   own_pipe = fdinfo_lines(pipe_mount, inode: 9999)
   scenarios.run(
     main_with_own_descriptors,
@@ -45,6 +45,13 @@ fn with_machine(scene: fn()) {
     ],
     scene,
   )
+}
+
+fn with_machine(scene: fn()) {
+  with_empty_proc(() => {
+    add_process(1, "init", parent: 0, session: 1, user: 9)
+    scene()
+  })
 }
 
 // The simulated program runs as user 0.
@@ -72,6 +79,19 @@ test "the caller's orphans are drawn, and nobody else's" with scenarios {
     expect drawn_pids("") == [20]
     expect run_command("").stdout
       .starts_with("20 \"node\"  orphan, started 2027-01-15 08:20:00 UTC; origin unknown\n")
+  })
+}
+
+const hidden_note = "Some processes are hidden from you, so orphans may be missing, and a leader "
+  + "may not have vanished.\n"
+
+// Mounted with hidepid, /proc shows nothing of other accounts.
+test "the report says so if /proc hides processes" with scenarios {
+  with_empty_proc(() => {
+    add_process(20, "node", parent: 1, session: 10)
+    expect run_command("--user 7")
+      == CommandResult { stdout: "This account has no orphaned processes.\n{hidden_note}" }
+    expect run_command("").stdout.ends_with(hidden_note)
   })
 }
 
@@ -274,7 +294,7 @@ test "a generated account gets the same report through /proc" (recipe: Recipe, p
     machine.drawn(orphans) + drawing.gaps(machine.traces())
   }
 
-  with_machine(() => {
+  with_empty_proc(() => {
     write_file("/proc/stat", "btime 0\n")
     add_records(machine.records)
     expect run_command("--user {account}") == CommandResult { stdout: expected }
