@@ -280,6 +280,18 @@ test "on a kernel that gives no inodes, the report says that pipes weren't read"
   })
 }
 
+test "a report is only given without a warning if no account is hidden" (recipe: Recipe, pick: u8)
+    with scenarios {
+  machine = recipe.machines()[1 + pick % 3]
+  has_hidepid = each(false, true)
+  visible = machine.records.filter(record => record.process.user == account or not has_hidepid)
+  with_empty_proc(() => {
+    add_records(visible)
+    is_warned = run_command("--user {account}").stdout.ends_with(hidden_note)
+    expect is_warned == (visible.size < machine.records.size)
+  })
+}
+
 // The other tests on generated machines skip /proc and main, so this ties them to the real thing.
 test "a generated account gets the same report through /proc" (recipe: Recipe, pick: u8)
     with scenarios {
