@@ -41,5 +41,6 @@
   An environment counts as unread if any entry lacks an `=`, since it has been written over.
 - A clue doesn't divide a session if all of its families hold it, or may in what couldn't be read. A
   family that wasn't looked into, since it's another account's or left out by `--only`, holds nothing.
-- If /proc is mounted with hidepid, a session's leader that's hidden is drawn as vanished.
+- If /proc is mounted with hidepid, a session's leader that's hidden is drawn as vanished. The report
+  ends with a warning if process 1 is hidden, and the exit code is still 0.
 - Times are in UTC.

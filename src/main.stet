@@ -50,10 +50,7 @@ fn examined_processes(census: Census, wanted: [NodeId], is_only_wanted: Bool) ->
   census.processes.filter(process => users.has(process.user))
 }
 
-fn report(options: Options) -> Text {
-  own_pid = unix.Process.pid()
-  others = procfs.read_processes().filter(process => process.pid != own_pid)
-  census = Census.new(others, options.reapers)
+fn explain(census: Census, options: Options) -> Text {
   wanted = wanted_processes(census, options)
   if wanted.is_empty() { return "This account has no orphaned processes.\n" }
 
@@ -61,6 +58,24 @@ fn report(options: Options) -> Text {
   traces = procfs.read_traces(examined, procfs.find_pipe_mount())
   tree = origins.reconstruct(census, traces)
   drawing.draw(tree, wanted, procfs.read_boot_time()) + drawing.gaps(traces)
+}
+
+const hidden_warning = """
+  Some processes are hidden from you, so orphans may be missing, and a leader may not have vanished.
+  """
+
+fn report(options: Options) -> Text {
+  own_pid = unix.Process.pid()
+  processes = procfs.read_processes()
+  others = processes.filter(process => process.pid != own_pid)
+  explanation = explain(Census.new(others, options.reapers), options)
+
+  // Process 1 is always running, but the mount option hidepid hides it from other accounts.
+  if processes.any(process => process.pid == 1) {
+    explanation
+  } else {
+    explanation + hidden_warning
+  }
 }
 
 fn main() -> u8 {

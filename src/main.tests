@@ -306,9 +306,10 @@ test "a generated account gets the same report through /proc" (recipe: Recipe, p
     machine.drawn(orphans) + drawing.gaps(machine.traces())
   }
 
+  warning = if machine.pids().has(1) { "" } else { hidden_note }
   with_empty_proc(() => {
     write_file("/proc/stat", "btime 0\n")
     add_records(machine.records)
-    expect run_command("--user {account}") == CommandResult { stdout: expected }
+    expect run_command("--user {account}") == CommandResult { stdout: expected + warning }
   })
 }
