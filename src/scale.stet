@@ -21,6 +21,7 @@ pub type Scale {
   sources: Map<Size, Set<Source>>,
 }
   claim every finding in @findings { is_weighed(finding) }
+  claim every _, profile in @profiles { profile.is_sorted() }
 
 // At least two hold it, and its points are the ones that its counts call for.
 pub spec fn is_weighed(finding: Finding) -> Bool {
@@ -91,15 +92,26 @@ pub fn Scale.new(held: Map<Size, Holdings>, population: Population) -> Scale {
   searched = Map.of(Source.all, source => (source, sources.count((_, read) => read.has(source))))
   var findings = List<Finding>(), profiles = Map<Size, Profile>()
   for clue, members in holders_of_shared(held) {
+    invariant every _, profile in profiles { rises_to(profile, findings.size) }
+
     (holders, among) = (Count(members.size), Count(searched[clue.source()]))
     finding = Finding { clue, holders, among, population, points: points(clue, holders, among) }
     if finding.points == 0 { continue }
 
-    for member in members { profiles.get_or_insert(member, []).push(findings.size) }
+    for member in members {
+      invariant every _, profile in profiles { rises_to(profile, findings.size) }
+
+      profiles.get_or_insert(member, []).push(findings.size)
+    }
+
     findings.push(finding)
   }
 
   Scale { findings, profiles, sources }
+}
+
+spec fn rises_to(profile: [Size], limit: Int) -> Bool {
+  profile.is_sorted() and every position in profile { position <= limit }
 }
 
 // It's empty if the member shares no clue, or wasn't weighed.
@@ -163,6 +175,11 @@ fn each_in_both(a: [Size], b: [Size], visit: fn(Size)) {
 
 pub fn in_both(a: [Size], b: [Size]) -> Profile {
   claim every position in result { a.has(position) and b.has(position) }
+  claim if a.is_sorted() and b.is_sorted() {
+    every position in a {
+      if b.has(position) { result.has(position) }
+    }
+  }
 
   var both = List<Size>()
   each_in_both(a, b, position => both.push(position))
