@@ -36,6 +36,25 @@ test "a name can't pass for other fields" {
     == Stat { name, started: 5, parent: 3, group: 20, session: 4, is_kernel_thread: false }
 }
 
+const real_stat = "14282 (sleep) S 13936 13936 1441 0 -1 4194304 179 0 0 0 0 0 0 0 20 0 1 0 87545 "
+  + "2990080 425 18446744073709551615 94174981955584 94174981973513 140733206339504 0 0 0 0 6 0 1 "
+  + "0 0 17 2 0 0 0 0 0 94174981987600 94174981988864 94175437037568 140733206341957 "
+  + "140733206341965 140733206341965 140733206343657 0\n"
+
+test "files from a real /proc are understood" {
+  expect parse_stat(real_stat) == Stat {
+    name: "sleep",
+    started: 87_545,
+    parent: 13_936,
+    group: 13_936,
+    session: 1441,
+    is_kernel_thread: false,
+  }
+
+  expect parse_descriptor("0", "pos:\t0\nflags:\t0100000\nmnt_id:\t20\nino:\t455504\n")
+    == Descriptor { number: 0, mount: 20, inode: 455_504 }
+}
+
 test "no stat file makes the parser panic" (stat: List<u8>) { _ = parse_stat(stat) }
 
 test "kernel threads, and processes that exit or are hidden, are left out" {
