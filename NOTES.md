@@ -1,15 +1,24 @@
 # Notes
 
 ## Open questions about the spec
+- **May a process's name be shown if it came from a value?** It is, so after Perl's `$0 = $ENV{TOKEN}`
+  the first 15 bytes of the token are printed. Renaming often writes over the environment, so such a
+  name can't be recognized. The only sure alternative is to show process IDs and no names.
 - **Should command lines be shown?** They would say more than a name does, but a shell expands
   `--token "$TOKEN"` into them, and environment values may never be printed. So they aren't read.
-  A process's name is shown, even if it took that name from a value.
 - **Which processes are "those processes"?** All the orphans of one account, unless some are named.
 - **May the names of variables be printed?** Only those on a fixed list of well-known ones are, and
   the rest are shown by their place. A process that splits a value in place, as `strtok` does, can make
   part of it look exactly like a name, so printing any name that's found would break rule 5. The price
   is that a project's own names have to be looked up. If such a part is itself a listed name, as in
   `RUN=env,PWD=/srv`, it's taken for that variable, and the report says `$PWD`.
+- **Should a clue that lost to a better one still be shown?** It isn't. If A shares a pipe with B, but
+  B has more in common with C, which lacks the pipe, then B goes with C and A's origin is "unknown".
+  The alternative is to credit a placeholder with any child's clues, which would draw more links, and
+  also chain unrelated launches together.
+- **Is a session that holds several logins an origin for each?** Only for the earliest. So an orphan
+  from the second is never traced to it, even if that would tie with the origin that's shown. The
+  alternative is to let it compete in each login, which could join two logins in one tree.
 
 ## Rules that must always hold
 1. No process is given an ancestor that started after it.
@@ -33,8 +42,7 @@
   have gone all the way round since, there's no telling. Its "started by" never rests on IDs.
 - A placeholder is credited with just the clues that all of its children hold.
 - Launchers that are already connected through a tie get no common ancestor for their own sake.
-- Sessions from different logins are never grouped, nor is one with a login and one without. A
-  session that holds several logins counts as being from the earliest.
+- Sessions from different logins are never grouped, nor is one with a login and one without.
 - Variables that each shell or login sets afresh aren't clues: `_`, SHLVL, HOME, USER, LOGNAME, SHELL,
   MAIL, LANG, TERM, COLORTERM and LS_COLORS. Named pipes aren't either.
 - Environments and pipes that couldn't be read are listed at the end, and the exit code is still 0.
@@ -43,4 +51,5 @@
   family that wasn't looked into, since it's another account's or left out by `--only`, holds nothing.
 - If /proc is mounted with hidepid, a session's leader that's hidden is drawn as vanished. The report
   ends with a warning if process 1 is hidden, and the exit code is still 0.
-- Times are in UTC.
+- A zombie is drawn as if it were running. `--reaper` accepts an ID that no visible process has.
+- Times are in UTC, and may be up to two seconds early.

@@ -11,8 +11,9 @@ Build it with `stet release -o out/whence`. To see pipes, it needs Linux 5.14 or
       --only                  compares them only with each other, not with their whole account
       --reaper PID            names a process that adopts orphans, if it isn't recognized as one
 
-It exits with 1 if a process or an account isn't found or /proc can't be read, and with 2 for a wrong
-option. To try it, leave three orphans behind, two of them from the same environment:
+It exits with 1 if a process or an account isn't found or /proc can't be read, with 2 for a wrong
+option, and with 101 if the report can't be written. To try it, leave three orphans behind, two of
+them from the same environment:
 
     start() { setsid sh -c 'sleep 20 > /dev/null 2>&1 & echo $!'; }
     out/whence --only $(export DEPLOY=red; start; start) $(export BATCH=blue; start)
@@ -56,7 +57,7 @@ list of pipes, could be read.
 | The same process group, or one pipeline | 60 + 4 × rarity |
 | The same pipe, or the same login (audit session) | 30 + 4 × rarity |
 | The same variable and value | 4 × rarity. Of variables with exactly the same holders, three count |
-| Starts within a second of one another | rarity, and only beside another clue |
+| A burst of starts, each within a second of the last | rarity, and only beside another clue |
 
 The best supported groups are formed first. A link is weak below 16 points, and strong from 40. The
 points rank the evidence, and aren't probabilities.
@@ -71,7 +72,9 @@ only tested.
 
 **Proved:**
 - (1, 2, 3) Given that check, no tree holds an ancestor, however distant, that started after its
-  descendant, or a cycle, or a link called observed that the kernel didn't report.
+  descendant, or a cycle, or a link called observed that the kernel didn't report. A placeholder
+  counts as starting with the oldest process below it. That a vanished leader's real start is respected
+  is only tested, and can't be known once process IDs have gone all the way round.
 - (3) An observed link gets a solid stroke. An inferred one gets a dashed stroke, with a number that
   no other evidence has. Putting the strokes and the evidence on the page is only tested.
 - (4) When a process's best match is picked, every match with the same score is kept with it, unless
@@ -83,13 +86,17 @@ only tested.
   never has fewer points, and with half as many it has more. Groups of variables are one kind if
   they're the same size. Counting the holders is only tested.
 - (7) A clue that's weighed is counted as having at least two holders, and has the points that the
-  formula gives for its counts. What two candidates are found to have in common is among the clues of
-  each. That the clues, the counts and the formula are right is only tested.
+  formula gives for its counts. What's found in common between two sorted lists of clues is just
+  what's in both. Weighing gives sorted lists. That they stay sorted, and that the clues, the counts and
+  the formula are right, is only tested.
 
 **Tested on generated machines,** both scrambled ones and ones with a history of forks and exits, some
 of whose environments were split in place or written over. The printed report is read back, and:
 - Each line hangs under its own origin, its number leads to its own evidence, and rules 1 to 3 hold,
   whether all of the processes are asked about or only some.
+- By the true history, each process hangs from its real parent or is an orphan, and each ancestor
+  started first, even if it has exited. In these histories IDs don't wrap, and only init adopts.
+- A variable counts for nothing unless someone is seen to lack it.
 - Whatever is as well supported as an origin that's shown is shown too.
 - Each line of evidence is true of both ends of its link, with the right counts and points.
 - It's the same whatever the secrets in the environments are.
@@ -97,6 +104,7 @@ of whose environments were split in place or written over. The printed report is
   account's orphans on a made-up /proc.
 
 **Tested by examples:** the options, and a /proc that's unreadable, malformed or changing. The built
-program is run on real orphans and on 2,000 processes, but only with `--only`, so whole accounts and
-logins are tried on the made-up /proc alone. 5,000 processes took about a second, and 4,096 that were
-all tied with each other took 16.
+program is run on real orphans and on 2,000 processes, but only with `--only`, so whole accounts,
+logins and hidepid are tried on the made-up /proc alone. 5,000 processes took about a second, and 4,096
+that were all tied with each other took 16. Contrived ties cost more: 200 processes that each lacked a
+different one of 200 variables made a report of 190 MB.
