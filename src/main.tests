@@ -280,6 +280,139 @@ test "on a kernel that gives no inodes, the report says that pipes weren't read"
   })
 }
 
+// Each row has an orphan that leads its own session, its variables, and any pipe that's its
+// standard output. They start within one second, long before the strangers do.
+fn launched(rows: [(Pid, Str, u64?)], strangers: Size) -> List<Record> {
+  records = rows.map(((pid, variables, output)) => Record {
+    process: Process { ..daemon(pid), started: pid },
+    environment: variables.words().map(word => "{word}"),
+    pipes: if output is some(inode) { [PipeEnd { descriptor: 1, inode }] } else { List<PipeEnd>() },
+  })
+
+  records + List.filled_by(strangers, at => {
+    Record { process: daemon(Pid(200 + at)), environment: [], pipes: [] }
+  })
+}
+
+// Runs the program with --only on all of these processes.
+fn report_on(records: [Record]) -> Text {
+  add_records(records)
+  run = run_command("--only {records.map(record => "{record.process.pid}").join(" ")}")
+  expect run.exit_code == 0 and run.stderr == ""
+  run.stdout
+}
+
+const three = "X=1 Y=1 Z=1"
+const launch_time = "2027-01-15 08:00:01 UTC"
+
+// 101 shares a pipe with 102, which has more in common with 103.
+fn outbid_pipe() -> List<Record> {
+  launched([(101, "", 700), (102, three, 700), (103, three, none)], strangers: 5)
+}
+
+const outbid_evidence = """
+  [1] strong: 48 points
+       +46  same pipe, inode 700 (2 of 8 sessions)
+        +2  started in one burst, which began with process 101 (3 of 8 sessions)
+
+  """
+
+test "a clue that lost to a better one is shown as the closest match" with scenarios {
+  with_machine(() => {
+    line =
+      "101 \"p\"  orphan, started {launch_time}; origin unknown; closest match: session 102 [1]"
+    report = report_on(outbid_pipe())
+    expect report.starts_with("""
+      {line}
+
+      (vanished launcher 1)  started by {launch_time}
+      ├╌[2]╌ 102 "p"  orphan, started {launch_time}
+      └╌[2]╌ 103 "p"  orphan, started {launch_time}
+
+      """)
+    expect report.contains("\n{outbid_evidence}\n[2] strong: 50 points\n")
+    expect report.count("; origin unknown\n") == 5
+
+    // The match isn't drawn for its own sake.
+    expect run_command("101").stdout.starts_with("{line}\n\n{outbid_evidence}\n├──     observed")
+  })
+}
+
+test "matches that tie are all listed, and aren't a tie of origins" with scenarios {
+  with_machine(() => {
+    others = "U=1 V=1 W=1"
+    report = report_on(
+      launched(
+        [
+          (101, "", 700),
+          (102, three, 700),
+          (103, others, 700),
+          (104, three, none),
+          (105, others, none),
+        ],
+        strangers: 11,
+      )
+    )
+    expect report.lines()[0]
+      .ends_with("; origin unknown; closest matches: session 102 [1], session 103 [1]")
+    expect report.contains("""
+      [1] strong: 49 points
+           +46  same pipe, inode 700 (3 of 16 sessions)
+            +3  started in one burst, which began with process 101 (5 of 16 sessions)
+
+      [2] strong: 75 points
+      """)
+    expect report.contains("[3] strong: 75 points") and not report.contains("TIE")
+  })
+}
+
+test "a variable that lost is a match too" with scenarios {
+  with_machine(() => {
+    report = report_on(
+      launched([(101, "PORT=1", none), (102, "PORT=1 {three}", none), (103, three, none)], 5)
+    )
+    expect report.lines()[0].ends_with("; origin unknown; closest match: session 102 [1]")
+    expect report.contains(
+      "[1] fair: 18 points\n     +16  same $PORT (2 of 8 sessions)\n      +2  "
+    )
+  })
+}
+
+test "a session's match goes on the line of its vanished leader" with scenarios {
+  with_machine(() => {
+    var records = outbid_pipe()
+    records[0].process.session = 100
+    report = report_on(records)
+    expect report.starts_with("""
+      (vanished leader of session 100)  started by {launch_time}; closest match: session 102 [1]
+      └╌[2]╌ 101 "p"  orphan, started {launch_time}
+
+      """)
+    expect report.contains("\n{outbid_evidence}\n[2] certain: ")
+  })
+}
+
+test "a session that has no ID is named by its oldest process" with scenarios {
+  with_machine(() => {
+    var records = outbid_pipe()
+    records[1].process.session = none
+    records.push(Record { process: child(300, of: records[1].process) })
+    expect report_on(records).lines()[0].ends_with("; closest match: process 102 [1]")
+  })
+}
+
+test "a session that's drawn below another is no match for it" with scenarios {
+  with_machine(() => {
+    var records = launched([(101, three, none), (102, three, none)], strangers: 2)
+    records[1].process.parent = 101
+    expect report_on(records).starts_with("""
+      101 "p"  orphan, started {launch_time}; origin unknown
+      └── 102 "p"  started {launch_time}
+
+      """)
+  })
+}
+
 test "a report is only given without a warning if no account is hidden" (recipe: Recipe, pick: u8)
     with scenarios {
   machine = recipe.machines()[1 + pick % 3]
