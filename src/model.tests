@@ -1,7 +1,7 @@
 // A slow, plain model of the whole report, and a direct check that no tied origin is dropped.
-import ./facts { Shared }
+import ./facts { Shared, Unit }
 import ./machines { Machine, Recipe }
-import ./pages { DrawnLink, Note, Page }
+import ./pages { DrawnLink, DrawnMatch, Note, Page }
 
 // `age` is that of the oldest process at or below it, and an origin's has to be below `deadline`.
 // One that isn't adrift has a known origin.
@@ -19,8 +19,9 @@ data Contest { contenders: List<Contender>, leader: (Text, Note)? = none }
 
 fn in_common(a: [Shared], b: [Shared]) -> List<Shared> { a.filter(finding => b.has(finding)) }
 
-fn support(a: Contender, b: Contender) -> Int {
-  both = in_common(a.findings, b.findings)
+fn support(a: Contender, b: Contender) -> Int { worth(in_common(a.findings, b.findings)) }
+
+fn worth(both: [Shared]) -> Int {
   is_timing_alone = both.all(finding => finding.listed.phrase.starts_with("started in one burst"))
   if is_timing_alone { 0 } else { both.sum(finding => finding.listed.points) }
 }
@@ -135,6 +136,22 @@ fn Model.settle(edit self, contenders: [Contender]) -> List<Contender> {
   open.filter(contender => contender.is_adrift)
 }
 
+// Tries a session against every other. It knows nothing of why a clue drew no link.
+fn closest_matches(session: Unit, sessions: [Unit], page: Page) -> List<DrawnMatch> {
+  var rivals = sessions
+    .filter(other => other != session and other.login() == session.login())
+    .filter(other => not page.ancestors(other.label).has(session.label))
+    .sorted_by(other => other.age())
+    .map(other => (other.members[0].process, in_common(session.findings, other.findings)))
+  best = rivals.map(((_, both)) => worth(both)).max() else 0
+  rivals.retain(((_, both)) => worth(both) == best and best > 0)
+  rivals.map(((oldest, both)) => DrawnMatch {
+    name: if oldest.session is some(id) { "session {id}" } else { "process {oldest.pid}" },
+    note: Note.new(pages.verdict(best), both.map(finding => finding.listed)),
+    same_as: rivals.find_where(((_, other)) => other == both),
+  })
+}
+
 fn modeled(machine: Machine) -> Page {
   var model = Model {}
   for record in machine.records {
@@ -146,7 +163,8 @@ fn modeled(machine: Machine) -> Page {
     }
   }
 
-  for session in facts.sessions(machine) {
+  sessions = facts.sessions(machine)
+  for session in sessions {
     if session.label.starts_with("vanished") {
       model.starts[session.label] = ("started by", session.age().0)
     }
@@ -163,6 +181,13 @@ fn modeled(machine: Machine) -> Page {
   var page = Page { links: model.links }
   for label, (verb, started) in model.starts {
     page.captions[label] = pages.caption(verb, started, origins: page.links_to(label).size)
+  }
+
+  for session in sessions.filter(session => page.links_to(session.label).is_empty()) {
+    if session.label.starts_with("vanished") or facts.is_orphan(machine, session.members[0]) {
+      matches = closest_matches(session, sessions, page)
+      if not matches.is_empty() { page.matches[session.label] = matches }
+    }
   }
 
   page

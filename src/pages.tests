@@ -2,11 +2,18 @@
 import time
 
 // A process's label is its ID, and a placeholder's is what's in its parentheses. `captions` has
-// what follows each label, apart from a process's name.
-pub data Page { captions: Map<Text, Text> = Map(), links: List<DrawnLink> = [] }
+// what follows each label, apart from a process's name and any `matches`.
+pub data Page {
+  captions: Map<Text, Text> = Map(),
+  links: List<DrawnLink> = [],
+  matches: Map<Text, List<DrawnMatch>> = Map(),
+}
 
 // It has a note if its stroke is dashed.
 pub data DrawnLink { origin: Text, child: Text, note: Note? }
+
+// `same_as` is the position of the first match on its line that has the same number.
+pub data DrawnMatch { name: Text, note: Note, same_as: Size? }
 
 pub data Note { verdict: Text, findings: List<Listed> }
 
@@ -67,7 +74,26 @@ pub fn read_note(text: Str) -> Note {
 
 // A line of the drawing. It has a corner unless it's a root, and `column` is where its label
 // starts.
-data Line { corner: Int?, note_number: Int?, column: Int, label: Text, caption: Text }
+data Line {
+  corner: Int?,
+  note_number: Int?,
+  column: Int,
+  label: Text,
+  caption: Text,
+  matches: List<(Text, Int)>,
+}
+
+// Returns the name and the number of each match, from what follows "closest " on a line.
+fn read_matches(text: Str) -> List<(Text, Int)> {
+  (noun, listed) = halves(text, ": ")
+  matches = listed.split_text(", ").map(item => {
+    (name, digits) = halves(item, " [")
+    (name, number(digits.strip_suffix("]") else panic("a match has no number")))
+  })
+
+  expect noun == if matches.size == 1 { "match" } else { "matches" }
+  matches
+}
 
 fn read_line(text: Str) -> Line {
   var rest = text[..], corner: Int? = none, note_number: Int? = none
@@ -82,9 +108,18 @@ fn read_line(text: Str) -> Line {
     rest = subject
   }
 
-  (subject, caption) = halves(rest, "  ")
+  (subject, remarks) = halves(rest, "  ")
+  (caption, closest) = remarks.cut_text("; closest ")
   label = subject.trim_suffix(" \"p\"").trim_chars(parentheses)
-  Line { corner, note_number, column: text.char_count() - rest.char_count(), label, caption }
+  matches = closest.map(listed => read_matches(listed)) else []
+  Line {
+    corner,
+    note_number,
+    column: text.char_count() - rest.char_count(),
+    label,
+    caption,
+    matches,
+  }
 }
 
 const parentheses = ascii_set("()")
@@ -101,7 +136,10 @@ pub fn read(report: Str) -> Page {
     }
   }
 
-  expect Set.of(lines.filter_map(line => line.note_number)).size == notes.size
+  // Each note is used, either by links or by the matches on one line.
+  link_numbers = Set.of(lines.filter_map(line => line.note_number)).keys()
+  match_numbers = lines.flat_map(line => Set.of(line.matches.map(((_, n)) => n)).keys())
+  expect (link_numbers + match_numbers).sorted() == List.filled_by(notes.size, at => at + 1)
 
   var page = Page {}
   for at, line in lines {
@@ -109,6 +147,12 @@ pub fn read(report: Str) -> Page {
     caption = line.caption.trim_suffix(shown_above)
     expect page.captions.get_or_insert(line.label, caption) == caption
     expect line.caption.ends_with(shown_above) == page.links.any(link => link.origin == line.label)
+
+    for (name, n) in line.matches {
+      same_as = line.matches.find_where(((_, other)) => other == n)
+      page.matches.get_or_insert(line.label, [])
+        .push(DrawnMatch { name, note: notes[n - 1], same_as })
+    }
 
     // A corner hangs from the first character of its origin's label.
     corner = line.corner else continue
@@ -147,17 +191,14 @@ pub fn Page.around(self, wanted: [Text]) -> Page {
     if wanted.any(asked => lineage.has(asked)) { kept.add_all(lineage) }
   }
 
-  Page {
-    captions: Map.of_pairs(@captions.filter_map((label, caption) => if kept.has(label) {
-      (label, caption)
-    } else {
-      none
-    })),
-    links: @links.filter(link => kept.has(link.child)),
-  }
+  var page = copy self
+  page.captions.retain((label, _) => kept.has(label))
+  page.links.retain(link => kept.has(link.child))
+  page.matches.retain((label, _) => kept.has(label))
+  page
 }
 
-// Describes every link and node, in a way that doesn't depend on how the launchers are numbered.
+// Describes all that's drawn, in a way that doesn't depend on how the launchers are numbered.
 pub fn Page.outline(self) -> Text {
   nodes = @captions.map((label, caption) => "{@name(label)}: {caption}")
   links = @links.map(link => {
@@ -165,7 +206,8 @@ pub fn Page.outline(self) -> Text {
     "{@name(link.origin)} -> {@name(link.child)}: {stroke}"
   })
 
-  (nodes + links).sorted().join("\n")
+  matches = @matches.map((label, listed) => "{@name(label)} matches {listed}")
+  (nodes + links + matches).sorted().join("\n")
 }
 
 fn Page.name(self, label: Str) -> Text {
