@@ -12,10 +12,6 @@
   part of it look exactly like a name, so printing any name that's found would break rule 5. The price
   is that a project's own names have to be looked up. If such a part is itself a listed name, as in
   `RUN=env,PWD=/srv`, it's taken for that variable, and the report says `$PWD`.
-- **Should a clue that lost to a better one still be shown?** It isn't. If A shares a pipe with B, but
-  B has more in common with C, which lacks the pipe, then B goes with C and A's origin is "unknown".
-  The alternative is to credit a placeholder with any child's clues, which would draw more links, and
-  also chain unrelated launches together.
 - **Is a session that holds several logins an origin for each?** Only for the earliest. So an orphan
   from the second is never traced to it, even if that would tie with the origin that's shown. The
   alternative is to let it compete in each login, which could join two logins in one tree.
@@ -28,6 +24,8 @@
 5. Environment values are never printed.
 6. A rare clue never counts for less than a common one of its kind.
 7. Every orphan that I ask about is shown, and the evidence that's listed for a link is true.
+8. A session with no origin never keeps its best match from me, and equal matches are all shown.
+9. A match never looks like a link or changes one, and its evidence is true of both sessions.
 
 ## Other rules that a user would notice
 - A process counts as an orphan if its parent adopts orphans, even if that parent really started it,
@@ -42,7 +40,12 @@
   have gone all the way round since, there's no telling. Its "started by" never rests on IDs.
 - A placeholder is credited with just the clues that all of its children hold.
 - Launchers that are already connected through a tie get no common ancestor for their own sake.
-- Sessions from different logins are never grouped, nor is one with a login and one without.
+- Sessions from different logins are never grouped, nor is one with a login and one without. Nor are
+  they each other's closest match.
+- A session's matches are the same whichever processes are drawn. One that's below it in the whole
+  tree is left out, even if I didn't ask about that branch.
+- Matches that tie are ordered as trees are, by the oldest process that's left in each session.
+- A process whose parent is hidden isn't an orphan, so it gets no match, even at the top of a tree.
 - Variables that each shell or login sets afresh aren't clues: `_`, SHLVL, HOME, USER, LOGNAME, SHELL,
   MAIL, LANG, TERM, COLORTERM and LS_COLORS. Named pipes aren't either.
 - Environments and pipes that couldn't be read are listed at the end, and the exit code is still 0.

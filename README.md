@@ -38,6 +38,17 @@ It prints something like this, and a legend:
 A solid line (`├──`) is a parent that the kernel reports. A dashed one is inferred, and has the number
 of its evidence. A process with equally supported origins is drawn under each, and marked `TIE`.
 
+A clue draws no link if its other holder has a better match, or is too young to be an origin. So when
+the top of a tree is an orphan or a session's vanished leader, its line ends with the session that it
+shares the most points with, if there's any:
+
+    101 "web"  orphan, started 2027-01-08 17:00:07 UTC; origin unknown; closest match: session 102 [3]
+
+The number leads to the evidence, but a match isn't a link, and isn't drawn for its own sake. It may be
+older or younger, and is never from another login or drawn below this one. All that tie are listed,
+oldest first. A session that has no ID in this namespace is named by its oldest process, as
+`process 102`.
+
 A well-known variable is shown by its name, as `$PWD` or `$SSH_CONNECTION` is. Any other is shown by
 its place, since what looks like a name may be part of a value. `$11365:4` is the fourth entry in that
 process's environment, and if it's safe to look, this prints its name:
@@ -89,6 +100,11 @@ only tested.
   formula gives for its counts. What's found in common between two sorted lists of clues is just
   what's in both. Weighing gives sorted lists. That they stay sorted, and that the clues, the counts and
   the formula are right, is only tested.
+- (8) Of the sessions that one is compared with, its closest matches are just those with the most
+  points, unless that's 0. Which sessions get a match, which they're compared with, and adding up the
+  points, is only tested.
+- (9) Adding the matches changes no link and no node. A match gets a number that no link has. Its
+  evidence, and putting it on the page, is only tested.
 
 **Tested on generated machines,** both scrambled ones and ones with a history of forks and exits, some
 of whose environments were split in place or written over. The printed report is read back, and:
@@ -99,6 +115,7 @@ of whose environments were split in place or written over. The printed report is
 - A variable counts for nothing unless someone is seen to lack it.
 - Whatever is as well supported as an origin that's shown is shown too.
 - Each line of evidence is true of both ends of its link, with the right counts and points.
+- Each session that has no origin lists just its closest matches, with evidence that's true of both.
 - It's the same whatever the secrets in the environments are.
 - It agrees with a slow, plain model of the whole job, and the real `main` prints the same for the
   account's orphans on a made-up /proc.

@@ -1,15 +1,15 @@
 // Turns a tree into the text that's printed.
-import graph { Graph }
 import printf
 import time
 import ./process { Pid, Process, Ticks, Traces }
-import ./tree { Basis, Evidence, Link, NodeId, Role, Tree }
+import ./tree { Basis, Evidence, Link, Match, NodeId, Role, Tree }
 import ./wording
 
 const legend = """
   ├──     observed: the kernel reports this parent
   ├╌[1]╌  inferred from evidence [1], and may skip generations
   orphan  its parent has exited, or is one that adopts orphans, such as init
+  match   the closest match is the session that shares the most points, and isn't a link
   $12:3   the variable that's entry 3 in /proc/12/environ
   """
 
@@ -59,12 +59,15 @@ fn gap(what: Str, pids: [Pid]) -> Text {
 }
 
 fn relatives(tree: Tree, wanted: [NodeId]) -> List<Bool> {
-  edges = tree.links.map(link => (Int(link.origin), Int(link.child)))
-  downward = Graph.from_edges(tree.nodes.size, edges) else panic("links join the tree's own nodes")
+  downward = tree.downward()
 
   // allow(slow-guard): it's checked once in a run
   downward.ancestors(downward.reached(wanted.map(id => Int(id))))
 }
+
+// The links from one origin share a note if they have the same evidence, and so do the matches on
+// one line. A match never shares one with a link.
+type Citation = links_from(NodeId) | matches_of(NodeId)
 
 type Page {
   tree: read Tree,
@@ -74,8 +77,7 @@ type Page {
   text: Text = "",
   drawn: Set<NodeId> = Set(),
   launcher_numbers: Map<NodeId, Size> = Map(),
-  // The links from one origin share a note if they have the same evidence.
-  note_numbers: Map<(NodeId, Evidence), Size> = Map(),
+  note_numbers: Map<(Citation, Evidence), Size> = Map(),
 }
   // No two notes have the same number.
   claim every key, number in @note_numbers {
@@ -108,16 +110,17 @@ fn Page.add_branch(edit self, id: NodeId, indent: Str) {
 fn Page.stroke(edit self, origin: NodeId, basis: Basis) -> Text {
   claim if basis is :observed { result == "──" } else { result.starts_with("╌[") }
   claim if basis is :inferred(evidence) {
-    @note_numbers.get((origin, evidence)) is some(number) and result == "╌[{number}]╌"
+    @note_numbers.get((:links_from(origin), evidence)) is some(number) and result == "╌[{number}]╌"
   }
 
   match basis {
     :observed => "──"
-    :inferred(evidence) => {
-      number = @note_numbers.get_or_insert((origin, evidence), @note_numbers.size + 1)
-      "╌[{number}]╌"
-    }
+    :inferred(evidence) => "╌[{@note_number(:links_from(origin), evidence)}]╌"
   }
+}
+
+fn Page.note_number(edit self, citation: Citation, evidence: Evidence) -> Size {
+  @note_numbers.get_or_insert((citation, evidence), @note_numbers.size + 1)
 }
 
 fn Page.describe(edit self, id: NodeId) -> Text {
@@ -129,10 +132,28 @@ fn Page.describe(edit self, id: NodeId) -> Text {
   }
 
   match @origin_counts[id] {
-    0 if @tree.nodes[id] is :orphan(_) => "{subject}; origin unknown"
-    0 | 1 => subject
+    0 if @tree.nodes[id] is :orphan(_) => "{subject}; origin unknown{@closest_matches(id)}"
+    0 => "{subject}{@closest_matches(id)}"
+    1 => subject
     else => "{subject}; TIE: one of {@origin_counts[id]} equally supported origins"
   }
+}
+
+fn Page.closest_matches(edit self, id: NodeId) -> Text {
+  matches = @tree.matches.get(id) else return ""
+  mentions = matches.map(found => @mention(id, found))
+  "; closest {if mentions.size == 1 { "match" } else { "matches" }}: {mentions.join(", ")}"
+}
+
+fn Page.mention(edit self, top: NodeId, found: Match) -> Text {
+  claim @note_numbers.get((:matches_of(top), found.evidence)) is some(number)
+    and result == "{session_name(found.oldest)} [{number}]"
+
+  "{session_name(found.oldest)} [{@note_number(:matches_of(top), found.evidence)}]"
+}
+
+fn session_name(oldest: Process) -> Text {
+  if oldest.session is some(id) { "session {id}" } else { "process {oldest.pid}" }
 }
 
 fn Page.title(edit self, id: NodeId, role: Role) -> Text {

@@ -114,3 +114,31 @@ test "no part of a value is printed after it was split in place" {
 
     """
 }
+
+// The panes 21 and 22 are too young to be the origin of 10, and 11 is its own child.
+test "matches with different evidence have different numbers, and are listed oldest first" {
+  panes = [daemon(21), daemon(22)].map(pane => Process { ..pane, parent: 20 })
+  processes = [daemon(10), Process { ..daemon(11), parent: 10 }, daemon(20)] + panes
+  traces = with_variables([(10, "A=1 B=1 C=1"), (11, "C=1"), (20, ""), (21, "B=1"), (22, "A=1")])
+  matches = "closest matches: session 21 [1], session 22 [2]"
+  expect drawn(processes, [0], traces) == """
+    10 "p"  orphan, started 1970-01-01 00:10:00 UTC; origin unknown; {matches}
+    └── 11 "p"  started 1970-01-01 00:11:00 UTC
+
+    [1] weak: 8 points
+          +8  same $10:2 (2 of 5 sessions)
+
+    [2] weak: 8 points
+          +8  same $10:1 (2 of 5 sessions)
+
+    """
+}
+
+test "a match never has a link's number, even if their evidence is the same" {
+  processes = [daemon(10), daemon(20), daemon(30)]
+  var tree = origins.reconstruct(Census.new(processes, []), Map())
+  tree.infer(0, child: 1, :shared([]))
+  tree.add_match(0, Match { oldest: daemon(30), evidence: :shared([]) })
+  page = draw(tree, [0], Moment.epoch())
+  expect page.contains("closest match: session 30 [1]\n└╌[2]╌ 20 ")
+}

@@ -42,7 +42,7 @@ fn Entry.new(take candidate: Candidate, cluster: Size, scale: Scale) -> Entry {
 }
 
 // Returns the positions of the highest score, unless that's 0.
-fn strongest(scores: [Size]) -> List<Size> {
+pub fn strongest(scores: [Size]) -> List<Size> {
   claim every at in result { at < scores.size }
   claim every at, score in scores {
     result.has(at) == (score > 0 and every other in scores { other <= score })

@@ -146,7 +146,7 @@ fn closest_matches(session: Unit, sessions: [Unit], page: Page) -> List<DrawnMat
   best = rivals.map(((_, both)) => worth(both)).max() else 0
   rivals.retain(((_, both)) => worth(both) == best and best > 0)
   rivals.map(((oldest, both)) => DrawnMatch {
-    name: if oldest.session is some(id) { "session {id}" } else { "process {oldest.pid}" },
+    name: pages.match_name(oldest),
     note: Note.new(pages.verdict(best), both.map(finding => finding.listed)),
     same_as: rivals.find_where(((_, other)) => other == both),
   })

@@ -5,6 +5,7 @@
 import ./census { Census, Session }
 import ./clues { Holdings }
 import ./launches { Candidate }
+import ./matches
 import ./process { Pid, Traces }
 import ./scale { Profile, Scale, in_both }
 import ./tree { Evidence, NodeId, Tree }
@@ -82,6 +83,7 @@ fn join_sessions(edit tree: Tree, census: Census, session_clues: Map<NodeId, Hol
   }
 
   for _, candidates in by_login { _ = launches.gather(edit tree, candidates, scale) }
+  matches.add_closest(edit tree, census, by_login.values(), scale)
 }
 
 // A session may hold several, as cron's does. Linux numbers them in rising order.

@@ -1,5 +1,6 @@
 // Reads a report back as a person would, going only by its indents, strokes and numbers.
 import time
+import ./process { Process }
 
 // A process's label is its ID, and a placeholder's is what's in its parentheses. `captions` has
 // what follows each label, apart from a process's name and any `matches`.
@@ -36,6 +37,11 @@ pub fn caption(verb: Str, started: Int, origins: Int) -> Text {
   }
 
   "{verb} {time.date(moment)} {time.time_of_day(moment)} UTC{remark}"
+}
+
+// Returns the name that a session should have as a match.
+pub fn match_name(oldest: Process) -> Text {
+  if oldest.session is some(id) { "session {id}" } else { "process {oldest.pid}" }
 }
 
 // Returns the verdict that a weighed link should have.

@@ -1,7 +1,7 @@
 // Tries the rules in NOTES.md on generated machines, from the processes to the printed text.
 import random
 import ./facts { Unit }
-import ./pages { DrawnLink, Page }
+import ./pages { DrawnLink, DrawnMatch, Page }
 import ./wording
 import ./machines { Machine, Recipe, account }
 import ./process { Pid, Process }
@@ -65,6 +65,14 @@ fn page_of(tree: Tree) -> Page {
     }
 
     page.links.push(DrawnLink { origin: labels[origin], child: labels[child], note })
+  }
+
+  for top, matches in tree.matches {
+    page.matches[labels[top]] = matches.map(found => DrawnMatch {
+      name: pages.match_name(found.oldest),
+      note: pages.read_note(wording.evidence(found.evidence)),
+      same_as: matches.find_where(other => other.evidence == found.evidence),
+    })
   }
 
   page

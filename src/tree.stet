@@ -1,4 +1,5 @@
 // The family tree. Only this module can change one, and no change can break its claims.
+import graph { Graph }
 import ./process { Pid, Process, Ticks }
 import ./scale { Finding }
 
@@ -21,7 +22,16 @@ pub type Evidence =
   | same_session(Pid, also: List<Finding>)  // with what else the whole session has in common
   | shared(List<Finding>)
 
-pub type Tree { pub readonly nodes: List<Node> = [], pub readonly links: List<Link> = [] }
+// A session that has clues in common with another, but no link for them. `oldest` is its oldest
+// process.
+pub data Match { oldest: Process, evidence: Evidence }
+
+pub type Tree {
+  pub readonly nodes: List<Node> = [],
+  pub readonly links: List<Link> = [],
+  // The closest matches of the sessions that have no origin, by the node at the top of each.
+  pub readonly matches: Map<NodeId, List<Match>> = Map(),
+}
   claim every link in @links { link.origin < @nodes.size and link.child < @nodes.size }
   claim every link in @links { precedes(@nodes, link.origin, link.child) }
   // A link is only called observed if the kernel reported it.
@@ -92,6 +102,12 @@ pub fn Tree.eldest(self, id: NodeId) -> NodeId { eldest_below(@nodes, id) }
 
 pub fn Tree.is_older(self, a: NodeId, than: NodeId) -> Bool { precedes(@nodes, a, than) }
 
+// Returns a graph with an edge from each origin to its child.
+pub fn Tree.downward(self) -> Graph {
+  edges = @links.map(link => (Int(link.origin), Int(link.child)))
+  Graph.from_edges(@nodes.size, edges) else panic("links join the tree's own nodes")
+}
+
 // Records that the kernel reports `parent` as the parent of `child`.
 pub fn Tree.observe(edit self, parent: NodeId, child: NodeId) {
   require @is_older(parent, than: child), is_reported_parent(@nodes[parent], @nodes[child])
@@ -103,6 +119,10 @@ pub fn Tree.infer(edit self, origin: NodeId, child: NodeId, take evidence: Evide
   require @is_older(origin, than: child)
 
   @links.push(Link { origin, child, basis: :inferred(evidence) })
+}
+
+pub fn Tree.add_match(edit self, top: NodeId, take found: Match) {
+  @matches.get_or_insert(top, []).push(found)
 }
 
 // Adds a vanished ancestor above `children`.

@@ -1,4 +1,4 @@
-// Puts the evidence for a link into words.
+// Puts the evidence for a link or a match into words.
 import ./clues { Clue }
 import ./environment { Variable }
 import ./scale { Finding }
@@ -7,8 +7,8 @@ import ./tree { Evidence }
 const names_listed = 5
 
 // Returns a verdict, and then a line for each finding.
-pub fn evidence(behind_link: Evidence) -> Text {
-  match behind_link {
+pub fn evidence(cited: Evidence) -> Text {
+  match cited {
     :same_session(id, also) => {
       "certain: everything in session {id} descends from its leader\n{listed(also)}"
     }

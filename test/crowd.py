@@ -31,3 +31,9 @@ assert nested.count("(vanished launcher") == 20 + 400
 # Each process differs by one flag from eight others, so it has eight equally supported origins.
 sweep = report({f"FLAG{bit}": str(n >> bit & 1) for bit in range(8)} for n in range(256))
 assert sweep.count("TIE: one of 8 ") == 256 * 8
+
+# In each three, the first shares a variable with the second, which shares two with the third.
+outbid = report(
+    {name: str(n) for name in names} for n in range(600) for names in ["P", "PXY", "XY"])
+assert outbid.count("(vanished launcher") == 600
+assert outbid.count("; origin unknown; closest match: session ") == 600
