@@ -3,6 +3,9 @@ import ./process { PipeEnd, Process }
 
 pub const pipe_mount = 15
 
+// Linux gives a process the state of its main thread, and counts that thread even after it exits.
+pub data Threads { main_state: Char = 'S', others: Size = 0 }
+
 pub fn stat_line(
   pid: Int,
   name: Str,
@@ -11,9 +14,11 @@ pub fn stat_line(
   started: Int,
   flags: Int = 0x40_0000,
   group: Int? = none,  // By default, it has one of its own.
+  threads: Threads = Threads {},
 ) -> Text {
   ids = "{parent} {group else pid} {session}"
-  "{pid} ({name}) S {ids} 0 -1 {flags} 9 0 0 0 0 0 0 0 20 0 1 0 {started} 31 4\n"
+  count = threads.others + 1
+  "{pid} ({name}) {threads.main_state} {ids} 0 -1 {flags} 9 0 0 0 0 0 0 0 20 0 {count} 0 {started} 31 4\n"
 }
 
 // The user given is the real one. The effective one differs, as in a set-user-ID program.
@@ -29,6 +34,7 @@ pub data Record {
   login: u32? = none,
   environment: List<Text>? = none,
   pipes: List<PipeEnd>? = none,
+  threads: Threads = Threads {},
 }
 
 pub fn environ(entries: [Text]) -> Text { entries.map(entry => "{entry}\u{0}").join("") }
@@ -37,7 +43,18 @@ pub fn environ(entries: [Text]) -> Text { entries.map(entry => "{entry}\u{0}").j
 pub fn Record.files(self) -> List<(Text, Text)> {
   Process { pid, name, started, parent, group, session, user } = @process
   var files: List<(Text, Text)> = [
-    ("stat", stat_line(pid, name, parent else 0, session else 0, started, group: group else 0)),
+    (
+      "stat",
+      stat_line(
+        pid,
+        name,
+        parent else 0,
+        session else 0,
+        started,
+        group: group else 0,
+        threads: @threads,
+      ),
+    ),
     ("status", status_lines(user)),
     ("sessionid", "{@login else 0xffff_ffff}"),
   ]

@@ -3,7 +3,7 @@ import exec { Exec }
 import system { At, Fs }
 import server/scenarios { CommandResult, run_command, write_file }
 import ./facts
-import ./fake_proc { Record, fdinfo_lines, pipe_mount, stat_line, status_lines }
+import ./fake_proc { Record, Threads, fdinfo_lines, pipe_mount, stat_line, status_lines }
 import ./machines { Recipe, account }
 import ./process { PipeEnd }
 import ./samples { child, daemon, orphan }
@@ -411,6 +411,31 @@ test "a session that's drawn below another is no match for it" with scenarios {
       └── 102 "p"  started {launch_time}
 
       """)
+  })
+}
+
+test "a zombie is marked, and keeps its place" with scenarios {
+  with_machine(() => {
+    exited = Threads { main_state: 'Z' }
+    report = report_on([
+      Record { process: daemon(10), threads: exited },
+      Record { process: daemon(20) },
+      Record { process: child(21, of: daemon(20)), threads: exited },
+    ])
+    expect report.starts_with("""
+      10 "p"  orphan, zombie, started 2027-01-15 08:10:00 UTC; origin unknown
+
+      20 "p"  orphan, started 2027-01-15 08:20:00 UTC; origin unknown
+      └── 21 "p"  zombie, started 2027-01-15 08:21:00 UTC
+
+      """)
+  })
+}
+
+test "a process isn't a zombie while a thread outlives its main one" with scenarios {
+  with_machine(() => {
+    record = Record { process: daemon(10), threads: Threads { main_state: 'Z', others: 1 } }
+    expect report_on([record]).starts_with("10 \"p\"  orphan, started ")
   })
 }
 
