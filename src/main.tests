@@ -1,10 +1,12 @@
 // These tests run the real main on a simulated machine, with a made-up /proc.
 import exec { Exec }
+import random
 import system { At, Fs }
 import server/scenarios { CommandResult, run_command, write_file }
 import ./facts
 import ./fake_proc { Record, Threads, fdinfo_lines, pipe_mount, stat_line, status_lines }
 import ./machines { Recipe, account }
+import ./pages
 import ./process { PipeEnd }
 import ./samples { child, daemon, orphan }
 
@@ -436,6 +438,27 @@ test "a process isn't a zombie while a thread outlives its main one" with scenar
   with_machine(() => {
     record = Record { process: daemon(10), threads: Threads { main_state: 'Z', others: 1 } }
     expect report_on([record]).starts_with("10 \"p\"  orphan, started ")
+  })
+}
+
+test "just those with no thread left are called zombies, and nothing else changes" (
+  recipe: Recipe,
+  pick: u8,
+) with scenarios {
+  var records = copy recipe.machines()[pick % 4].records, rng = random.new(recipe.seed)
+  with_empty_proc(() => {
+    var expected = pages.read(report_on(records))
+    for edit record in records {
+      has_main_exited = rng.chance(0.5)
+      main_state = if has_main_exited { 'Z' } else { "RSDTtI".char_list()[rng.below(6)] }
+      record.threads = Threads { main_state, others: [0, 0, 1, 11][rng.below(4)] }
+
+      running = record.threads.others + if has_main_exited { 0 } else { 1 }
+      edit caption = expected.captions["{record.process.pid}"]
+      if running == 0 { caption = caption.replace("started", "zombie, started") }
+    }
+
+    expect pages.read(report_on(records)).outline() == expected.outline()
   })
 }
 
