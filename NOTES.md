@@ -54,5 +54,7 @@
   family that wasn't looked into, since it's another account's or left out by `--only`, holds nothing.
 - If /proc is mounted with hidepid, a session's leader that's hidden is drawn as vanished. The report
   ends with a warning if process 1 is hidden, and the exit code is still 0.
-- A zombie is drawn as if it were running. `--reaper` accepts an ID that no visible process has.
+- A zombie's threads go by the kernel's count, which includes any dead ones that a debugger has yet to
+  collect. Until it does, the process isn't marked.
+- `--reaper` accepts an ID that no visible process has.
 - Times are in UTC, and may be up to two seconds early.

@@ -38,6 +38,9 @@ It prints something like this, and a legend:
 A solid line (`├──`) is a parent that the kernel reports. A dashed one is inferred, and has the number
 of its evidence. A process with equally supported origins is drawn under each, and marked `TIE`.
 
+A process marked `zombie` has exited, and is only waiting for its parent to collect it, so killing it
+does nothing. One whose main thread has exited while others still run isn't a zombie.
+
 A clue draws no link if its other holder has a better match, or is too young to be an origin. So when
 the top of a tree is an orphan or a session's vanished leader, its line ends with the session that it
 shares the most points with, if there's any:
@@ -117,11 +120,12 @@ of whose environments were split in place or written over. The printed report is
 - Each line of evidence is true of both ends of its link, with the right counts and points.
 - Each session that has no origin lists just its closest matches, with evidence that's true of both.
 - It's the same whatever the secrets in the environments are.
+- A process is marked as a zombie just when none of its threads is left, and nothing else changes.
 - It agrees with a slow, plain model of the whole job, and the real `main` prints the same for the
   account's orphans on a made-up /proc.
 
 **Tested by examples:** the options, and a /proc that's unreadable, malformed or changing. The built
-program is run on real orphans and on 2,000 processes, but only with `--only`, so whole accounts,
+program is run on real orphans, a real zombie and 2,000 processes, but only with `--only`, so whole accounts,
 logins and hidepid are tried on the made-up /proc alone. 5,000 processes took about a second, and 4,096
 that were all tied with each other took 16. Contrived ties cost more: 200 processes that each lacked a
 different one of 200 variables made a report of 190 MB.

@@ -9,6 +9,7 @@ const legend = """
   ├──     observed: the kernel reports this parent
   ├╌[1]╌  inferred from evidence [1], and may skip generations
   orphan  its parent has exited, or is one that adopts orphans, such as init
+  zombie  it has exited and is waiting to be collected, so killing it does nothing
   match   the closest match is the session that shares the most points, and isn't a link
   $12:3   the variable that's entry 3 in /proc/12/environ
   """
@@ -126,8 +127,8 @@ fn Page.note_number(edit self, citation: Citation, evidence: Evidence) -> Size {
 fn Page.describe(edit self, id: NodeId) -> Text {
   started = clock_time(@booted, @tree.nodes[id].started())
   subject = match @tree.nodes[id] {
-    :running(process) => "{name(process)}  started {started}"
-    :orphan(process) => "{name(process)}  orphan, started {started}"
+    :running(process) => "{name(process)}  {state(process)}started {started}"
+    :orphan(process) => "{name(process)}  orphan, {state(process)}started {started}"
     :vanished(placeholder) => "(vanished {@title(id, placeholder.role)})  started by {started}"
   }
 
@@ -167,6 +168,10 @@ fn Page.title(edit self, id: NodeId, role: Role) -> Text {
 fn name(process: Process) -> Text {
   escaped = printf.replace_control_chars(process.name).replace(`\`, `\\`).replace(`"`, `\"`)
   "{process.pid} \"{escaped}\""
+}
+
+fn state(process: Process) -> Str {
+  if process.is_zombie { "zombie, " } else { "" }
 }
 
 fn clock_time(booted: Moment, started: Ticks) -> Text {

@@ -28,7 +28,8 @@ pub fn fdinfo_lines(mount: Int, inode: Int) -> Text {
   "pos:\t0\nflags:\t01\nmnt_id:\t{mount}\nino:\t{inode}\n"
 }
 
-// All that /proc says about a process. A list is none if it can't be read.
+// All that /proc says about a process. A list is none if it can't be read. Its `threads` decide
+// whether it's read as a zombie.
 pub data Record {
   process: Process,
   login: u32? = none,
@@ -41,7 +42,7 @@ pub fn environ(entries: [Text]) -> Text { entries.map(entry => "{entry}\u{0}").j
 
 // Returns the name and the text of each file in the process's folder.
 pub fn Record.files(self) -> List<(Text, Text)> {
-  Process { pid, name, started, parent, group, session, user } = @process
+  Process { pid, name, started, parent, group, session, user, .. } = @process
   var files: List<(Text, Text)> = [
     (
       "stat",

@@ -243,6 +243,7 @@ test "a whole account is explained from its clues" with scenarios {
       ├──     observed: the kernel reports this parent
       ├╌[1]╌  inferred from evidence [1], and may skip generations
       orphan  its parent has exited, or is one that adopts orphans, such as init
+      zombie  it has exited and is waiting to be collected, so killing it does nothing
       match   the closest match is the session that shares the most points, and isn't a link
       $12:3   the variable that's entry 3 in /proc/12/environ
       Couldn't read the environment of 400.

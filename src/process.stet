@@ -16,6 +16,7 @@ pub data Process {
   group: Pid?,
   session: Pid?,
   user: u32,
+  is_zombie: Bool = false,  // It has exited, and its parent hasn't collected it.
 }
 
 // What a process has inherited. A list is none if it couldn't be read.

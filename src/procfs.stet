@@ -20,6 +20,7 @@ data Stat {
   group: Pid?,
   session: Pid?,
   is_kernel_thread: Bool,
+  is_zombie: Bool,
 }
 
 // The name is in parentheses, and may itself hold any byte, so it ends at the last parenthesis.
@@ -29,6 +30,8 @@ fn parse_stat(stat: [u8]) -> Stat? {
   fields = rest.words().list()
 
   // proc(5) numbers the fields from 1, and the first after the name is the third.
+  state = try fields.get(3 - 3)
+  threads = try fields.get(20 - 3)?.to_int()
   Stat {
     name: name.utf8_lossy(),
     parent: Pid.of(try fields.get(4 - 3)?.to_int()),
@@ -36,6 +39,8 @@ fn parse_stat(stat: [u8]) -> Stat? {
     session: Pid.of(try fields.get(6 - 3)?.to_int()),
     is_kernel_thread: ((try fields.get(9 - 3)?.to_int()) & kernel_thread_flag) != 0,
     started: try Ticks.of(try fields.get(22 - 3)?.to_int()),
+    // The state is the main thread's, which is still counted after it exits.
+    is_zombie: state == "Z" and threads <= 1,
   }
 }
 
@@ -60,10 +65,11 @@ fn read_real_user(pid: Pid) -> u32 {
 
 // Returns none for a kernel thread, and if the ID went to another process while it was read.
 fn read_process(pid: Pid) -> Process? {
-  Stat { name, started, parent, group, session, is_kernel_thread } = read_stat(pid)
+  Stat { name, started, parent, group, session, is_kernel_thread, is_zombie } = read_stat(pid)
   if is_kernel_thread { return none }
 
-  process = Process { pid, name, started, parent, group, session, user: read_real_user(pid) }
+  user = read_real_user(pid)
+  process = Process { pid, name, started, parent, group, session, user, is_zombie }
   if read_stat(pid).started == started { process } else { none }
 }
 

@@ -32,8 +32,15 @@ test "a process is read from its files" {
 test "a name can't pass for other fields" {
   name = each("", "a b", ") R 7 7 7 (", "((", "two\nlines")
   stat = parse_stat(stat_line(20, name, parent: 3, session: 4, started: 5))
-  expect stat
-    == Stat { name, started: 5, parent: 3, group: 20, session: 4, is_kernel_thread: false }
+  expect stat == Stat {
+    name,
+    started: 5,
+    parent: 3,
+    group: 20,
+    session: 4,
+    is_kernel_thread: false,
+    is_zombie: false,
+  }
 }
 
 const real_stat = "14282 (sleep) S 13936 13936 1441 0 -1 4194304 179 0 0 0 0 0 0 0 20 0 1 0 87545 "
@@ -49,6 +56,7 @@ test "files from a real /proc are understood" {
     group: 13_936,
     session: 1441,
     is_kernel_thread: false,
+    is_zombie: false,
   }
 
   expect parse_descriptor("0", "pos:\t0\nflags:\t0100000\nmnt_id:\t20\nino:\t455504\n")
