@@ -107,6 +107,27 @@ test "--reaper names a process that adopts orphans" with scenarios {
   })
 }
 
+fn refusal(pid: Int) -> CommandResult {
+  CommandResult { exit_code: 1, stderr: "whence: there's no process {pid} that you can see\n" }
+}
+
+test "--reaper refuses an ID that's no process, and no process's parent" with scenarios {
+  with_machine(() => {
+    expect run_command("--reaper 4194304") == refusal(4_194_304)
+
+    add_process(20, "node", parent: 1, session: 20)
+    expect run_command("--only 20 --reaper 4194304") == refusal(4_194_304)
+  })
+}
+
+test "--reaper accepts a hidden process that's a visible one's parent" with scenarios {
+  with_machine(() => {
+    add_process(20, "node", parent: 10, session: 20)
+    expect drawn_pids("--reaper 10") == [20]
+    expect run_command("--only 20 --reaper 10").stdout.starts_with("20 \"node\"  orphan, started ")
+  })
+}
+
 test "a /proc that can't be understood is an error" with scenarios {
   with_machine(() => {
     write_file("/proc/20/stat", "nonsense")
