@@ -496,6 +496,34 @@ test "a report is only given without a warning if no account is hidden" (recipe:
   })
 }
 
+test "a report is given just when /proc knows of every ID on the command line" (
+  recipe: Recipe,
+  pick: u8,
+) with scenarios {
+  var rng = random.new(recipe.seed)
+  machine = recipe.machines()[1 + pick % 3]
+  visible = machine.records.filter(_ => rng.chance(0.7))
+  pids = visible.map(record => Int(record.process.pid))
+  parents = visible.filter_map(record => record.process.parent).map(parent => Int(parent))
+  with_empty_proc(() => {
+    add_records(visible)
+    for _ in 0..5 {
+      named = List.filled_by(rng.below(2), _ => rng.between(1, machine.births.size))
+      reapers = List.filled_by(rng.below(3), _ => rng.between(1, machine.births.size))
+      words = named.map(pid => "{pid}") + reapers.map(pid => "--reaper {pid}")
+      run = run_command(words.join(" "))
+
+      unknown = reapers.filter(pid => not pids.has(pid) and not parents.has(pid))
+        + named.filter(pid => not pids.has(pid))
+      if unknown.is_empty() {
+        expect run.exit_code == 0 and run.stdout != "" and run.stderr == ""
+      } else {
+        expect unknown.any(pid => run == refusal(pid))
+      }
+    }
+  })
+}
+
 // The other tests on generated machines skip /proc and main, so this ties them to the real thing.
 test "a generated account gets the same report through /proc" (recipe: Recipe, pick: u8)
     with scenarios {
