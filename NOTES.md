@@ -56,5 +56,5 @@
   ends with a warning if process 1 is hidden, and the exit code is still 0.
 - A zombie's threads go by the kernel's count, which includes any dead ones that a debugger has yet to
   collect. Until it does, the process isn't marked.
-- `--reaper` accepts an ID that no visible process has.
+- `--reaper` refuses the ID of a kernel thread or of whence itself, unless that has a visible child.
 - Times are in UTC, and may be up to two seconds early.

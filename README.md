@@ -12,8 +12,10 @@ Build it with `stet release -o out/whence`. To see pipes, it needs Linux 5.14 or
       --reaper PID            names a process that adopts orphans, if it isn't recognized as one
 
 It exits with 1 if a process or an account isn't found or /proc can't be read, with 2 for a wrong
-option, and with 101 if the report can't be written. To try it, leave three orphans behind, two of
-them from the same environment:
+option, and with 101 if the report can't be written. A reaper is found if you can see it, or a process
+that has it as its parent.
+
+To try it, leave three orphans behind, two of them from the same environment:
 
     start() { setsid sh -c 'sleep 20 > /dev/null 2>&1 & echo $!'; }
     out/whence --only $(export DEPLOY=red; start; start) $(export BATCH=blue; start)
@@ -121,6 +123,7 @@ of whose environments were split in place or written over. The printed report is
 - Each session that has no origin lists just its closest matches, with evidence that's true of both.
 - It's the same whatever the secrets in the environments are.
 - A process is marked as a zombie just when none of its threads is left, and nothing else changes.
+- An ID on the command line is refused just when it isn't found.
 - It agrees with a slow, plain model of the whole job, and the real `main` prints the same for the
   account's orphans on a made-up /proc.
 

@@ -68,6 +68,14 @@ fn report(options: Options) -> Text {
   own_pid = unix.Process.pid()
   processes = procfs.read_processes()
   others = processes.filter(process => process.pid != own_pid)
+  for pid in options.reapers {
+    // A reaper may be hidden from us, and then it's only known as a parent.
+    is_parent = processes.any(process => process.parent == pid)
+    if not is_parent and not others.any(process => process.pid == pid) {
+      fail NoSuchProcess { pid }
+    }
+  }
+
   explanation = explain(Census.new(others, options.reapers), options)
 
   // Process 1 is always running, but the mount option hidepid hides it from other accounts.

@@ -75,4 +75,11 @@ says "in the pipeline of process $(cat tail.pid)"
 says "same pipe, inode $(stat -L -c %i "/proc/$(cat left.pid)/fd/1") "
 check "$(grep -c -e hunter2 -e "Couldn't" out)" = 0
 
+# whence leaves itself out, so its own ID is no reaper.
+status=0
+sh -c 'exec "$PROGRAM" --only "$(cat lone.pid)" --reaper $$' > out 2> errors || status=$?
+check $status = 1
+check ! -s out
+grep -qx "whence: there's no process [0-9]* that you can see" errors
+
 "$PROGRAM" --help | grep -q usage
