@@ -1,27 +1,14 @@
 # Notes
 
 ## Open questions about the spec
-- **May a process's name be shown if it came from a value?** It is, so after Perl's `$0 = $ENV{TOKEN}`
-  the first 15 bytes of the token are printed. Renaming often writes over the environment, so such a
-  name can't be recognized. The only sure alternative is to show process IDs and no names.
-- **Should command lines be shown?** They would say more than a name does, but a shell expands
-  `--token "$TOKEN"` into them, and environment values may never be printed. So they aren't read.
-- **Which processes are "those processes"?** All the orphans of one account, unless some are named.
-- **May the names of variables be printed?** Only those on a fixed list of well-known ones are, and
-  the rest are shown by their place. A process that splits a value in place, as `strtok` does, can make
-  part of it look exactly like a name, so printing any name that's found would break rule 5. The price
-  is that a project's own names have to be looked up. If such a part is itself a listed name, as in
-  `RUN=env,PWD=/srv`, it's taken for that variable, and the report says `$PWD`.
-- **Is a session that holds several logins an origin for each?** Only for the earliest. So an orphan
-  from the second is never traced to it, even if that would tie with the origin that's shown. The
-  alternative is to let it compete in each login, which could join two logins in one tree.
+None.
 
 ## Rules that must always hold
 1. No process is given an ancestor that started after it.
 2. The tree never contains a cycle.
 3. I can always tell a link that was inferred from one that was observed.
 4. If two origins are equally supported, I'm shown both.
-5. Environment values are never printed.
+5. Environment values are never printed. README.md gives the two limits that the owner has accepted.
 6. A rare clue never counts for less than a common one of its kind.
 7. Every orphan that I ask about is shown, and the evidence that's listed for a link is true.
 8. A session with no origin never keeps its best match from me, and equal matches are all shown.

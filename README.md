@@ -60,6 +60,17 @@ process's environment, and if it's safe to look, this prints its name:
 
     tr '\0\n' '\n ' < /proc/11365/environ | sed -n '4s/=.*//p'
 
+Command lines aren't read, since a shell expands values into them.
+
+## Limits
+
+- A process's name is shown even if it took that name from a value, since it has published it itself.
+  After Perl's `$0 = $ENV{TOKEN}`, the first 15 bytes of the token are printed.
+- A process may split a value in place, as `strtok` does. If a part looks like a well-known variable,
+  as in `RUN=env,PWD=/srv`, it's taken for that variable, and the report says `$PWD`.
+- A session that holds several logins belongs to the earliest alone. That can hide an origin: an orphan
+  from a later login is never traced to that session or matched with it, however well they agree.
+
 ## How clues are weighed
 
 Everything in a session descends from its leader. Clues then group the *families* within a session
