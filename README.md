@@ -12,8 +12,8 @@ Build it with `stet release -o out/whence`. To see pipes, it needs Linux 5.14 or
       --reaper PID            names a process that adopts orphans, if it isn't recognized as one
 
 It exits with 1 if a process or an account isn't found or /proc can't be read, with 2 for a wrong
-option, and with 101 if the report can't be written. A reaper is found if you can see it, or a process
-that has it as its parent.
+option, and with 101 if the report can't be written. A `--reaper` that's hidden from you counts as found
+if it's the parent of a process that you can see.
 
 To try it, leave three orphans behind, two of them from the same environment:
 
@@ -116,9 +116,8 @@ only tested.
   formula gives for its counts. What's found in common between two sorted lists of clues is just
   what's in both. Weighing gives sorted lists. That they stay sorted, and that the clues, the counts and
   the formula are right, is only tested.
-- (8) Of the sessions that one is compared with, its closest matches are just those with the most
-  points, unless that's 0. Which sessions get a match, which they're compared with, and adding up the
-  points, is only tested.
+- (8) When a session's closest matches are picked, they're just those with the most points, unless
+  that's 0. Choosing which sessions to compare, scoring them, and listing the matches is only tested.
 - (9) Adding the matches changes no link and no node. A match gets a number that no link has. Its
   evidence, and putting it on the page, is only tested.
 
@@ -139,7 +138,7 @@ of whose environments were split in place or written over. The printed report is
   account's orphans on a made-up /proc.
 
 **Tested by examples:** the options, and a /proc that's unreadable, malformed or changing. The built
-program is run on real orphans, a real zombie and 2,000 processes, but only with `--only`, so whole accounts,
-logins and hidepid are tried on the made-up /proc alone. 5,000 processes took about a second, and 4,096
-that were all tied with each other took 16. Contrived ties cost more: 200 processes that each lacked a
-different one of 200 variables made a report of 190 MB.
+program is run on real orphans, a real zombie and 2,000 processes, but only with `--only`, so whole
+accounts, logins and hidepid are tried on the made-up /proc alone. 5,000 processes took about a second,
+and 4,096 that were all tied with each other took 16. Contrived ties cost more: 200 processes that each
+lacked a different one of 200 variables made a report of 190 MB.
