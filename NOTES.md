@@ -13,6 +13,11 @@ None.
 7. Every orphan that I ask about is shown, and the evidence that's listed for a link is true.
 8. A session with no origin never keeps its best match from me, and equal matches are all shown.
 9. A match never looks like a link or changes one, and its evidence is true of both sessions.
+10. `--ids` gives only processes that are in exactly PID's launches, and never one that I'm running
+    under. whence itself never sends a signal.
+11. Every orphan that I ask about is in a listed launch, and a tied process is shown in each of its
+    launches.
+12. Raising `--at-least` never adds an ID to a list that I was given.
 
 ## Other rules that a user would notice
 - A process counts as an orphan if its parent adopts orphans, even if that parent really started it,
@@ -44,4 +49,13 @@ None.
 - A zombie's threads go by the kernel's count, which includes any dead ones that a debugger has yet to
   collect. Until it does, the process isn't marked.
 - `--reaper` refuses the ID of a kernel thread or of whence itself, unless that has a visible child.
+- I'm running under whence's parent and its session's leader, and theirs in turn. That takes in a parent
+  that adopts orphans, but no origin that rests on weighed clues.
+- Of launches with the same processes, one that has no `from` is listed first. A launch whose processes
+  are the first few of another's comes before it.
+- A launch's closest matches are those of the drawing. A top whose link was cut gets none.
+- If several named processes are in no launch, the first on the command line is the one that's refused.
+- `--launches` on an account with no orphans says so, as the drawing does.
+- `--ids` on a zombie leaves it out like any other, so it may print nothing and still exit with 0.
+- A refusal comes with no warnings.
 - Times are in UTC, and may be up to two seconds early.
