@@ -22,6 +22,13 @@ pub type Evidence =
   | same_session(Pid, also: List<Finding>)  // with what else the whole session has in common
   | shared(List<Finding>)
 
+// Returns none for the evidence of a link inside a session.
+pub fn Evidence.points_between_sessions(self) -> Int? {
+  :shared(findings) = self else return none
+  if findings.any(finding => finding.population is :families) { return none }
+  findings.sum(finding => finding.points)
+}
+
 // A session that has clues in common with another, but no link for them. `oldest` is its oldest
 // process.
 pub data Match { oldest: Process, evidence: Evidence }

@@ -1,0 +1,86 @@
+// Cuts the tree into launches, which are the groups of processes that can be stopped together.
+import ./tree { Basis, Link, NodeId, Tree }
+
+// A link between sessions is cut if it has fewer points than this.
+pub type Threshold = Int where it >= 1
+
+// Only a link between sessions goes by its points. One inside a session counts as certain.
+pub type Strength = weighed(points: Int) | certain | observed
+
+// `top` is an orphan or a placeholder that's left with no origin, or else a running process that
+// isn't in the launch.
+pub data Launch {
+  top: NodeId,
+  processes: List<NodeId>,  // oldest first
+  weakest: Strength?,       // none if it has no links
+  cut_points: Int?,         // those of the link from the top's origin, if that was cut
+}
+
+fn strength(basis: Basis) -> Strength {
+  :inferred(evidence) = basis else return :observed
+  if evidence.points_between_sessions() is some(points) { :weighed(points) } else { :certain }
+}
+
+// The weakest sorts first.
+fn Strength.rank(self) -> (Int, Int) {
+  match self {
+    :weighed(points) => (0, points)
+    :certain => (1, 0)
+    :observed => (2, 0)
+  }
+}
+
+// A link that wasn't cut.
+data Branch { child: NodeId, strength: Strength }
+
+// Returns all of the tree's launches, in the order in which they're listed.
+pub fn launches(tree: Tree, at_least: Threshold) -> List<Launch> {
+  // A launch that reaches a node goes on by its `onward` branches, but not by its `separate` ones.
+  var onward = List.filled(tree.nodes.size, List<Branch>())
+  var separate = Map<NodeId, List<Branch>>()
+  var placed = Set<NodeId>(), cut_points = Map<NodeId, Int>()
+  for Link { origin, child, basis } in tree.links {
+    branch = Branch { child, strength: strength(basis) }
+    if branch.strength is :weighed(points) and points < at_least {
+      cut_points[child] = points
+      continue
+    }
+
+    placed.add(child)
+    if tree.nodes[origin] is :running(_) and basis is :inferred(_) {
+      separate.get_or_insert(origin, []).push(branch)
+    } else {
+      onward[origin].push(branch)
+    }
+  }
+
+  var found = separate.map((top, branches) => follow(tree, top, branches, onward))
+  for top, node in tree.nodes {
+    if node is :running(_) or placed.has(top) { continue }
+    found.push(Launch { ..follow(tree, top, onward[top], onward), cut_points: cut_points.get(top) })
+  }
+
+  found.retain(launch => not launch.processes.is_empty())
+  found.sorted_by(
+    launch => (launch.processes[..], tree.nodes[launch.top] is :running(_), launch.top)
+  )
+}
+
+// Returns the launch that begins with these branches. Its time goes by its own size and not the
+// tree's, since ties can make far more launches than there are processes.
+fn follow(tree: Tree, top: NodeId, first: [Branch], onward: [List<Branch>]) -> Launch {
+  var branches = copy first, reached = Set<NodeId>(), at = 0
+  if tree.nodes[top] is :orphan(_) { reached.add(top) }
+  while at < branches.size {
+    child = branches[at].child
+    if reached.add(child) { branches.extend(onward[child]) }
+    at += 1
+  }
+
+  Launch {
+    top,
+    processes: reached.keys().filter(id => tree.nodes[id] is not :vanished(_)).sorted(),
+    weakest: branches.map(branch => branch.strength).min_by(one => one.rank()),
+    cut_points: none,
+  }
+}
