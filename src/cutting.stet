@@ -1,4 +1,5 @@
 // Cuts the tree into launches, which are the groups of processes that can be stopped together.
+import graph { UnionFind }
 import ./tree { Basis, Link, NodeId, Tree }
 
 // A link between sessions is cut if it has fewer points than this.
@@ -83,4 +84,26 @@ fn follow(tree: Tree, top: NodeId, first: [Branch], onward: [List<Branch>]) -> L
     weakest: branches.map(branch => branch.strength).min_by(one => one.rank()),
     cut_points: none,
   }
+}
+
+// Returns the positions of the launches that each process is in, in rising order. A process that's
+// in none has no entry.
+pub fn homes(launches: [Launch]) -> Map<NodeId, Set<Size>> {
+  var positions = Map<NodeId, Set<Size>>()
+  for at, launch in launches {
+    for id in launch.processes { positions.get_or_insert(id, Set()).add(at) }
+  }
+
+  positions
+}
+
+// Keeps the launches that hold a wanted process, and any that's connected to those through ties.
+pub fn around(launches: [Launch], wanted: [NodeId]) -> List<Launch> {
+  var connected = UnionFind.new()
+  for launch in launches {
+    for id in launch.processes { _ = connected.union(launch.processes[0], id) }
+  }
+
+  roots = Set.of(wanted.map(id => connected.find(id)))
+  launches.filter(launch => roots.has(connected.find(launch.processes[0])))
 }

@@ -125,11 +125,13 @@ fn Page.note_number(edit self, citation: Citation, evidence: Evidence) -> Size {
 }
 
 fn Page.describe(edit self, id: NodeId) -> Text {
-  started = clock_time(@booted, @tree.nodes[id].started())
   subject = match @tree.nodes[id] {
-    :running(process) => "{name(process)}  {state(process)}started {started}"
-    :orphan(process) => "{name(process)}  orphan, {state(process)}started {started}"
-    :vanished(placeholder) => "(vanished {@title(id, placeholder.role)})  started by {started}"
+    :running(process) => process_line(process, is_orphan: false, @booted)
+    :orphan(process) => process_line(process, is_orphan: true, @booted)
+    :vanished(placeholder) => {
+      started = clock_time(@booted, placeholder.started_by)
+      "(vanished {@title(id, placeholder.role)})  started by {started}"
+    }
   }
 
   match @origin_counts[id] {
@@ -142,7 +144,10 @@ fn Page.describe(edit self, id: NodeId) -> Text {
 
 fn Page.closest_matches(edit self, id: NodeId) -> Text {
   matches = @tree.matches.get(id) else return ""
-  mentions = matches.map(found => @mention(id, found))
+  closest(matches.map(found => @mention(id, found)))
+}
+
+pub fn closest(mentions: [Text]) -> Text {
   "; closest {if mentions.size == 1 { "match" } else { "matches" }}: {mentions.join(", ")}"
 }
 
@@ -153,7 +158,7 @@ fn Page.mention(edit self, top: NodeId, found: Match) -> Text {
   "{session_name(found.oldest)} [{@note_number(:matches_of(top), found.evidence)}]"
 }
 
-fn session_name(oldest: Process) -> Text {
+pub fn session_name(oldest: Process) -> Text {
   if oldest.session is some(id) { "session {id}" } else { "process {oldest.pid}" }
 }
 
@@ -164,8 +169,14 @@ fn Page.title(edit self, id: NodeId, role: Role) -> Text {
   }
 }
 
+// Returns a process's line up to its time.
+pub fn process_line(process: Process, is_orphan: Bool, booted: Moment) -> Text {
+  started = clock_time(booted, process.started)
+  "{name(process)}  {if is_orphan { "orphan, " } else { "" }}{state(process)}started {started}"
+}
+
 // A process chooses its own name, so that's quoted, and can't pass for a part of the drawing.
-fn name(process: Process) -> Text {
+pub fn name(process: Process) -> Text {
   escaped = printf.replace_control_chars(process.name).replace(`\`, `\\`).replace(`"`, `\"`)
   "{process.pid} \"{escaped}\""
 }

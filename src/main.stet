@@ -3,28 +3,45 @@ import io
 import unix
 import ./accounts
 import ./census { Census }
+import ./cutting { Threshold }
 import ./drawing
+import ./listing
 import ./origins
 import ./process { Pid, Process }
 import ./procfs
-import ./tree { NodeId }
+import ./tree { NodeId, Tree }
+
+const default_threshold = 40
 
 // Draws the likely origins of orphaned processes.
 data Options {
-  pids: List<Pid>,     // the processes to explain, in place of all of an account's orphans
-  user: Text?,         // explain this account's orphans, and not your own
-  only: Bool,          // compare them only with each other, and not with the rest of their account
+  pids: List<Pid>,  // the processes to explain, in place of all of an account's orphans
+  user: Text?,  // explain this account's orphans, and not your own
+  only: Bool,  // compare them only with each other, and not with the rest of their account
   reapers: List<Pid>,  // a process that adopts orphans, if it isn't recognized as one
-} where pids.is_empty() or user is none, "give either --user or process IDs"
+  launches: Bool,  // list the launches, in place of the drawing
+  at_least: Threshold?,  // the points that keep two sessions in one launch (default: 40)
+}
+  where pids.is_empty() or user is none, "give either --user or process IDs",
+    at_least is none or launches, "--at-least needs --launches"
 
 Options is cli.Cli {
-  pids as "PID", user as "-u --user ACCOUNT", reapers as "--reaper PID"
+  pids as "PID",
+  user as "-u --user ACCOUNT",
+  reapers as "--reaper PID",
+  at_least as "--at-least POINTS"
 }
 
 data NoSuchProcess { pid: Pid }
 
 NoSuchProcess is Shown {
   fn text(self) -> LogLine { "there's no process {@pid} that you can see" }
+}
+
+data InNoLaunch { pid: Pid }
+
+InNoLaunch is Shown {
+  fn text(self) -> LogLine { "process {@pid} is in no launch" }
 }
 
 // Returns the processes that the user asked about.
@@ -50,6 +67,16 @@ fn examined_processes(census: Census, wanted: [NodeId], is_only_wanted: Bool) ->
   census.processes.filter(process => users.has(process.user))
 }
 
+fn list_launches(census: Census, tree: Tree, wanted: [NodeId], at_least: Threshold) -> Text {
+  launches = cutting.around(cutting.launches(tree, at_least), wanted)
+  listed = Set.of(launches.flat_map(launch => launch.processes))
+  for at in wanted {
+    if not listed.has(at) { fail InNoLaunch { pid: census.processes[at].pid } }
+  }
+
+  listing.list(tree, launches, procfs.read_boot_time())
+}
+
 fn explain(census: Census, options: Options) -> Text {
   wanted = wanted_processes(census, options)
   if wanted.is_empty() { return "This account has no orphaned processes.\n" }
@@ -57,7 +84,13 @@ fn explain(census: Census, options: Options) -> Text {
   examined = examined_processes(census, wanted, options.only)
   traces = procfs.read_traces(examined, procfs.find_pipe_mount())
   tree = origins.reconstruct(census, traces)
-  drawing.draw(tree, wanted, procfs.read_boot_time()) + drawing.gaps(traces)
+  text = if options.launches {
+    list_launches(census, tree, wanted, options.at_least else default_threshold)
+  } else {
+    drawing.draw(tree, wanted, procfs.read_boot_time())
+  }
+
+  text + drawing.gaps(traces)
 }
 
 const hidden_warning = """

@@ -320,9 +320,13 @@ fn launched(rows: [(Pid, Str, u64?)], strangers: Size) -> List<Record> {
 }
 
 // Runs the program with --only on all of these processes.
-fn report_on(records: [Record]) -> Text {
+fn run_on(records: [Record], options: Str) -> CommandResult {
   add_records(records)
-  run = run_command("--only {records.map(record => "{record.process.pid}").join(" ")}")
+  run_command("{options} --only {records.map(record => "{record.process.pid}").join(" ")}")
+}
+
+fn report_on(records: [Record], options: Str = "") -> Text {
+  run = run_on(records, options)
   expect run.exit_code == 0 and run.stderr == ""
   run.stdout
 }
@@ -363,21 +367,25 @@ test "a clue that lost to a better one is shown as the closest match" with scena
   })
 }
 
+const other_three = "U=1 V=1 W=1"
+
+// 101 shares a pipe with 102 and 103, which each have more in common with another.
+fn twice_outbid_pipe() -> List<Record> {
+  launched(
+    [
+      (101, "", 700),
+      (102, three, 700),
+      (103, other_three, 700),
+      (104, three, none),
+      (105, other_three, none),
+    ],
+    strangers: 11,
+  )
+}
+
 test "matches that tie are all listed, and aren't a tie of origins" with scenarios {
   with_machine(() => {
-    others = "U=1 V=1 W=1"
-    report = report_on(
-      launched(
-        [
-          (101, "", 700),
-          (102, three, 700),
-          (103, others, 700),
-          (104, three, none),
-          (105, others, none),
-        ],
-        strangers: 11,
-      )
-    )
+    report = report_on(twice_outbid_pipe())
     expect report.lines()[0]
       .ends_with("; origin unknown; closest matches: session 102 [1], session 103 [1]")
     expect report.contains("""
@@ -543,5 +551,202 @@ test "a generated account gets the same report through /proc" (recipe: Recipe, p
     write_file("/proc/stat", "btime 0\n")
     add_records(machine.records)
     expect run_command("--user {account}") == CommandResult { stdout: expected + warning }
+  })
+}
+
+// Adds a child that stays in its parent's session, and has no variables or pipes.
+fn with_child(take records: List<Record>, pid: Pid, of: Size) -> List<Record> {
+  process = Process { ..child(pid, of: records[of].process), started: pid }
+  records + [Record { process, environment: [], pipes: [] }]
+}
+
+// 101 and 102 are alike, 103 is a child of 102, and 104 has just one of their variables.
+fn pair_and_cousin() -> List<Record> {
+  both = "{three} PORT=1"
+  records = launched([(101, both, none), (102, both, none), (104, "PORT=1", none)], strangers: 5)
+  with_child(records, 103, of: 1)
+}
+
+// 102 has as much in common with 101 as with 103.
+fn torn() -> List<Record> {
+  rows: List<(Pid, Str, u64?)> = [
+    (101, three, none),
+    (102, "{three} {other_three}", none),
+    (103, other_three, none),
+  ]
+  launched(rows, strangers: 5)
+}
+
+// The leader of their session has exited, and a weak clue groups 101 with 102.
+fn left_in_session() -> List<Record> {
+  var records = launched([(101, "PORT=1", none), (102, "PORT=1", none), (103, "", none)], 0)
+  for edit record in records { record.process.session = 100 }
+  records
+}
+
+// 102 is a child of 101 that leads a session of its own, in which 103 was left.
+fn left_by_shell() -> List<Record> {
+  var records = launched([(101, "", none), (102, "", none), (103, "", none)], strangers: 0)
+  records[1].process.parent = 101
+  records[1].process.name = "bash"
+  records[2].process.session = 102
+  records
+}
+
+// The children of 101 are a zombie, one of another account, and an ordinary one.
+fn mixed_children() -> List<Record> {
+  var records = launched([(101, "", none)], strangers: 0)
+  for pid in 102..=104 { records = with_child(records, Pid(pid), of: 0) }
+  records[1].threads = Threads { main_state: 'Z' }
+  records[1].environment = none
+  records[2].process.user = 7
+  records
+}
+
+fn headings(list: Str) -> List<Text> {
+  list.lines().filter(line => line.starts_with("launch ")).map(line => "{line}")
+}
+
+test "--launches lists each launch, or just that of a process which is named" with scenarios {
+  with_machine(() => {
+    first = """
+      launch 1: 3 processes; weakest link: 58 points; link cut: 10 points
+        101 "p"  orphan, started {launch_time}
+        102 "p"  orphan, started {launch_time}
+        103 "p"  started {launch_time}
+
+      """
+    second = """
+      launch 2: 1 process; weakest link: none; link cut: 10 points
+        104 "p"  orphan, started {launch_time}
+
+      """
+    strangers = List.filled_by(5, at => """
+      launch {3 + at}: 1 process; weakest link: none
+        {200 + at} "p"  orphan, started 2027-01-15 11:{20 + at}:00 UTC
+
+      """)
+    all = ([first, second] + strangers).join("\n")
+    expect report_on(pair_and_cousin(), "--launches") == all
+    expect run_command("--launches --user 1000") == CommandResult { stdout: all }
+    expect run_command("--launches {each(101, 103)}") == CommandResult { stdout: first }
+  })
+}
+
+test "--at-least sets the points below which a link is cut" with scenarios {
+  with_machine(() => {
+    records = pair_and_cousin()
+    expect headings(report_on(records, "--launches --at-least 10"))[0]
+      == "launch 1: 4 processes; weakest link: 10 points"
+    expect report_on(records, "--launches --at-least {each(11, 58)}")
+      == report_on(records, "--launches")
+    expect headings(report_on(records, "--launches --at-least 59"))[1]
+      == "launch 2: 2 processes; weakest link: observed; link cut: 58 points"
+  })
+}
+
+test "a tied process is listed in each of its launches, whichever is asked about" with scenarios {
+  with_machine(() => {
+    both = """
+      launch 1: 2 processes; weakest link: 50 points
+        101 "p"  orphan, started {launch_time}
+        102 "p"  orphan, started {launch_time}; TIE: also in launch 2
+
+      launch 2: 2 processes; weakest link: 50 points
+        102 "p"  orphan, started {launch_time}; TIE: also in launch 1
+        103 "p"  orphan, started {launch_time}
+
+      """
+    expect report_on(torn(), "--launches").starts_with("{both}\nlaunch 3: 1 process; ")
+    expect run_command("--launches 101") == CommandResult { stdout: both }
+  })
+}
+
+test "a process in three launches names the other two" with scenarios {
+  with_machine(() => {
+    last = "R=1 S=1 T=1"
+    all = "{three} {other_three} {last}"
+    records = launched(
+      [(101, all, none), (102, three, none), (103, other_three, none), (104, last, none)],
+      4,
+    )
+    expect report_on(records, "--launches").lines()[1].ends_with("; TIE: also in launches 2, 3")
+  })
+}
+
+test "a session is one launch, whatever --at-least says" with scenarios {
+  with_machine(() => {
+    expect report_on(left_in_session()).contains("weak: 4 points")
+    expect headings(report_on(left_in_session(), "--launches --at-least 1000"))
+      == ["launch 1: 3 processes; weakest link: certain"]
+  })
+}
+
+test "what a live shell left behind is a separate launch" with scenarios {
+  with_machine(() => {
+    expect report_on(left_by_shell(), "--launches") == """
+      launch 1: 2 processes; weakest link: observed
+        101 "p"  orphan, started {launch_time}
+        102 "bash"  started {launch_time}
+
+      launch 2: 1 process; weakest link: certain; from 102 "bash"
+        103 "p"  orphan, started {launch_time}
+
+      """
+  })
+}
+
+test "a launch's heading gives its closest match" with scenarios {
+  with_machine(() => {
+    expect headings(report_on(outbid_pipe(), "--launches"))[..2] == [
+      "launch 1: 1 process; weakest link: none; closest match: session 102 (48 points)",
+      "launch 2: 2 processes; weakest link: 50 points",
+    ]
+  })
+}
+
+test "a launch's heading gives all of the matches that tie" with scenarios {
+  with_machine(() => {
+    expect headings(report_on(twice_outbid_pipe(), "--launches"))[0]
+      .ends_with("none; closest matches: session 102, session 103 (49 points)")
+  })
+}
+
+test "a launch lists zombies and other accounts' processes, and warnings follow" with scenarios {
+  with_empty_proc(() => {
+    expect report_on(mixed_children(), "--launches") == """
+      launch 1: 4 processes; weakest link: observed
+        101 "p"  orphan, started {launch_time}
+        102 "p"  zombie, started {launch_time}
+        103 "p"  started {launch_time}
+        104 "p"  started {launch_time}
+      Couldn't read the environment of 102.
+      {hidden_note}
+      """
+  })
+}
+
+fn refused(message: Str) -> CommandResult {
+  CommandResult { exit_code: 1, stderr: "whence: {message}\n" }
+}
+
+test "--launches refuses a process that's in no launch" with scenarios {
+  with_machine(() => {
+    expect run_command("--launches")
+      == CommandResult { stdout: "This account has no orphaned processes.\n" }
+
+    // Process 1 tops this one's launch, but isn't in it.
+    add_process(20, "node", parent: 1, session: 1)
+    expect run_command("--launches 20 1") == refused("process 1 is in no launch")
+  })
+}
+
+test "options for launches that are wrong exit with 2" with scenarios {
+  with_machine(() => {
+    run = run_on(
+      torn(),
+      each("--at-least 20", "--launches --at-least 0", "--launches --at-least 1.5"),
+    )
+    expect run.exit_code == 2 and run.stdout == ""
   })
 }

@@ -1,0 +1,56 @@
+// Turns launches into the text that's printed for --launches.
+import ./cutting { Launch, Strength }
+import ./drawing
+import ./tree { NodeId, Tree }
+
+// Numbers the launches from 1. They have to include every launch of each of their processes.
+pub fn list(tree: Tree, launches: [Launch], booted: Moment) -> Text {
+  homes = cutting.homes(launches)
+  var text = ""
+  for at, launch in launches {
+    if at > 0 { text.add("\n") }
+    text.add("launch {at + 1}: {summary(tree, launch)}\n")
+    for id in launch.processes {
+      :running(process) | :orphan(process) = tree.nodes[id] else panic("a placeholder is listed")
+      subject = drawing.process_line(process, is_orphan: tree.nodes[id] is :orphan(_), booted)
+      text.add("  {subject}{tie(homes[id].keys().filter(other => other != at))}\n")
+    }
+  }
+
+  text
+}
+
+fn summary(tree: Tree, launch: Launch) -> Text {
+  count = launch.processes.size
+  size = "{count} {if count == 1 { "process" } else { "processes" }}"
+  "{size}; weakest link: {weakest_link(launch.weakest)}{origin(tree, launch)}"
+}
+
+fn weakest_link(weakest: Strength?) -> Text {
+  match weakest else return "none" {
+    :weighed(points) => "{points} points"
+    :certain => "certain"
+    :observed => "observed"
+  }
+}
+
+// Says what's known of where a launch came from, if anything is.
+fn origin(tree: Tree, launch: Launch) -> Text {
+  if tree.nodes[launch.top] is :running(top) { return "; from {drawing.name(top)}" }
+  if launch.cut_points is some(points) { return "; link cut: {points} points" }
+  closest_matches(tree, launch.top)
+}
+
+fn closest_matches(tree: Tree, top: NodeId) -> Text {
+  matches = tree.matches.get(top) else return ""
+
+  // They all have the same points.
+  points = matches[0].evidence.points_between_sessions() else panic("a match is another session")
+  "{drawing.closest(matches.map(found => drawing.session_name(found.oldest)))} ({points} points)"
+}
+
+fn tie(others: [Size]) -> Text {
+  if others.is_empty() { return "" }
+  numbers = others.map(at => "{at + 1}").join(", ")
+  "; TIE: also in {if others.size == 1 { "launch" } else { "launches" }} {numbers}"
+}
