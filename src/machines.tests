@@ -7,7 +7,7 @@ import ./fake_proc { Record, environ }
 import ./origins
 import ./pages { Page }
 import ./process { Pid, PipeEnd, Process, Traces }
-import ./tree { Tree }
+import ./tree { NodeId, Tree }
 
 // Only this user's processes are looked into.
 pub const account: u32 = 1000
@@ -165,7 +165,11 @@ pub fn Machine.record(self, pid: Int) -> Record {
   @records.first_where(record => record.process.pid == pid) else panic("there's no such process")
 }
 
-fn Machine.census(self) -> Census { Census.new(@records.map(record => record.process), []) }
+pub fn Machine.census(self) -> Census { Census.new(@records.map(record => record.process), []) }
+
+pub fn Machine.node(self, pid: Int) -> NodeId {
+  @census().find(Pid(pid)) else panic("there's no such process")
+}
 
 pub fn Machine.traces(self) -> Map<Pid, Traces> {
   var traces = Map<Pid, Traces>(), numbering = Numbering.new()

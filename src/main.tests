@@ -7,6 +7,7 @@ import ./facts
 import ./fake_proc { Record, Threads, fdinfo_lines, pipe_mount, stat_line, status_lines }
 import ./machines { Recipe, account }
 import ./pages
+import ./plain_launches
 import ./process { PipeEnd }
 import ./samples { child, daemon, orphan }
 
@@ -748,5 +749,28 @@ test "options for launches that are wrong exit with 2" with scenarios {
       each("--at-least 20", "--launches --at-least 0", "--launches --at-least 1.5"),
     )
     expect run.exit_code == 2 and run.stdout == ""
+  })
+}
+
+test "a generated account's launches are listed through /proc as the model says" (
+  recipe: Recipe,
+  pick: u8,
+) with scenarios {
+  machine = recipe.machines()[1 + pick % 3]
+  page = machine.page()
+  launches = plain_launches.all(machine, page, at_least: 40)
+  with_empty_proc(() => {
+    write_file("/proc/stat", "btime 0\n")
+    add_records(machine.records)
+    for record in machine.records.filter(record => record.process.user == account) {
+      pid = Int(record.process.pid)
+      list = plain_launches.listed(page, launches, [pid])
+      expect run_command("--launches {pid}")
+        == if list == "" {
+          refused("process {pid} is in no launch")
+        } else {
+          CommandResult { stdout: list + drawing.gaps(machine.traces()) }
+        }
+    }
   })
 }

@@ -1,0 +1,55 @@
+// Tries the list of launches on generated machines, at every threshold that makes a difference.
+import random
+import ./facts
+import ./machines { Machine, Recipe }
+import ./plain_launches
+
+fn listed(machine: Machine, tree: Tree, at_least: Int, wanted: [Int]) -> Text {
+  launches = cutting.launches(tree, at_least)
+  list(tree, cutting.around(launches, wanted.map(pid => machine.node(pid))), Moment.epoch())
+}
+
+// Returns all of the processes, then one of them, then a few.
+fn requests(pids: [Int], seed: u32) -> List<List<Int>> {
+  var rng = random.new(seed)
+  [copy pids, rng.sample(pids, min(1, pids.size)), pids.filter(_ => rng.chance(0.25))]
+}
+
+test "the list agrees with a plain model" (recipe: Recipe) {
+  for machine in recipe.machines() {
+    (tree, page) = (machine.tree(), machine.page())
+    for at_least in plain_launches.thresholds(page) {
+      launches = plain_launches.all(machine, page, at_least)
+      for wanted in requests(machine.pids().map(pid => Int(pid)), recipe.seed) {
+        expect listed(machine, tree, at_least, wanted)
+          == plain_launches.listed(page, launches, wanted)
+      }
+    }
+  }
+}
+
+// Returns the headings, without their numbers, under which a process is listed.
+fn headings_over(list: Str, pid: Int) -> List<Text> {
+  blocks = list.split_text("\n\n").filter(block => block.contains("\n  {pid} \"p\""))
+  blocks.map(block => "{block.lines()[0].cut(':').1 else panic("it has no heading")}")
+}
+
+test "each orphan asked about is listed, and nobody is listed in just some of its launches" (
+  recipe: Recipe,
+) {
+  for machine in recipe.machines() {
+    (tree, pids) = (machine.tree(), machine.pids().map(pid => Int(pid)))
+    orphans = pids.filter(pid => facts.is_orphan(machine, machine.record(pid)))
+    for at_least in plain_launches.thresholds(machine.page()) {
+      everything = listed(machine, tree, at_least, pids)
+      for wanted in requests(orphans, recipe.seed) {
+        text = listed(machine, tree, at_least, wanted)
+        for pid in pids {
+          headings = headings_over(text, pid)
+          if wanted.has(pid) { expect not headings.is_empty() }
+          expect headings.is_empty() or headings == headings_over(everything, pid)
+        }
+      }
+    }
+  }
+}
