@@ -3,12 +3,13 @@ import io
 import unix
 import ./accounts
 import ./census { Census }
-import ./cutting { Threshold }
+import ./cutting { Launch, Threshold }
 import ./drawing
 import ./listing
 import ./origins
 import ./process { Pid, Process }
 import ./procfs
+import ./stopping
 import ./tree { NodeId, Tree }
 
 const default_threshold = 40
@@ -20,17 +21,24 @@ data Options {
   only: Bool,  // compare them only with each other, and not with the rest of their account
   reapers: List<Pid>,  // a process that adopts orphans, if it isn't recognized as one
   launches: Bool,  // list the launches, in place of the drawing
+  ids: Pid?,  // print just the process IDs of this orphan's launch
   at_least: Threshold?,  // the points that keep two sessions in one launch (default: 40)
 }
   where pids.is_empty() or user is none, "give either --user or process IDs",
-    at_least is none or launches, "--at-least needs --launches"
+    ids is none or user is none, "give either --user or --ids",
+    ids is none or not launches, "give either --launches or --ids",
+    at_least is none or launches or ids is not none, "--at-least needs --launches or --ids"
 
 Options is cli.Cli {
   pids as "PID",
   user as "-u --user ACCOUNT",
   reapers as "--reaper PID",
+  ids as "--ids PID",
   at_least as "--at-least POINTS"
 }
+
+// With --ids, the remarks go to standard error. Otherwise they follow the text.
+data Answer { text: Text, remarks: Text = "" }
 
 data NoSuchProcess { pid: Pid }
 
@@ -44,10 +52,17 @@ InNoLaunch is Shown {
   fn text(self) -> LogLine { "process {@pid} is in no launch" }
 }
 
-// Returns the processes that the user asked about.
+data NotAnOrphan { pid: Pid }
+
+NotAnOrphan is Shown {
+  fn text(self) -> LogLine { "process {@pid} isn't an orphan" }
+}
+
+// Returns the processes that the user asked about. The one that --ids names is first.
 fn wanted_processes(census: Census, options: Options) -> List<NodeId> {
-  if not options.pids.is_empty() {
-    return options.pids.map(pid => census.find(pid) else fail NoSuchProcess { pid })
+  named = if options.ids is some(pid) { [pid] + options.pids } else { copy options.pids }
+  if not named.is_empty() {
+    return named.map(pid => census.find(pid) else fail NoSuchProcess { pid })
   }
 
   user = if options.user is some(name) { Int(accounts.user_id(name)) } else { unix.Process.user() }
@@ -77,27 +92,47 @@ fn list_launches(census: Census, tree: Tree, wanted: [NodeId], at_least: Thresho
   listing.list(tree, launches, procfs.read_boot_time())
 }
 
-fn explain(census: Census, options: Options) -> Text {
+fn give_ids(census: Census, launches: [Launch], asked: NodeId, own_lineage: [Int]) -> Answer {
+  processes = census.processes
+  if census.parentage(asked) is not :adopted { fail NotAnOrphan { pid: processes[asked].pid } }
+
+  selection = stopping.select(processes, launches, asked, own_lineage)
+  var answer = Answer { text: "" }
+  for at in selection.given { answer.text.add("{processes[at].pid}\n") }
+  for (at, reason) in selection.left_out {
+    answer.remarks.add("whence: left out {processes[at].pid} ({reason.phrase})\n")
+  }
+
+  answer
+}
+
+fn explain(census: Census, options: Options, own_lineage: [Int]) -> Answer {
   wanted = wanted_processes(census, options)
-  if wanted.is_empty() { return "This account has no orphaned processes.\n" }
+  if wanted.is_empty() {
+    return Answer { text: "This account has no orphaned processes.\n" }
+  }
 
   examined = examined_processes(census, wanted, options.only)
   traces = procfs.read_traces(examined, procfs.find_pipe_mount())
   tree = origins.reconstruct(census, traces)
-  text = if options.launches {
-    list_launches(census, tree, wanted, options.at_least else default_threshold)
+  at_least = options.at_least else default_threshold
+  var answer = if options.ids is not none {
+    give_ids(census, cutting.launches(tree, at_least), asked: wanted[0], own_lineage)
+  } else if options.launches {
+    Answer { text: list_launches(census, tree, wanted, at_least) }
   } else {
-    drawing.draw(tree, wanted, procfs.read_boot_time())
+    Answer { text: drawing.draw(tree, wanted, procfs.read_boot_time()) }
   }
 
-  text + drawing.gaps(traces)
+  answer.remarks.add(drawing.gaps(traces))
+  answer
 }
 
 const hidden_warning = """
   Some processes are hidden from you, so orphans may be missing, and a leader may not have vanished.
   """
 
-fn report(options: Options) -> Text {
+fn report(options: Options) -> Answer {
   own_pid = unix.Process.pid()
   processes = procfs.read_processes()
   others = processes.filter(process => process.pid != own_pid)
@@ -109,19 +144,23 @@ fn report(options: Options) -> Text {
     }
   }
 
-  explanation = explain(Census.new(others, options.reapers), options)
+  census = Census.new(others, options.reapers)
+  var answer = explain(census, options, stopping.lineage(processes, own_pid))
 
   // Process 1 is always running, but the mount option hidepid hides it from other accounts.
-  if processes.any(process => process.pid == 1) {
-    explanation
-  } else {
-    explanation + hidden_warning
-  }
+  if not processes.any(process => process.pid == 1) { answer.remarks.add(hidden_warning) }
+  answer
 }
 
 fn main() -> u8 {
   options = cli.read<Options>("whence") catch e { return cli.report(e) }
-  text = report(options) catch e { return io.report(1, "whence: {e}") }
-  Console.print(text.trim_end())
+  Answer { text, remarks } = report(options) catch e { return io.report(1, "whence: {e}") }
+  if options.ids is none {
+    Console.print((text + remarks).trim_end())
+  } else {
+    if not text.is_empty() { Console.print(text.trim_end()) }
+    if not remarks.is_empty() { io.print_error(remarks.trim_end()) }
+  }
+
   0
 }

@@ -2,6 +2,7 @@
 import exec { Exec }
 import random
 import system { At, Fs }
+import unix { FakeProcess }
 import server/scenarios { CommandResult, run_command, write_file }
 import ./facts
 import ./fake_proc { Record, Threads, fdinfo_lines, pipe_mount, stat_line, status_lines }
@@ -32,8 +33,12 @@ OwnDescriptors is Fs {
     remove
 }
 
+const own_pid = 4242
+
 fn main_with_own_descriptors() -> u8 {
-  with Fs = OwnDescriptors { earlier_pipes: Exec.pipe.calls.size } { main() }
+  with unix.Process = FakeProcess { own_pid } {
+    with Fs = OwnDescriptors { earlier_pipes: Exec.pipe.calls.size } { main() }
+  }
 }
 
 fn with_empty_proc(scene: fn()) {
@@ -746,9 +751,15 @@ test "options for launches that are wrong exit with 2" with scenarios {
   with_machine(() => {
     run = run_on(
       torn(),
-      each("--at-least 20", "--launches --at-least 0", "--launches --at-least 1.5"),
+      each(
+        "--at-least 20",
+        "--launches --at-least 0",
+        "--launches --at-least 1.5",
+        "--ids 101 --launches",
+      ),
     )
     expect run.exit_code == 2 and run.stdout == ""
+    expect run_command("--ids 101 --user 1000").exit_code == 2
   })
 }
 
@@ -772,5 +783,115 @@ test "a generated account's launches are listed through /proc as the model says"
           CommandResult { stdout: list + drawing.gaps(machine.traces()) }
         }
     }
+  })
+}
+
+fn given(pids: [Int], stderr: Str = "") -> CommandResult {
+  CommandResult { stdout: pids.map(pid => "{pid}\n").join(""), stderr }
+}
+
+fn left_out(pid: Int, reason: Str) -> Text { "whence: left out {pid} ({reason})\n" }
+
+test "--ids gives a launch's processes, and fewer as --at-least rises" with scenarios {
+  with_machine(() => {
+    records = pair_and_cousin()
+    expect run_on(records, "--ids 102 --at-least 10") == given([101, 102, 103, 104])
+    expect run_on(records, "--ids 102 {each("", "--at-least 11", "--at-least 58")}")
+      == given([101, 102, 103])
+    expect run_on(records, "--ids 102 --at-least 59") == given([102, 103])
+  })
+}
+
+test "the process that --ids names counts as named, and others are only compared" with scenarios {
+  with_machine(() => {
+    add_records(pair_and_cousin())
+    expect run_command("--ids 102") == given([101, 102, 103])
+    expect run_command("--ids 102 --only") == given([102, 103])
+    expect run_command("--ids 102 --only 101 104 200 201 202 203 204") == given([101, 102, 103])
+    expect run_command("--ids 102 1").stdout == "101\n102\n103\n"
+    expect run_command(each("--ids 99", "--ids 102 99")) == refusal(99)
+  })
+}
+
+test "--ids leaves out a process that isn't in exactly the same launches" with scenarios {
+  with_machine(() => {
+    expect run_on(torn(), "--ids 101") == given([101], left_out(102, "tie"))
+    expect run_on(torn(), "--ids 102") == given([102], left_out(101, "tie") + left_out(103, "tie"))
+  })
+}
+
+test "--ids gives all of a session" with scenarios {
+  with_machine(() => {
+    expect run_on(left_in_session(), "--ids 103 {each("", "--at-least 1000")}")
+      == given([101, 102, 103])
+  })
+}
+
+test "--ids keeps a shell apart from what it left behind, and only takes an orphan" with scenarios {
+  with_machine(() => {
+    expect run_on(left_by_shell(), "--ids 101") == given([101, 102])
+    expect run_on(left_by_shell(), "--ids 103") == given([103])
+    expect run_on(left_by_shell(), "--ids 102") == refused("process 102 isn't an orphan")
+  })
+}
+
+test "--ids doesn't give a closest match" with scenarios {
+  with_machine(() => { expect run_on(outbid_pipe(), "--ids 101") == given([101]) })
+}
+
+test "--ids leaves out zombies and other accounts, and warns on standard error" with scenarios {
+  with_empty_proc(() => {
+    remarks = left_out(102, "zombie")
+      + left_out(103, "another account")
+      + "Couldn't read the environment of 102.\n{hidden_note}"
+    expect run_on(mixed_children(), "--ids 101") == given([101, 104], remarks)
+  })
+}
+
+test "--ids prints not even a blank line if it has no ID to give" with scenarios {
+  with_machine(() => {
+    var records = launched([(101, "", none)], strangers: 0)
+    records[0].threads = Threads { main_state: 'Z' }
+    expect run_on(records, "--ids 101") == given([], left_out(101, "zombie"))
+  })
+}
+
+// Gives whence its own entry in /proc.
+fn add_whence(parent: Int, session: Int) { add_process(own_pid, "whence", parent, session) }
+
+test "--ids refuses to give a process that whence is running under" with scenarios {
+  with_machine(() => {
+    records = with_child(launched([(101, "", none)], strangers: 0), 102, of: 0)
+    add_whence(parent: 102, session: 101)
+    expect run_on(records, "--ids 101") == refused("you're running under process 101")
+    expect headings(report_on(records, "--launches"))
+      == ["launch 1: 2 processes; weakest link: observed"]
+  })
+}
+
+test "whence runs under a parent that adopts orphans, though no link is drawn" with scenarios {
+  with_machine(() => {
+    records = left_by_shell()
+    add_whence(parent: 102, session: 102)
+    expect run_on(records, "--ids 101 --reaper 101") == refused("you're running under process 101")
+
+    // What its shell left behind may still be stopped.
+    expect run_on(records, "--ids 103") == given([103])
+  })
+}
+
+test "whence runs under its session's leader, even once it's an orphan itself" with scenarios {
+  with_machine(() => {
+    add_whence(parent: 1, session: 102)
+    expect run_on(left_by_shell(), "--ids 101") == refused("you're running under process 101")
+  })
+}
+
+test "an ancestor that's left out anyway is no reason to refuse" with scenarios {
+  with_machine(() => {
+    var records = left_in_session()
+    records[0].process.user = 7
+    add_whence(parent: 101, session: 100)
+    expect run_on(records, "--ids 103") == given([102, 103], left_out(101, "another account"))
   })
 }
