@@ -1,0 +1,102 @@
+// Tries --ids on generated machines, for each orphan and at every threshold that makes a
+// difference.
+import random
+import ./facts
+import ./machines { Machine, Recipe }
+import ./plain_launches { PlainLaunch }
+import ./samples { daemon }
+
+// Makes about one in five of the processes a zombie.
+fn machines_with_zombies(recipe: Recipe) -> List<Machine> {
+  var all = recipe.machines(), rng = random.new(recipe.seed)
+  for edit machine in all {
+    for edit record in machine.records { record.process.is_zombie = rng.chance(0.2) }
+  }
+
+  all
+}
+
+fn orphans(machine: Machine) -> List<Process> {
+  machine.records.filter(record => facts.is_orphan(machine, record)).map(record => record.process)
+}
+
+// Returns each process of the orphan's launches, with the reason for leaving it out if there's one.
+fn modeled(machine: Machine, launches: [PlainLaunch], asked: Process) -> List<(NodeId, Reason?)> {
+  its_launches = launches.filter(launch => launch.pids.has(asked.pid))
+  pids = Set.of(its_launches.flat_map(launch => launch.pids)).keys()
+  pids.sorted_by(pid => plain_launches.age(machine, pid)).map(pid => {
+    process = machine.record(pid).process
+    var reasons = List<Reason>()
+    if launches.any(launch => launch.pids.has(pid) != launch.pids.has(asked.pid)) {
+      reasons.push(:tie)
+    }
+
+    if process.is_zombie { reasons.push(:zombie) }
+    if process.user != asked.user { reasons.push(:another_account) }
+    (machine.node(pid), copy reasons.first())
+  })
+}
+
+test "the IDs, and the reasons for leaving some out, agree with a plain model" (recipe: Recipe) {
+  for machine in machines_with_zombies(recipe) {
+    (tree, page, processes) = (machine.tree(), machine.page(), machine.census().processes)
+    for at_least in plain_launches.thresholds(page) {
+      launches = cutting.launches(tree, at_least)
+      plain = plain_launches.all(machine, page, at_least)
+      for asked in orphans(machine) {
+        expected = modeled(machine, plain, asked)
+        expect select(processes, launches, machine.node(asked.pid), []) == Selection {
+          given: expected.filter(((_, reason)) => reason is none).map(((at, _)) => at),
+          left_out: expected.filter_map(((at, reason)) => some((at, try reason))),
+        }
+      }
+    }
+  }
+}
+
+test "raising the threshold never adds an ID" (recipe: Recipe) {
+  for machine in machines_with_zombies(recipe) {
+    (tree, processes) = (machine.tree(), machine.census().processes)
+    cuts = plain_launches.thresholds(machine.page()).map(points => cutting.launches(tree, points))
+    for asked in orphans(machine) {
+      lists = cuts.map(launches => select(processes, launches, machine.node(asked.pid), []).given)
+      for at in 1..lists.size { expect lists[at].all(id => lists[at - 1].has(id)) }
+    }
+  }
+}
+
+// Climbs by the kernel's parents, and by the leaders of their sessions.
+fn is_above(machine: Machine, pid: Pid, below: Pid) -> Bool {
+  if pid == below { return true }
+  if not machine.pids().has(below) { return false }
+  Process { parent, session, .. } = machine.record(below).process
+  [parent, session].any(next => next is some(up) and up != below and is_above(machine, pid, up))
+}
+
+// Each process takes a turn as the shell that runs whence. Scrambled machines are left out, since
+// their parents may form a cycle, which the next test has.
+test "it refuses just when it would give an ancestor, and names the oldest" (recipe: Recipe) {
+  for machine in recipe.machines()[1..] {
+    (launches, processes) = (cutting.launches(machine.tree(), 40), machine.census().processes)
+    for shell in processes {
+      whence = Process { ..shell, pid: 999, parent: shell.pid }
+      own_lineage = lineage(processes + [whence], whence.pid)
+      for orphan in orphans(machine) {
+        asked = machine.node(orphan.pid)
+        elsewhere = select(processes, launches, asked, [])
+        pids = elsewhere.given.map(at => processes[at].pid)
+        if pids.first_where(pid => is_above(machine, pid, below: shell.pid)) is some(pid) {
+          expect select(processes, launches, asked, own_lineage) fails RunningUnder { pid }
+        } else {
+          expect select(processes, launches, asked, own_lineage) == elsewhere
+        }
+      }
+    }
+  }
+}
+
+// /proc can show that, if an ID goes to another process while it's read.
+test "a lineage ends even if parents form a cycle" {
+  processes = [Process { ..daemon(10), parent: 20 }, Process { ..daemon(20), parent: 10 }]
+  expect lineage(processes, 10) == [10, 20]
+}
