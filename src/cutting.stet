@@ -89,12 +89,37 @@ fn follow(tree: Tree, top: NodeId, first: [Branch], onward: [List<Branch>]) -> L
 // Returns the positions of the launches that each process is in, in rising order. A process that's
 // in none has no entry.
 pub fn homes(launches: [Launch]) -> Map<NodeId, Set<Size>> {
+  claim every id: NodeId, at: Size {
+    is_home(result, id, at) == (at < launches.size and launches[at].processes.has(id))
+  }
+
+  claim every _, found in result { not found.is_empty() }
+
   var positions = Map<NodeId, Set<Size>>()
   for at, launch in launches {
-    for id in launch.processes { positions.get_or_insert(id, Set()).add(at) }
+    invariant every id: NodeId, other: Size {
+      is_home(positions, id, other) == (other < at and launches[other].processes.has(id))
+    }
+
+    for done, member in launch.processes {
+      invariant every id: NodeId, other: Size {
+        is_home(positions, id, other)
+          == if other == at {
+            launch.processes[..done].has(id)
+          } else {
+            other < at and launches[other].processes.has(id)
+          }
+      }
+
+      positions.get_or_insert(member, Set()).add(at)
+    }
   }
 
   positions
+}
+
+pub spec fn is_home(positions: Map<NodeId, Set<Size>>, id: NodeId, at: Size) -> Bool {
+  positions.get(id) is some(found) and found.has(at)
 }
 
 // Keeps the launches that hold a wanted process, and any that's connected to those through ties.

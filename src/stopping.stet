@@ -22,9 +22,21 @@ pub RunningUnder is Shown {
 // that: it lacks whence itself, and has no link from a parent that adopts orphans. A session's
 // leader counts, since it's an ancestor even if the generations between have exited.
 pub fn lineage(processes: [Process], own_pid: Int) -> List<Int> {
+  claim result.has(own_pid)
+  claim every process in processes {
+    if result.has(process.pid) { has_forebears(result, process) }
+  }
+
   var pids: List<Int> = [own_pid], at = 0
   while at < pids.size {
-    for process in processes {
+    invariant pids.has(own_pid) and are_followed(pids, at, processes)
+
+    for done, process in processes {
+      invariant at < pids.size and pids.has(own_pid) and are_followed(pids, at, processes)
+      invariant every seen in processes[..done] {
+        if seen.pid == pids[at] { has_forebears(pids, seen) }
+      }
+
       if process.pid != pids[at] { continue }
       if process.parent is some(parent) { pids.push_unique(parent) }
       if process.session is some(leader) { pids.push_unique(leader) }
@@ -36,19 +48,71 @@ pub fn lineage(processes: [Process], own_pid: Int) -> List<Int> {
   pids
 }
 
-// Sorts the processes of the launches that `asked` is in. `processes` are the census's. It fails if
-// it would give one that's in `own_lineage`.
+// The first `count` of the IDs have their forebears in the list.
+spec fn are_followed(pids: [Int], count: Int, processes: [Process]) -> Bool {
+  0 <= count <= pids.size and every at in 0..count {
+    every process in processes {
+      if process.pid == pids[at] { has_forebears(pids, process) }
+    }
+  }
+}
+
+spec fn has_forebears(pids: [Int], process: Process) -> Bool {
+  (if process.parent is some(parent) { pids.has(parent) })
+    and (if process.session is some(leader) { pids.has(leader) })
+}
+
+spec fn is_in_same_launches(launches: [Launch], a: NodeId, b: NodeId) -> Bool {
+  every launch in launches { launch.processes.has(a) == launch.processes.has(b) }
+}
+
+spec fn belongs(processes: [Process], launches: [Launch], at: NodeId, asked: NodeId) -> Bool {
+  at < processes.size
+    and asked < processes.size
+    and is_in_same_launches(launches, at, asked)
+    and not processes[at].is_zombie
+    and processes[at].user == processes[asked].user
+}
+
+// Goes through the processes of the launches that `asked` is in. `processes` are the census's. It
+// fails if it would give one that's in `own_lineage`.
 pub fn select(
   processes: [Process],
   launches: [Launch],
   asked: NodeId,
   own_lineage: [Int],
 ) -> Selection {
+  claim if succeeds {
+    every at: NodeId {
+      result.given.has(at) == belongs(processes, launches, at, asked)
+    }
+  }
+
+  claim if succeeds {
+    every at in result.given { not own_lineage.has(processes[at].pid) }
+  }
+
+  claim if fails {
+    any at, process in processes {
+      own_lineage.has(process.pid) and belongs(processes, launches, at, asked)
+    }
+  }
+
   homes = cutting.homes(launches)
   asked_homes = homes.get(asked) else panic("every orphan is in a launch")
   var selection = Selection {}
   for at, process in processes {
+    invariant every id: NodeId {
+      selection.given.has(id) == (id < at and belongs(processes, launches, id, asked))
+    }
+
+    prove every position, launch in launches {
+      launch.processes.has(at) == cutting.is_home(homes, at, position)
+        and launch.processes.has(asked) == cutting.is_home(homes, asked, position)
+    }
+
     its_homes = homes.get(at) else continue
+    prove (its_homes == asked_homes) == is_in_same_launches(launches, at, asked)
     if not its_homes.has_any(asked_homes) { continue }
 
     if its_homes != asked_homes {
