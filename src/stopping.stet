@@ -31,12 +31,7 @@ pub fn lineage(processes: [Process], own_pid: Int) -> List<Int> {
   while at < pids.size {
     invariant pids.has(own_pid) and are_followed(pids, at, processes)
 
-    for done, process in processes {
-      invariant at < pids.size and pids.has(own_pid) and are_followed(pids, at, processes)
-      invariant every seen in processes[..done] {
-        if seen.pid == pids[at] { has_forebears(pids, seen) }
-      }
-
+    for process in processes {
       if process.pid != pids[at] { continue }
       if process.parent is some(parent) { pids.push_unique(parent) }
       if process.session is some(leader) { pids.push_unique(leader) }
