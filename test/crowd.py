@@ -5,7 +5,8 @@ import subprocess
 
 
 def report(environments):
-    """Starts a process in its own session for each environment, and returns what's drawn."""
+    """Starts a process in its own session for each environment. Returns what's drawn, and with
+    --at-least 1, the launches and the IDs for the first process."""
     sleepers = []
     try:
         for environment in environments:
@@ -16,7 +17,8 @@ def report(environments):
         # With this script named as a reaper, its children count as orphans.
         command = [os.environ["PROGRAM"], "--only", "--reaper", str(os.getpid())]
         command += [str(sleeper.pid) for sleeper in sleepers]
-        return subprocess.run(command, stdout=subprocess.PIPE, check=True, timeout=60).stdout.decode()
+        modes = [[], ["--at-least=1", "--launches"], ["--at-least=1", f"--ids={sleepers[0].pid}"]]
+        return [subprocess.check_output(command + mode, text=True, timeout=60) for mode in modes]
     finally:
         for sleeper in sleepers:
             sleeper.kill()
@@ -24,16 +26,20 @@ def report(environments):
             sleeper.wait()
 
 
-nested = report({"TEAM": str(n // 100), "JOB": str(n // 5)} for n in range(2000))
+nested, launches, ids = report({"TEAM": str(n // 100), "JOB": str(n // 5)} for n in range(2000))
 assert nested.count('"sleep"') == 2000
 assert nested.count("(vanished launcher") == 20 + 400
+assert launches.count(": 100 processes; ") == 20 and len(ids.split()) == 100
 
 # Each process differs by one flag from eight others, so it has eight equally supported origins.
-sweep = report({f"FLAG{bit}": str(n >> bit & 1) for bit in range(8)} for n in range(256))
+sweep, launches, ids = report(
+    {f"FLAG{bit}": str(n >> bit & 1) for bit in range(8)} for n in range(256))
 assert sweep.count("TIE: one of 8 ") == 256 * 8
+assert launches.count("TIE: also in launches ") == 256 * 8 and len(ids.split()) == 1
 
 # In each three, the first shares a variable with the second, which shares two with the third.
-outbid = report(
+outbid, launches, ids = report(
     {name: str(n) for name in names} for n in range(600) for names in ["P", "PXY", "XY"])
 assert outbid.count("(vanished launcher") == 600
 assert outbid.count("; origin unknown; closest match: session ") == 600
+assert launches.count("; closest match: session ") == 600 and len(ids.split()) == 1

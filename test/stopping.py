@@ -1,0 +1,52 @@
+#!/usr/bin/env python3
+"""Lists and stops real launches with the built program, $PROGRAM."""
+import os
+import signal
+import subprocess
+
+# With this script named as a reaper, its children count as orphans.
+WHENCE = [os.environ["PROGRAM"], "--only", "--reaper", str(os.getpid())]
+started = []
+
+
+def start(command, variables="", **streams):
+    environment = {name: "1" for name in variables}
+    streams = dict.fromkeys(["stdin", "stdout", "stderr"], subprocess.DEVNULL) | streams
+    started.append(subprocess.Popen(command, env=environment, start_new_session=True, **streams))
+    return started[-1]
+
+
+def whence(*options):
+    command = WHENCE + list(options) + [str(process.pid) for process in started]
+    run = subprocess.run(command, capture_output=True, text=True, timeout=60, check=True)
+    return run.stdout, run.stderr
+
+
+try:
+    web, worker, left, torn, right, *_ = [
+        start(["/bin/sleep", "90"], variables)
+        for variables in ["ABC", "ABC", "UVW", "UVWXYZ", "XYZ", "", "", ""]]
+
+    listed, _ = whence("--launches")
+    assert listed.count(": 2 processes; weakest link: ") == 3, listed
+    assert listed.count("; TIE: also in launch ") == 2, listed
+    assert whence("--ids", str(left.pid)) == (f"{left.pid}\n", f"whence: left out {torn.pid} (tie)\n")
+
+    # Listing stopped nothing, and the IDs stop just their own launch.
+    assert all(process.poll() is None for process in started)
+    ids, _ = whence("--ids", str(web.pid))
+    assert ids == f"{web.pid}\n{worker.pid}\n", ids
+    subprocess.run(["/bin/sh", "-c", "kill $1", "sh", ids], check=True)
+    assert web.wait(30) == worker.wait(30) == -signal.SIGTERM
+    assert all(process.poll() is None for process in started[2:])
+
+    # An orphan starts a shell, which asks for the orphan's launch.
+    script = """sh -c '"$@" --ids $PPID; echo "exit $?"' sh "$@"; exit"""
+    above = start(
+        ["/bin/sh", "-c", script, "sh"] + WHENCE, stdout=subprocess.PIPE, stderr=subprocess.PIPE)
+    refusal = f"whence: you're running under process {above.pid}\n"
+    assert above.communicate(timeout=60) == (b"exit 1\n", refusal.encode())
+finally:
+    for process in started:
+        process.kill()
+        process.wait()
