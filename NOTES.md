@@ -58,4 +58,6 @@ None.
 - `--launches` on an account with no orphans says so, as the drawing does.
 - `--ids` on a zombie leaves it out like any other, so it may print nothing and still exit with 0.
 - A refusal comes with no warnings.
+- If `--ids` or `--at-least` is given twice, the last counts. Points that don't fit in 63 bits are a
+  wrong option.
 - Times are in UTC, and may be up to two seconds early.

@@ -10,10 +10,13 @@ Build it with `stet release -o out/whence`. To see pipes, it needs Linux 5.14 or
     whence PID...             explains these processes
       --only                  compares them only with each other, not with their whole account
       --reaper PID            names a process that adopts orphans, if it isn't recognized as one
+      --launches              lists the launches, in place of the drawing
+      --ids PID               prints just the process IDs of this orphan's launch
+      --at-least POINTS       with either, the points that keep two sessions in one launch (40)
 
-It exits with 1 if a process or an account isn't found or /proc can't be read, with 2 for a wrong
-option, and with 101 if the report can't be written. A `--reaper` that's hidden from you counts as found
-if it's the parent of a process that you can see.
+It exits with 1 if a process or an account isn't found, a request is refused or /proc can't be read,
+with 2 for a wrong option, and with 101 if the report can't be written. A `--reaper` that's hidden from
+you counts as found if it's the parent of a process that you can see.
 
 To try it, leave three orphans behind, two of them from the same environment:
 
@@ -62,8 +65,55 @@ process's environment, and if it's safe to look, this prints its name:
 
 Command lines aren't read, since a shell expands values into them.
 
+## Stopping a launch
+
+First list the launches. With process IDs, you get just the launches that hold them, and any that
+shares a process with a listed one.
+
+    $ whence --launches
+    launch 1: 2 processes; weakest link: 50 points; from 90 "bash"
+      101 "web"  orphan, started 2027-01-08 17:00:07 UTC
+      103 "tail"  orphan, started 2027-01-08 17:00:08 UTC; TIE: also in launch 2
+
+    launch 2: 2 processes; weakest link: 50 points; link cut: 18 points
+      102 "batch"  orphan, started 2027-01-08 17:00:07 UTC
+      103 "tail"  orphan, started 2027-01-08 17:00:08 UTC; TIE: also in launch 1
+
+Then name an orphan in the one that you want, look at its IDs, and stop them. whence itself never sends
+a signal.
+
+    $ whence --ids 101
+    101
+    whence: left out 103 (tie)
+    $ kill $(whence --ids 101)
+
+If you listed with `--only`, `--reaper` or `--at-least`, give `--ids` the same options and the same
+processes, since they decide what the launches are. Other processes that you name beside `--ids` only
+join the comparison. It can't be used with `--user` or `--launches`.
+
+**What a launch is.** Each dashed link between sessions is cut from the whole tree if it has fewer than
+40 points, or fewer than `--at-least` says. Those inside a session are never cut, and count as certain.
+- An orphan or a placeholder that's left with no origin tops a launch of every process at or below it.
+- A running process that isn't an orphan, such as a live shell, tops a separate launch of what still
+  hangs from it by dashed links. It isn't in that launch, and one above it doesn't reach through to them.
+- A tie can put a process in several launches. A process that you name for `--launches` is refused if
+  it's in none, as process 1 is.
+
+Processes are listed oldest first, and launches are ordered by their processes and then their running
+tops. A heading's `weakest link` is the fewest points on the launch's own links, or else `certain`,
+`observed` or `none`. `from` names a running top. Any other top may have `link cut`, with the points of
+the origin that it lost, or its closest matches. For the evidence, see the drawing.
+
+**What `--ids` gives** is the processes that are in exactly the same launches as PID, oldest first, apart
+from zombies and those of another account than PID's. Each other process of those launches is named on
+standard error, with `tie`, `zombie` or `another account`, and warnings go there too. It refuses, and
+prints no ID, if PID isn't an orphan or if you're running under one of the processes that it would give.
+
 ## Limits
 
+- `--ids` only knows what you're running under as far as /proc shows it. If hidepid hides a process in
+  between, such as `sudo`, one above that may be missed. You then get the warning of hidden processes.
+- The IDs are those of the moment when /proc was read. A process may start or exit before `kill` runs.
 - A process's name is shown even if it took that name from a value, since it has published it itself.
   After Perl's `$0 = $ENV{TOKEN}`, the first 15 bytes of the token are printed.
 - A process may split a value in place, as `strtok` does. If a part looks like a well-known variable,
@@ -120,6 +170,12 @@ only tested.
   that's 0. Choosing which sessions to compare, scoring them, and listing the matches is only tested.
 - (9) Adding the matches changes no link and no node. A match gets a number that no link has. Its
   evidence, and putting it on the page, is only tested.
+- (10) Given the launches, the processes that are chosen for `--ids` are just those that are in exactly
+  PID's launches, have its account and aren't zombies. None of them is on the list of whence's
+  ancestors, and the choice is only refused if one would be. That list has whence, and the parent and
+  the session's leader of each process on it that was read from /proc. Cutting the tree into launches,
+  passing that list to the choice, the reasons for leaving a process out, and the printing are only
+  tested. So are rules 11 and 12.
 
 **Tested on generated machines,** both scrambled ones and ones with a history of forks and exits, some
 of whose environments were split in place or written over. The printed report is read back, and:
@@ -137,8 +193,15 @@ of whose environments were split in place or written over. The printed report is
 - It agrees with a slow, plain model of the whole job, and the real `main` prints the same for the
   account's orphans on a made-up /proc.
 
+The launches are tried on the same machines, at each `--at-least` that makes a difference:
+- The list, the IDs and the reasons for leaving some out agree with a plain model.
+- Each orphan that's asked about is listed, and no process is listed in only some of its launches.
+- Raising `--at-least` never adds an ID.
+- At 40 points, whichever process runs whence, it's refused just when it would be given an ancestor.
+
 **Tested by examples:** the options, and a /proc that's unreadable, malformed or changing. The built
-program is run on real orphans, a real zombie and 2,000 processes, but only with `--only`, so whole
-accounts, logins and hidepid are tried on the made-up /proc alone. 5,000 processes took about a second,
-and 4,096 that were all tied with each other took 16. Contrived ties cost more: 200 processes that each
+program is run on real orphans, a real zombie and 2,000 processes, and its IDs are used to stop a real
+launch. That's only with `--only`, so whole accounts, logins and hidepid are tried on the made-up /proc
+alone. 5,000 processes took about a second, and 4,096 that were all tied with each other took 16.
+`--launches` and `--ids` take as long as the drawing. Contrived ties cost more: 200 processes that each
 lacked a different one of 200 variables made a report of 190 MB.
