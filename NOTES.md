@@ -1,7 +1,12 @@
 # Notes
 
 ## Open questions about the spec
-None.
+- **What should a `--link` do if ORIGIN didn't start before the session?** The ticket doesn't refuse it,
+  but drawing it would break rule 1 or 2. So it's refused, with exit code 1, as
+  `whence: process 103 didn't start before process 102's session`.
+- **Am I running under the stated origin of my own session?** Not for rule 10, which still goes by the
+  kernel's parents and sessions alone. So `--ids` may give a supervisor that I say started the tmux I'm
+  in, as it would without `--link`. It never gives the tmux. The alternative is to refuse that too.
 
 ## Rules that must always hold
 1. No process is given an ancestor that started after it.
@@ -18,6 +23,8 @@ None.
 11. Every orphan that I ask about is in a listed launch, and a tied process is shown in each of its
     launches.
 12. Raising `--at-least` never adds an ID to a list that I was given.
+13. A session whose origin I've stated gets no other origin.
+14. No `--at-least` cuts a stated link.
 
 ## Other rules that a user would notice
 - A process counts as an orphan if its parent adopts orphans, even if that parent really started it,
@@ -27,7 +34,8 @@ None.
 - An account's processes are those with its real user ID. Kernel threads and whence are left out.
 - The processes asked about are drawn with their descendants, and with every ancestor of those.
 - Only a session's leader is inferred to be a running ancestor, or a process whose session has no ID
-  in this namespace. Orphans that only share clues are drawn as relatives, below a placeholder.
+  in this namespace. Orphans that only share clues are drawn as relatives, below a placeholder. But a
+  stated origin may be any process that's old enough.
 - A session's vanished leader isn't traced to a process whose ID shows that it started later. If IDs
   have gone all the way round since, there's no telling. Its "started by" never rests on IDs.
 - A placeholder is credited with just the clues that all of its children hold.
@@ -50,13 +58,21 @@ None.
   collect. Until it does, the process isn't marked.
 - `--reaper` refuses the ID of a kernel thread or of whence itself, unless that has a visible child.
 - I'm running under whence's parent and its session's leader, and theirs in turn. That takes in a parent
-  that adopts orphans, but no origin that rests on weighed clues.
+  that adopts orphans, but no origin that I stated or that rests on weighed clues.
 - Of launches with the same processes, one that has no `from` is listed first. A launch whose processes
   are the first few of another's comes before it.
 - A launch's closest matches are those of the drawing. A top whose link was cut gets none.
 - If several named processes are in no launch, the first on the command line is the one that's refused.
 - `--launches` on an account with no orphans says so, as the drawing does.
 - `--ids` on a zombie leaves it out like any other, so it may print nothing and still exit with 0.
+- Links are checked after `--reaper` and the processes that I name are found, even if the account has no
+  orphans. One is only refused for its origin's age if none is refused for another reason.
+- A stated origin of a vanished leader is too young if its ID shows that it started after that leader,
+  even if it's older than all that's left in the session.
+- Other sessions can be traced to a linked orphan whose session has no ID, as to a running leader. None
+  is traced to a linked session whose leader has vanished, but it can still be a closest match.
+- Giving the same `--link` twice links its session twice. Its two IDs are digits alone, with no sign.
+- The stated links from one origin share a number.
 - A refusal comes with no warnings.
 - If `--ids` or `--at-least` is given twice, the last counts. Points that don't fit in 63 bits are a
   wrong option.
