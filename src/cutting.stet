@@ -5,8 +5,9 @@ import ./tree { Basis, Link, NodeId, Tree }
 // A link between sessions is cut if it has fewer points than this.
 pub type Threshold = Int where it >= 1
 
-// Only a link between sessions goes by its points. One inside a session counts as certain.
-pub type Strength = weighed(points: Int) | certain | observed
+// Only a link that clues make between sessions goes by its points. One inside a session counts as
+// certain.
+pub type Strength = weighed(points: Int) | stated | certain | observed
 
 // `top` is an orphan or a placeholder that's left with no origin, or else a running process that
 // isn't in the launch.
@@ -19,6 +20,7 @@ pub data Launch {
 
 fn strength(basis: Basis) -> Strength {
   :inferred(evidence) = basis else return :observed
+  if evidence is :stated { return :stated }
   if evidence.points_between_sessions() is some(points) { :weighed(points) } else { :certain }
 }
 
@@ -26,8 +28,9 @@ fn strength(basis: Basis) -> Strength {
 fn Strength.rank(self) -> (Int, Int) {
   match self {
     :weighed(points) => (0, points)
-    :certain => (1, 0)
-    :observed => (2, 0)
+    :stated => (1, 0)
+    :certain => (2, 0)
+    :observed => (3, 0)
   }
 }
 

@@ -29,6 +29,7 @@ fn summary(tree: Tree, launch: Launch) -> Text {
 fn weakest_link(weakest: Strength?) -> Text {
   match weakest else return "none" {
     :weighed(points) => "{points} points"
+    :stated => "stated"
     :certain => "certain"
     :observed => "observed"
   }

@@ -1,7 +1,8 @@
 // Works out where each process came from.
 //
 // The kernel's records come first: who is whose parent, which session each process is in, and which
-// login each session came from. Weighed clues only fill in what those leave open.
+// login each session came from. Then come the links that the user states. Weighed clues only fill
+// in what those leave open.
 import ./census { Census, Session }
 import ./clues { Holdings }
 import ./launches { Candidate }
@@ -10,13 +11,19 @@ import ./process { Pid, Traces }
 import ./scale { Profile, Scale, in_both }
 import ./tree { Evidence, NodeId, Tree }
 
-// A process has the same position in the tree's nodes as in the census.
-pub fn reconstruct(census: Census, traces: Map<Pid, Traces>) -> Tree {
+// A process has the same position in the tree's nodes as in the census. `stated` has the origins
+// that the user gave, by the oldest process of each session. Each has to be older than its session.
+pub fn reconstruct(
+  census: Census,
+  traces: Map<Pid, Traces>,
+  stated: Map<NodeId, NodeId> = Map(),
+) -> Tree {
   var tree = observed_tree(census), session_clues = Map<NodeId, Holdings>()
   family_clues = clues.by_family(census, traces)
   family_scale = Scale.new(family_clues, :families)
   for session in census.sessions() {
     top = join_session(edit tree, census, session, family_scale)
+    if stated.get(tree.eldest(top)) is some(origin) { tree.infer(origin, top, :stated) }
     for family in session.families {
       if family_clues.get(family.head) is some(held) {
         session_clues.get_or_insert(top, Holdings {}).add_all(held)
@@ -24,7 +31,7 @@ pub fn reconstruct(census: Census, traces: Map<Pid, Traces>) -> Tree {
     }
   }
 
-  join_sessions(edit tree, census, session_clues)
+  join_sessions(edit tree, census, session_clues, stated)
   tree
 }
 
@@ -72,17 +79,27 @@ fn common_profile(heads: [NodeId], scale: Scale) -> Profile {
 
 // Finds the origins of sessions, such as those that setsid or a daemon starts. Two logins are never
 // one launch, however alike they look.
-fn join_sessions(edit tree: Tree, census: Census, session_clues: Map<NodeId, Holdings>) {
+fn join_sessions(
+  edit tree: Tree,
+  census: Census,
+  session_clues: Map<NodeId, Holdings>,
+  stated: Map<NodeId, NodeId>,
+) {
   scale = Scale.new(session_clues, :sessions)
   var by_login = Map<u32?, List<Candidate>>()
   for node, held in session_clues {
-    is_adrift = tree.nodes[node] is :orphan(_) | :vanished(_)
+    is_adrift = tree.nodes[node] is :orphan(_) | :vanished(_) and not stated.has(tree.eldest(node))
     started_before = census.leader_position(tree.eldest(node))
     candidate = Candidate { node, profile: scale.profile(node), is_adrift, started_before }
     by_login.get_or_insert(earliest_login(held), []).push(candidate)
   }
 
-  for _, candidates in by_login { _ = launches.gather(edit tree, candidates, scale) }
+  for _, sessions in by_login {
+    // A vanished leader is no other session's origin, so once its own is stated it's only a match.
+    candidates = sessions.filter(one => one.is_adrift or tree.nodes[one.node] is not :vanished(_))
+    _ = launches.gather(edit tree, candidates, scale)
+  }
+
   matches.add_closest(edit tree, census, by_login.values(), scale)
 }
 

@@ -168,3 +168,30 @@ test "two pipelines aren't one because a stage of each has the same parent" {
 test "pipes that are only held in common make no pipeline" {
   expect piped([(10, 1, 2), (20, 3, 2), (30, 3, 4)]) == "[10 20], [20 30]"
 }
+
+// States that the oldest process started the session whose oldest process is `linked`.
+fn shape_with_link(processes: [Process], linked: Pid, variables: [(Pid, Str)]) -> Text {
+  census = Census.new(processes, [])
+  stated = Map<NodeId, NodeId>.of_pairs([(census.find(linked) else panic("it's listed"), 0)])
+  shapes.of(reconstruct(census, with_variables(variables), stated))
+}
+
+test "a stated link needs no clue, and neither end has to be looked into" {
+  expect shape_with_link(daemons([10, 20]), linked: 20, []) == "10~20"
+  expect shape_with_link([daemon(10), orphan(21, session: 20)], linked: 21, []) == "10~S20[21]"
+}
+
+test "a session with a stated origin joins no launcher, but may be a later one's origin" {
+  variables: List<(Pid, Str)> = [(10, ""), (20, "JOB=x"), (30, "JOB=x")]
+  expect shape_with_link(daemons([10, 20, 30]), linked: 20, variables) == "10~20, 20~30"
+  expect shape_with_link(daemons([10, 20, 30]), linked: 30, variables) == "10~30"
+
+  outsider = Process { ..daemon(20), session: none }
+  expect shape_with_link(daemons([10, 30]) + [outsider], linked: 20, variables) == "10~20, 20~30"
+}
+
+test "no session is traced to a vanished leader whose origin is stated" {
+  processes = [daemon(10), orphan(21, session: 20), daemon(30)]
+  expect shape_with_link(processes, linked: 21, [(10, ""), (21, "JOB=x"), (30, "JOB=x")])
+    == "10~S20[21]"
+}

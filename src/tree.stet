@@ -21,8 +21,9 @@ pub type Basis = observed | inferred(Evidence)
 pub type Evidence =
   | same_session(Pid, also: List<Finding>)  // with what else the whole session has in common
   | shared(List<Finding>)
+  | stated  // by the user, with --link
 
-// Returns none for the evidence of a link inside a session.
+// Returns none for the evidence of a link that's stated, or is inside a session.
 pub fn Evidence.points_between_sessions(self) -> Int? {
   :shared(findings) = self else return none
   if findings.any(finding => finding.population is :families) { return none }

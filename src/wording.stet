@@ -16,6 +16,7 @@ pub fn evidence(cited: Evidence) -> Text {
       total = findings.sum(finding => finding.points)
       "{strength(total)}: {total} points\n{listed(findings)}"
     }
+    :stated => "stated: you gave this link\n"
   }
 }
 
