@@ -137,3 +137,15 @@ pub fn Census.sessions(self) -> List<Session> {
 
   sessions
 }
+
+pub data NoSuchProcess { pid: Pid }
+
+pub NoSuchProcess is Shown {
+  fn text(self) -> LogLine { "there's no process {@pid} that you can see" }
+}
+
+pub data NotAnOrphan { pid: Pid }
+
+pub NotAnOrphan is Shown {
+  fn text(self) -> LogLine { "process {@pid} isn't an orphan" }
+}

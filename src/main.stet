@@ -2,13 +2,14 @@ import cli
 import io
 import unix
 import ./accounts
-import ./census { Census }
+import ./census { Census, NoSuchProcess, NotAnOrphan }
 import ./cutting { Launch, Threshold }
 import ./drawing
 import ./listing
 import ./origins
 import ./process { Pid, Process }
 import ./procfs
+import ./stating { StatedLink }
 import ./stopping
 import ./tree { NodeId, Tree }
 
@@ -20,6 +21,7 @@ data Options {
   user: Text?,  // explain this account's orphans, and not your own
   only: Bool,  // compare them only with each other, and not with the rest of their account
   reapers: List<Pid>,  // a process that adopts orphans, if it isn't recognized as one
+  links: List<StatedLink>,  // say that ORIGIN started the session that the orphan PID is in
   launches: Bool,  // list the launches, in place of the drawing
   ids: Pid?,  // print just the process IDs of this orphan's launch
   at_least: Threshold?,  // the points that keep two sessions in one launch (default: 40)
@@ -33,6 +35,7 @@ Options is cli.Cli {
   pids as "PID",
   user as "-u --user ACCOUNT",
   reapers as "--reaper PID",
+  links as "--link ORIGIN:PID",
   ids as "--ids PID",
   at_least as "--at-least POINTS"
 }
@@ -40,22 +43,10 @@ Options is cli.Cli {
 // With --ids, the remarks go to standard error. Otherwise they follow the text.
 data Answer { text: Text, remarks: Text = "" }
 
-data NoSuchProcess { pid: Pid }
-
-NoSuchProcess is Shown {
-  fn text(self) -> LogLine { "there's no process {@pid} that you can see" }
-}
-
 data InNoLaunch { pid: Pid }
 
 InNoLaunch is Shown {
   fn text(self) -> LogLine { "process {@pid} is in no launch" }
-}
-
-data NotAnOrphan { pid: Pid }
-
-NotAnOrphan is Shown {
-  fn text(self) -> LogLine { "process {@pid} isn't an orphan" }
 }
 
 // Returns the processes that the user asked about. The one that --ids names is first.
@@ -108,13 +99,14 @@ fn give_ids(census: Census, launches: [Launch], asked: NodeId, own_lineage: [Int
 
 fn explain(census: Census, options: Options, own_lineage: [Int]) -> Answer {
   wanted = wanted_processes(census, options)
+  stated = stating.check(census, options.links)
   if wanted.is_empty() {
     return Answer { text: "This account has no orphaned processes.\n" }
   }
 
   examined = examined_processes(census, wanted, options.only)
   traces = procfs.read_traces(examined, procfs.find_pipe_mount())
-  tree = origins.reconstruct(census, traces)
+  tree = origins.reconstruct(census, traces, stated)
   at_least = options.at_least else default_threshold
   var answer = if options.ids is not none {
     give_ids(census, cutting.launches(tree, at_least), asked: wanted[0], own_lineage)
