@@ -3,6 +3,7 @@
 import ./fake_proc { Record }
 import ./machines { Machine, account }
 import ./pages { Listed }
+import ./stating { StatedLink }
 
 // The generated IDs never wrap around.
 fn Record.age(self) -> (Int, Int) { (@process.started, @process.pid) }
@@ -60,6 +61,38 @@ fn top_of(machine: Machine, head: Record) -> Text {
   })
 
   if has_leader { "{id}" } else { "vanished leader of session {id}" }
+}
+
+// Returns the message with which these links should be refused, if they should.
+pub fn refusal(machine: Machine, links: [StatedLink]) -> Text? {
+  for at, link in links {
+    for pid in [link.origin, link.orphan] {
+      if not machine.pids().has(pid) { return "there's no process {pid} that you can see" }
+    }
+
+    top = linked_top(machine, link)
+    for pid in [Int(link.orphan), top.to_int() else link.orphan] {
+      if not is_orphan(machine, machine.record(pid)) { return "process {pid} isn't an orphan" }
+    }
+
+    if links[..at].any(earlier => linked_top(machine, earlier) == top) {
+      return "process {link.orphan}'s session is linked twice"
+    }
+  }
+
+  link = try links.first_where(one => is_too_young(machine, one))
+  "process {link.origin} didn't start before process {link.orphan}'s session"
+}
+
+// Returns the label of what a stated link leads to.
+pub fn linked_top(machine: Machine, link: StatedLink) -> Text {
+  top_of(machine, machine.record(link.orphan))
+}
+
+fn is_too_young(machine: Machine, link: StatedLink) -> Bool {
+  top = linked_top(machine, link)
+  members = oldest_first(machine).filter(record => top_of(machine, head_of(machine, record)) == top)
+  machine.record(link.origin).age() >= deadline_of(machine, members[0])
 }
 
 // Two values of $PWD may read the same, so a clue is also known by which units hold it.

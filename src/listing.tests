@@ -53,3 +53,18 @@ test "each orphan asked about is listed, and nobody is listed in just some of it
     }
   }
 }
+
+test "no threshold parts a linked orphan from its stated origin" (recipe: Recipe) {
+  for machine in recipe.machines().filter(machine => not machine.links.is_empty()) {
+    tree = machine.tree()
+    for at_least in plain_launches.thresholds(machine.page()) + [Int.max_value()] {
+      launches = cutting.launches(tree, at_least)
+      for link in machine.links {
+        (origin, orphan) = (machine.node(link.origin), machine.node(link.orphan))
+        homes = launches.filter(launch => launch.processes.has(orphan))
+        expect not homes.is_empty()
+        expect homes.all(launch => launch.top == origin or launch.processes.has(origin))
+      }
+    }
+  }
+}

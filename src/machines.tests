@@ -3,25 +3,39 @@ import random { Rng }
 import ./census { Census }
 import ./drawing
 import ./environment { Numbering }
+import ./facts
 import ./fake_proc { Record, environ }
 import ./origins
 import ./pages { Page }
 import ./process { Pid, PipeEnd, Process, Traces }
+import ./stating { StatedLink }
 import ./tree { NodeId, Tree }
 
 // Only this user's processes are looked into.
 pub const account: u32 = 1000
 
 // `births` has every process that there ever was, oldest first, with the parent that started it.
-// It's empty if the machine has no history.
-pub data Machine { records: List<Record>, births: List<Process> = [] }
+// It's empty if the machine has no history. `links` are those that the user states.
+pub data Machine { records: List<Record>, births: List<Process> = [], links: List<StatedLink> = [] }
 
 pub data Recipe { samples: List<Sample>, seed: u32 }
 
-// Each part of a value in their environments begins with `secret`.
+// Each part of a value in their environments begins with `secret`. The last two have stated links.
 pub fn Recipe.machines(self, secret: Str = "hunter2") -> List<Machine> {
   lived = List.filled_by(3, index => lived_in(random.stream(@seed, index), secret))
-  [scrambled(@samples, secret)] + lived
+  unlinked = [scrambled(@samples, secret)] + lived
+  unlinked + unlinked[..2].map(machine => with_links(machine, random.new(@seed)))
+}
+
+// Tries to link half of the processes, each to any other, and keeps what shouldn't be refused.
+fn with_links(take machine: Machine, take rng: Rng) -> Machine {
+  pids = machine.pids()
+  for orphan in rng.sample(pids, pids.size / 2) {
+    link = StatedLink { origin: pids[rng.below(pids.size)], orphan }
+    if facts.refusal(machine, machine.links + [link]) is none { machine.links.push(link) }
+  }
+
+  machine
 }
 
 type Few = Int where 0 <= it <= 3
@@ -187,7 +201,9 @@ pub fn Machine.traces(self) -> Map<Pid, Traces> {
   traces
 }
 
-pub fn Machine.tree(self) -> Tree { origins.reconstruct(@census(), @traces()) }
+pub fn Machine.tree(self) -> Tree {
+  origins.reconstruct(@census(), @traces(), stating.check(@census(), @links))
+}
 
 pub fn Machine.drawn(self, wanted: [Pid]) -> Text {
   census = @census()

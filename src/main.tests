@@ -538,6 +538,10 @@ test "a report is given just when /proc knows of every ID on the command line" (
   })
 }
 
+fn link_options(links: [StatedLink]) -> Text {
+  links.map(link => " --link {link.origin}:{link.orphan}").join("")
+}
+
 // The other tests on generated machines skip /proc and main, so this ties them to the real thing.
 test "a generated account gets the same report through /proc" (recipe: Recipe, pick: u8)
     with scenarios {
@@ -556,7 +560,8 @@ test "a generated account gets the same report through /proc" (recipe: Recipe, p
   with_empty_proc(() => {
     write_file("/proc/stat", "btime 0\n")
     add_records(machine.records)
-    expect run_command("--user {account}") == CommandResult { stdout: expected + warning }
+    expect run_command("--user {account}{link_options(machine.links)}")
+      == CommandResult { stdout: expected + warning }
   })
 }
 
@@ -1105,5 +1110,29 @@ test "anything but two process IDs with a colon between them is a wrong option" 
     link = each("101", "101:", ":103", "0:103", "101:103:104", "101:4194305", "+101:103", "a:b")
     run = run_on(leaderless_pair(), "--link {link}")
     expect run.exit_code == 2 and run.stdout == ""
+  })
+}
+
+test "any links are refused just when the model says, and in its words" (recipe: Recipe, pick: u8)
+    with scenarios {
+  var rng = random.new(recipe.seed)
+  machine = recipe.machines()[4 + pick % 2]
+  highest = (machine.pids().max() else 0) + 1
+  with_empty_proc(() => {
+    add_records(machine.records)
+    for _ in 0..5 {
+      var links = machine.links.filter(_ => rng.chance(0.5))
+      for _ in 0..rng.between(1, 2) {
+        (origin, orphan) = (Pid(rng.between(1, highest)), Pid(rng.between(1, highest)))
+        links.insert(rng.below(links.size + 1), StatedLink { origin, orphan })
+      }
+
+      run = run_command("--user {account}{link_options(links)}")
+      if facts.refusal(machine, links) is some(message) {
+        expect run == refused(message)
+      } else {
+        expect run.exit_code == 0 and run.stdout != "" and run.stderr == ""
+      }
+    }
   })
 }

@@ -26,6 +26,10 @@ fn worth(both: [Shared]) -> Int {
   if is_timing_alone { 0 } else { both.sum(finding => finding.listed.points) }
 }
 
+fn is_linked(machine: Machine, session: Unit) -> Bool {
+  machine.links.any(link => facts.linked_top(machine, link) == session.label)
+}
+
 fn contests(machine: Machine) -> List<Contest> {
   var all = List<Contest>()
   for top, families in facts.families(machine).group_by(family => family.top) {
@@ -45,15 +49,20 @@ fn contests(machine: Machine) -> List<Contest> {
     all.push(Contest { contenders, leader: (top, note) })
   }
 
-  for _, sessions in facts.sessions(machine).group_by(session => session.login()) {
+  contending = facts.sessions(machine).filter(session => {
+    not (is_linked(machine, session) and session.label.starts_with("vanished"))
+  })
+
+  for _, sessions in contending.group_by(session => session.login()) {
     all.push(Contest {
       contenders: sessions.map(session => Contender {
         label: session.label,
         age: session.age(),
         deadline: session.deadline(machine),
         findings: session.findings,
-        is_adrift: session.label.starts_with("vanished")
-          or facts.is_orphan(machine, session.members[0]),
+        is_adrift: not is_linked(machine, session)
+          and (session.label.starts_with("vanished")
+            or facts.is_orphan(machine, session.members[0])),
       }),
     })
   }
@@ -168,6 +177,11 @@ fn modeled(machine: Machine) -> Page {
     if session.label.starts_with("vanished") {
       model.starts[session.label] = ("started by", session.age().0)
     }
+  }
+
+  for link in machine.links {
+    child = facts.linked_top(machine, link)
+    model.links.push(DrawnLink { origin: "{link.origin}", child, note: pages.stated_note })
   }
 
   for contest in contests(machine) {

@@ -25,6 +25,8 @@ pub fn Note.new(verdict: Str, findings: [Listed]) -> Note {
   Note { verdict, findings: findings.sorted_by(finding => "{finding}") }
 }
 
+pub const stated_note = Note { verdict: "stated: you gave this link", findings: [] }
+
 pub fn Note.total(self) -> Int { @findings.sum(finding => finding.points) }
 
 // Returns the caption that a node should have, on a machine that booted in 1970.

@@ -43,6 +43,7 @@ fn weakest(links: [DrawnLink]) -> Text {
     return "{points} points"
   }
 
+  if links.any(link => link.note == pages.stated_note) { return "stated" }
   if links.any(link => link.note is not none) { return "certain" }
   if links.is_empty() { "none" } else { "observed" }
 }

@@ -189,7 +189,11 @@ test "all that's listed for a link is true of both its ends, with its counts" (r
     for link in page.links {
       note = link.note else continue
       var ends = List<Unit>()
-      if note.verdict.starts_with("certain") {
+      if note == pages.stated_note {
+        expect machine.links.any(given => {
+          link.origin == "{given.origin}" and link.child == facts.linked_top(machine, given)
+        })
+      } else if note.verdict.starts_with("certain") {
         ends = families.filter(family => family.top == link.origin)
         expect units_at(link.child, page, families).all(family => ends.has(family))
 
@@ -262,6 +266,18 @@ test "a variable that's all over one session doesn't group its families" (recipe
 test "the order of /proc's listing doesn't matter" (recipe: Recipe) {
   for machine in recipe.machines() {
     pids = machine.pids()
-    expect Machine { records: machine.records.reversed() }.drawn(pids) == machine.drawn(pids)
+    expect Machine { ..machine, records: machine.records.reversed() }.drawn(pids)
+      == machine.drawn(pids)
+  }
+}
+
+test "a linked session has its stated origin, and no other" (recipe: Recipe) {
+  for machine in recipe.machines().filter(machine => not machine.links.is_empty()) {
+    page = machine.page()
+    for link in machine.links {
+      (origin, child) = ("{link.origin}", facts.linked_top(machine, link))
+      expect page.links_to(child) == [DrawnLink { origin, child, note: pages.stated_note }]
+      expect page.ancestors("{link.orphan}").has(origin) and not page.matches.has(child)
+    }
   }
 }

@@ -76,7 +76,7 @@ fn is_above(machine: Machine, pid: Pid, below: Pid) -> Bool {
 // Each process takes a turn as the shell that runs whence. Scrambled machines are left out, since
 // their parents may form a cycle, which the next test has.
 test "it refuses just when it would give an ancestor, and names the oldest" (recipe: Recipe) {
-  for machine in recipe.machines()[1..] {
+  for machine in recipe.machines().filter(machine => not machine.births.is_empty()) {
     (launches, processes) = (cutting.launches(machine.tree(), 40), machine.census().processes)
     for shell in processes {
       whence = Process { ..shell, pid: 999, parent: shell.pid }
