@@ -9,7 +9,7 @@ import graph { UnionFind }
 import ./scale { Profile, Scale, in_both }
 import ./tree { NodeId, Tree }
 
-// One that isn't adrift has a known origin. If it's gathered, it's running, and may be another's.
+// One that isn't adrift has a known origin. It may be another's, unless it's a placeholder.
 // Only the processes before `started_before` may be its own origin. For a placeholder, that can be
 // earlier than any process below it.
 pub data Candidate { node: NodeId, profile: Profile, is_adrift: Bool, started_before: NodeId }

@@ -94,12 +94,7 @@ fn join_sessions(
     by_login.get_or_insert(earliest_login(held), []).push(candidate)
   }
 
-  for _, sessions in by_login {
-    // A vanished leader is no other session's origin, so once its own is stated it's only a match.
-    candidates = sessions.filter(one => one.is_adrift or tree.nodes[one.node] is not :vanished(_))
-    _ = launches.gather(edit tree, candidates, scale)
-  }
-
+  for _, candidates in by_login { _ = launches.gather(edit tree, candidates, scale) }
   matches.add_closest(edit tree, census, by_login.values(), scale)
 }
 
