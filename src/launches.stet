@@ -26,13 +26,44 @@ data Descent { origin: NodeId, child: NodeId, shared: Profile }
 // Links each candidate that's adrift to its best supported origins. Returns the nodes that are
 // still adrift, which may be new placeholders.
 pub fn gather(edit tree: Tree, candidates: [Candidate], scale: Scale) -> List<NodeId> {
+  // A node whose origin is known, or that isn't a candidate, gets no other.
+  claim every link in tree.links {
+    (old tree.links).has(link) or is_open(link.child, candidates, old tree.nodes.size)
+  }
+
   var entries = List.filled_by(candidates.size, at => Entry.new(candidates[at], cluster: at, scale))
   while entries.map(entry => entry.ceiling).max() is some(level) and level > 0 {
+    invariant tree.nodes.size >= old tree.nodes.size
+    invariant every entry in entries {
+      if entry.candidate.is_adrift {
+        is_open(entry.candidate.node, candidates, old tree.nodes.size)
+      } else {
+        entry.ceiling == 0
+      }
+    }
+
+    invariant every link in tree.links {
+      (old tree.links).has(link) or is_open(link.child, candidates, old tree.nodes.size)
+    }
+
     round = find_round(edit entries, level, scale)
     apply(round, edit entries, edit tree, scale)
   }
 
   entries.filter(entry => entry.candidate.is_adrift).map(entry => entry.candidate.node)
+}
+
+// It's adrift, or it was added after the tree's first `count` nodes.
+spec fn is_open(node: NodeId, candidates: [Candidate], count: Int) -> Bool {
+  node >= count or any candidate in candidates { candidate.is_adrift and candidate.node == node }
+}
+
+spec fn has_adrift(entries: [Entry], node: NodeId) -> Bool {
+  any entry in entries { entry.candidate.is_adrift and entry.candidate.node == node }
+}
+
+spec fn only_adrift_search(entries: [Entry]) -> Bool {
+  every entry in entries { entry.candidate.is_adrift or entry.ceiling == 0 }
 }
 
 fn Entry.new(take candidate: Candidate, cluster: Size, scale: Scale) -> Entry {
@@ -73,8 +104,18 @@ fn match_score(child: Entry, other: Entry, scale: Scale) -> Size {
 
 // Finds the matches that are worth `level`, and lowers the ceilings of those that have none.
 fn find_round(edit entries: List<Entry>, level: Size, scale: Scale) -> Round {
+  proved require level > 0 and only_adrift_search(entries)
+
+  claim entries.size == old entries.size and only_adrift_search(entries)
+  claim every at, entry in entries { entry.candidate == (old entries)[at].candidate }
+  claim every descent in result.running { has_adrift(old entries, descent.child) }
+
   var round = Round {}
   for at in 0..entries.size {
+    invariant entries.size == old entries.size and only_adrift_search(entries)
+    invariant every other, entry in entries { entry.candidate == (old entries)[other].candidate }
+    invariant every descent in round.running { has_adrift(old entries, descent.child) }
+
     if entries[at].ceiling != level { continue }
 
     scores = entries.map(entry => match_score(entries[at], entry, scale))
@@ -94,6 +135,8 @@ fn Round.offer(edit self, child: Candidate, entries: [Entry], scores: [Size], le
   claim every at, score in scores {
     if score == result >= level > 0 { keeps(self, child, entries[at].candidate) }
   }
+
+  claim every descent in @running { (old @running).has(descent) or descent.child == child.node }
 
   best = strongest(scores)
   highest = scores[best.first() else return 0]
@@ -125,6 +168,20 @@ spec fn keeps(round: Round, child: Candidate, other: Candidate) -> Bool {
 
 // A candidate is only removed at the end, so that it gets every origin that the round has for it.
 fn apply(round: Round, edit entries: List<Entry>, edit tree: Tree, scale: Scale) {
+  proved require only_adrift_search(entries)
+  proved require every descent in round.running { has_adrift(entries, descent.child) }
+
+  claim tree.nodes.size >= old tree.nodes.size and only_adrift_search(entries)
+  claim every link in tree.links {
+    (old tree.links).has(link) or has_adrift(old entries, link.child)
+  }
+
+  claim every entry in entries {
+    if entry.candidate.is_adrift {
+      entry.candidate.node >= old tree.nodes.size or has_adrift(old entries, entry.candidate.node)
+    }
+  }
+
   var placed = Set<NodeId>(), launchers = Map<Profile, Candidate>()
   var added = List<Entry>(), clusters = UnionFind.new()
   for profile in round.launches {

@@ -142,6 +142,9 @@ pub fn Tree.add_placeholder(
 ) -> NodeId {
   require not children.is_empty()
 
+  claim result == old @nodes.size and @nodes.size == result + 1
+  claim every link in @links { (old @links).has(link) or children.has(link.child) }
+
   var oldest = children[0]
   for child in children {
     if @is_older(child, than: oldest) { oldest = child }
