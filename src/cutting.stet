@@ -39,11 +39,19 @@ data Branch { child: NodeId, strength: Strength }
 
 // Returns all of the tree's launches, in the order in which they're listed.
 pub fn launches(tree: Tree, at_least: Threshold) -> List<Launch> {
+  // No threshold leaves a session with a stated origin at the top of a launch.
+  claim every launch in result { may_be_top(tree, launch.top) }
+
   // A launch that reaches a node goes on by its `onward` branches, but not by its `separate` ones.
   var onward = List.filled(tree.nodes.size, List<Branch>())
   var separate = Map<NodeId, List<Branch>>()
   var placed = Set<NodeId>(), cut_points = Map<NodeId, Int>()
-  for Link { origin, child, basis } in tree.links {
+  for done, Link { origin, child, basis } in tree.links {
+    invariant every top, _ in separate { may_be_top(tree, top) }
+    invariant every link in tree.links[..done] {
+      if link.basis is :inferred(:stated) { placed.has(link.child) }
+    }
+
     branch = Branch { child, strength: strength(basis) }
     if branch.strength is :weighed(points) and points < at_least {
       cut_points[child] = points
@@ -60,6 +68,8 @@ pub fn launches(tree: Tree, at_least: Threshold) -> List<Launch> {
 
   var found = separate.map((top, branches) => follow(tree, top, branches, onward))
   for top, node in tree.nodes {
+    invariant every launch in found { may_be_top(tree, launch.top) }
+
     if node is :running(_) or placed.has(top) { continue }
     found.push(Launch { ..follow(tree, top, onward[top], onward), cut_points: cut_points.get(top) })
   }
@@ -70,9 +80,17 @@ pub fn launches(tree: Tree, at_least: Threshold) -> List<Launch> {
   )
 }
 
+spec fn may_be_top(tree: Tree, id: NodeId) -> Bool {
+  tree.nodes.get(id) is some(:running(_)) or every link in tree.links {
+    if link.basis is :inferred(:stated) { link.child != id }
+  }
+}
+
 // Returns the launch that begins with these branches. Its time goes by its own size and not the
 // tree's, since ties can make far more launches than there are processes.
 fn follow(tree: Tree, top: NodeId, first: [Branch], onward: [List<Branch>]) -> Launch {
+  claim result.top == top
+
   var branches = copy first, reached = Set<NodeId>(), at = 0
   if tree.nodes[top] is :orphan(_) { reached.add(top) }
   while at < branches.size {
