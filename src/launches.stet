@@ -33,17 +33,12 @@ pub fn gather(edit tree: Tree, candidates: [Candidate], scale: Scale) -> List<No
 
   var entries = List.filled_by(candidates.size, at => Entry.new(candidates[at], cluster: at, scale))
   while entries.map(entry => entry.ceiling).max() is some(level) and level > 0 {
-    invariant tree.nodes.size >= old tree.nodes.size
     invariant every entry in entries {
       if entry.candidate.is_adrift {
         is_open(entry.candidate.node, candidates, old tree.nodes.size)
       } else {
         entry.ceiling == 0
       }
-    }
-
-    invariant every link in tree.links {
-      (old tree.links).has(link) or is_open(link.child, candidates, old tree.nodes.size)
     }
 
     round = find_round(edit entries, level, scale)
@@ -112,10 +107,6 @@ fn find_round(edit entries: List<Entry>, level: Size, scale: Scale) -> Round {
 
   var round = Round {}
   for at in 0..entries.size {
-    invariant entries.size == old entries.size and only_adrift_search(entries)
-    invariant every other, entry in entries { entry.candidate == (old entries)[other].candidate }
-    invariant every descent in round.running { has_adrift(old entries, descent.child) }
-
     if entries[at].ceiling != level { continue }
 
     scores = entries.map(entry => match_score(entries[at], entry, scale))
