@@ -4,9 +4,10 @@ import os
 import subprocess
 
 
-def report(environments):
+def report(environments, is_chain=False):
     """Starts a process in its own session for each environment. Returns what's drawn, and with
-    --at-least 1, the launches and the IDs for the first process."""
+    --at-least 1, the launches and the IDs for the first process. In a chain, each process is
+    stated to be the origin of the next."""
     sleepers = []
     try:
         for environment in environments:
@@ -17,6 +18,8 @@ def report(environments):
         # With this script named as a reaper, its children count as orphans.
         command = [os.environ["PROGRAM"], "--only", "--reaper", str(os.getpid())]
         command += [str(sleeper.pid) for sleeper in sleepers]
+        if is_chain:
+            command += [f"--link={a.pid}:{b.pid}" for a, b in zip(sleepers, sleepers[1:])]
         modes = [[], ["--at-least=1", "--launches"], ["--at-least=1", f"--ids={sleepers[0].pid}"]]
         return [subprocess.check_output(command + mode, text=True, timeout=60) for mode in modes]
     finally:
@@ -43,3 +46,8 @@ outbid, launches, ids = report(
 assert outbid.count("(vanished launcher") == 600
 assert outbid.count("; origin unknown; closest match: session ") == 600
 assert launches.count("; closest match: session ") == 600 and len(ids.split()) == 1
+
+chain, launches, ids = report([{}] * 2000, is_chain=True)
+assert chain.count("] stated: you gave this link\n") == 1999
+assert launches.startswith("launch 1: 2000 processes; weakest link: stated\n")
+assert len(ids.split()) == 2000

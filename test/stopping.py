@@ -23,7 +23,7 @@ def whence(*options):
 
 
 try:
-    web, worker, left, torn, right, *_ = [
+    web, worker, left, torn, right, supervisor, daemon, stranger = [
         start(["/bin/sleep", "90"], variables)
         for variables in ["ABC", "ABC", "UVW", "UVWXYZ", "XYZ", "", "", ""]]
 
@@ -39,6 +39,15 @@ try:
     subprocess.run(["/bin/sh", "-c", "kill $1", "sh", ids], check=True)
     assert web.wait(30) == worker.wait(30) == -signal.SIGTERM
     assert all(process.poll() is None for process in started[2:])
+
+    # A daemon that has no clue is only stopped with its supervisor once the link is stated.
+    del started[:2]
+    assert whence("--ids", str(supervisor.pid)) == (f"{supervisor.pid}\n", "")
+    ids, _ = whence("--ids", str(supervisor.pid), "--link", f"{supervisor.pid}:{daemon.pid}")
+    assert ids == f"{supervisor.pid}\n{daemon.pid}\n", ids
+    subprocess.run(["/bin/sh", "-c", "kill $1", "sh", ids], check=True)
+    assert supervisor.wait(30) == daemon.wait(30) == -signal.SIGTERM
+    assert all(process.poll() is None for process in [left, torn, right, stranger])
 
     # An orphan starts a shell, which asks for the orphan's launch.
     script = """sh -c '"$@" --ids $PPID; echo "exit $?"' sh "$@"; exit"""
