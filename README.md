@@ -10,6 +10,7 @@ Build it with `stet release -o out/whence`. To see pipes, it needs Linux 5.14 or
     whence PID...             explains these processes
       --only                  compares them only with each other, not with their whole account
       --reaper PID            names a process that adopts orphans, if it isn't recognized as one
+      --link ORIGIN:PID       says that ORIGIN started the session that the orphan PID is in
       --launches              lists the launches, in place of the drawing
       --ids PID               prints just the process IDs of this orphan's launch
       --at-least POINTS       with either, the points that keep two sessions in one launch (40)
@@ -87,12 +88,13 @@ a signal.
     whence: left out 103 (tie)
     $ kill $(whence --ids 101)
 
-If you listed with `--only`, `--reaper` or `--at-least`, give `--ids` the same options and the same
-processes, since they decide what the launches are. Other processes that you name beside `--ids` only
-join the comparison. It can't be used with `--user` or `--launches`.
+If you listed with `--only`, `--reaper`, `--link` or `--at-least`, give `--ids` the same options and
+the same processes, since they decide what the launches are. Other processes that you name beside
+`--ids` only join the comparison. It can't be used with `--user` or `--launches`.
 
 **What a launch is.** Each dashed link between sessions is cut from the whole tree if it has fewer than
 40 points, or fewer than `--at-least` says. Those inside a session are never cut, and count as certain.
+A link that you stated is never cut either.
 - An orphan or a placeholder that's left with no origin tops a launch of every process at or below it.
 - A running process that isn't an orphan, such as a live shell, tops a separate launch of what still
   hangs from it by dashed links. It isn't in that launch, and one above it doesn't reach through to them.
@@ -100,19 +102,52 @@ join the comparison. It can't be used with `--user` or `--launches`.
   it's in none, as process 1 is.
 
 Processes are listed oldest first, and launches are ordered by their processes and then their running
-tops. A heading's `weakest link` is the fewest points on the launch's own links, or else `certain`,
-`observed` or `none`. `from` names a running top. Any other top may have `link cut`, with the points of
-the origin that it lost, or its closest matches. For the evidence, see the drawing.
+tops. A heading's `weakest link` is the fewest points on the launch's own links, or else `stated`,
+`certain`, `observed` or `none`. `from` names a running top. Any other top may have `link cut`, with the
+points of the origin that it lost, or its closest matches. For the evidence, see the drawing.
 
 **What `--ids` gives** is the processes that are in exactly the same launches as PID, oldest first, apart
 from zombies and those of another account than PID's. Each other process of those launches is named on
 standard error, with `tie`, `zombie` or `another account`, and warnings go there too. It refuses, and
 prints no ID, if PID isn't an orphan or if you're running under one of the processes that it would give.
 
+## Stating a link
+
+A supervisor that starts a daemon with a clean environment leaves no clue between them. If you know of
+the link from a script or a log, `--link ORIGIN:PID` says that process ORIGIN started the session that
+the orphan PID is in. It can be repeated, and works with the drawing, `--launches` and `--ids`.
+
+    $ whence --link 101:102
+    101 "supervisor"  orphan, started 2027-01-08 17:00:07 UTC; origin unknown
+    └╌[1]╌ 102 "daemon"  orphan, started 2027-01-08 17:00:08 UTC
+
+    [1] stated: you gave this link
+    ...
+    $ kill $(whence --link 101:102 --ids 101)
+
+The link goes to the session's leader, running or vanished, or to PID if the session has no ID in this
+namespace. It needs no clue, and may cross logins or accounts. That session then gets no origin from
+clues, and joins no launcher of sessions. If its leader is running, later sessions can be traced to it,
+as they are to a live shell. Every clue keeps its points. Neither process counts as named, so with
+`--only`, name them too if you want their clues compared.
+
+The links are checked in the order given. whence refuses, and prints nothing on standard output, if:
+1. ORIGIN or PID isn't found.
+2. PID, or else its session's running leader, isn't an orphan.
+3. An earlier `--link` was for the same session.
+
+If they all pass, it still refuses an ORIGIN that didn't start before the session did, since no process
+is given a younger ancestor, and the tree never has a cycle. If the leader has vanished, the order of
+the process IDs shows which came first.
+
 ## Limits
 
 - `--ids` only knows what you're running under as far as /proc shows it. If hidepid hides a process in
   between, such as `sudo`, one above that may be missed. You then get the warning of hidden processes.
+- A stated link doesn't add to what you're running under, so `--ids` may give the process that you say
+  started your own session.
+- Once process IDs have wrapped around, a true `--link` to a vanished leader may be refused, if ORIGIN's
+  ID makes it look younger than that leader.
 - The IDs are those of the moment when /proc was read. A process may start or exit before `kill` runs.
 - A process's name is shown even if it took that name from a value, since it has published it itself.
   After Perl's `$0 = $ENV{TOKEN}`, the first 15 bytes of the token are printed.
@@ -176,9 +211,14 @@ only tested.
   the session's leader of each process on it that was read from /proc. Cutting the tree into launches,
   passing that list to the choice, the reasons for leaving a process out, and the printing are only
   tested. So are rules 11 and 12.
+- (13) Grouping by clues adds no origin to a session that's marked as having one. That a linked session
+  gets its link and that mark is only tested, and so are the refusals of `--link`.
+- (14) At no `--at-least` is an orphan or a vanished leader with a stated origin the top of a launch.
+  That it's in its origin's launches is only tested.
 
 **Tested on generated machines,** both scrambled ones and ones with a history of forks and exits, some
-of whose environments were split in place or written over. The printed report is read back, and:
+of whose environments were split in place or written over, and some of which have stated links. The
+printed report is read back, and:
 - Each line hangs under its own origin, its number leads to its own evidence, and rules 1 to 3 hold,
   whether all of the processes are asked about or only some.
 - By the true history, each process hangs from its real parent or is an orphan, and each ancestor
@@ -189,14 +229,16 @@ of whose environments were split in place or written over. The printed report is
 - Each session that has no origin lists just its closest matches, with evidence that's true of both.
 - It's the same whatever the secrets in the environments are.
 - A process is marked as a zombie just when none of its threads is left, and nothing else changes.
-- An ID on the command line is refused just when it isn't found.
+- A process that's named, or a `--reaper`, is refused just when it isn't found.
+- A linked session has its stated origin and no other, and links are refused as a plain model says. By
+  the true history, an origin is too young just when it didn't start before the session's leader.
 - It agrees with a slow, plain model of the whole job, and the real `main` prints the same for the
   account's orphans on a made-up /proc.
 
 The launches are tried on the same machines, at each `--at-least` that makes a difference:
 - The list, the IDs and the reasons for leaving some out agree with a plain model.
 - Each orphan that's asked about is listed, and no process is listed in only some of its launches.
-- Raising `--at-least` never adds an ID.
+- Raising `--at-least` never adds an ID, or parts a linked orphan from its stated origin.
 - At 40 points, whichever process runs whence, it's refused just when it would be given an ancestor.
 
 **Tested by examples:** the options, and a /proc that's unreadable, malformed or changing. The built
