@@ -176,45 +176,49 @@ points rank the evidence, and aren't probabilities.
 
 ## What's proved, and what's tested
 
-The numbers are those of the rules in NOTES.md.
+The numbers are those of the rules in NOTES.md. Each proof covers one step of the job, so no rule is
+proved from end to end. Reading /proc, telling which processes are orphans, finding and counting the
+clues, passing one step's answer to the next, and laying out the report are only tested.
 
-**Checked at run time** (1, 2, 3): as each link is added, the program stops unless the origin is the
-older node and, if the link is called observed, the kernel reported it. That this check never fails is
-only tested.
+**Checked at run time:**
+- **No ancestor is younger than its descendant, there's no cycle, and a solid line is a parent that the
+  kernel reported** (1, 2, 3). Each link is checked as it's added, and the program stops if one is wrong.
+  It's proved that this check is enough for the whole tree, and only tested that it never fails. A
+  placeholder counts as starting with the oldest process below it. That an origin is older than the
+  vanished leader itself is only tested, and can be wrong once process IDs have wrapped around.
 
-**Proved:**
-- (1, 2, 3) Given that check, no tree holds an ancestor, however distant, that started after its
-  descendant, or a cycle, or a link called observed that the kernel didn't report. A placeholder
-  counts as starting with the oldest process below it. That a vanished leader's real start is respected
-  is only tested, and can't be known once process IDs have gone all the way round.
-- (3) An observed link gets a solid stroke. An inferred one gets a dashed stroke, with a number that
-  no other evidence has. Putting the strokes and the evidence on the page is only tested.
-- (4) When a process's best match is picked, every match with the same score is kept with it, unless
-  that's 0. Scoring them, and turning them into links, is only tested.
-- (5) An entry in an environment is turned into the place where it was first seen, and its name if
-  that's on the program's own list. That nothing else which is read from an environment reaches the
-  output is only tested.
-- (6) Of two clues of one kind that are counted among the same number, the one with fewer holders
-  never has fewer points, and with half as many it has more. Groups of variables are one kind if
-  they're the same size. Counting the holders is only tested.
-- (7) A clue that's weighed is counted as having at least two holders, and has the points that the
-  formula gives for its counts. What's found in common between two sorted lists of clues is just
-  what's in both. Weighing gives sorted lists. That they stay sorted, and that the clues, the counts and
-  the formula are right, is only tested.
-- (8) When a session's closest matches are picked, they're just those with the most points, unless
-  that's 0. Choosing which sessions to compare, scoring them, and listing the matches is only tested.
-- (9) Adding the matches changes no link and no node. A match gets a number that no link has. Its
-  evidence, and putting it on the page, is only tested.
-- (10) Given the launches, the processes that are chosen for `--ids` are just those that are in exactly
-  PID's launches, have its account and aren't zombies. None of them is on the list of whence's
-  ancestors, and the choice is only refused if one would be. That list has whence, and the parent and
-  the session's leader of each process on it that was read from /proc. Cutting the tree into launches,
-  passing that list to the choice, the reasons for leaving a process out, and the printing are only
-  tested. So are rules 11 and 12.
-- (13) Grouping by clues adds no origin to a session that's marked as having one. That a linked session
-  gets its link and that mark is only tested, and so are the refusals of `--link`.
-- (14) At no `--at-least` is an orphan or a vanished leader with a stated origin the top of a launch.
-  That it's in its origin's launches is only tested.
+**Proved in part:**
+- **Inferred links look different from observed ones** (3). It's proved that an observed link gets a solid
+  line, and any other gets a dashed one, with a number that no other evidence has.
+- **Equally supported origins are all shown** (4). It's proved that picking the best score picks all that
+  tie for it, unless it's 0. The scores, and that each pick becomes a link, are only tested.
+- **Environment values aren't printed** (5). It's proved that a variable is kept as just its place, and its
+  name if that's a well-known one. That no value reaches the output in another way is only tested.
+- **A rare clue never counts for less than a common one** (6). It's proved for two clues of the same kind,
+  counted among the same number of sessions or families, and a clue with half as many holders gets more
+  points. Groups of variables are only the same kind if they're the same size.
+- **Every orphan is shown, with true evidence** (7). It's only proved that a clue is counted as having at
+  least two holders, that its points go by its counts, and that comparing two sorted lists of clues
+  finds just those that are in both. The rest is only tested, including the table of points above.
+- **A session with no origin shows all of its closest matches** (8). It's proved that, of the sessions
+  compared, just those with the most points are picked, unless that's 0. Which are compared, and their
+  points, are only tested.
+- **A match never changes a link, or looks like one** (9). It's proved that adding the matches leaves the
+  tree as it was, and that a match never has a link's number. Its evidence is only tested.
+- **`--ids` gives just PID's launch, and nothing that you're running under** (10). It's proved that it
+  picks just the processes that are in exactly PID's launches, have its account and aren't zombies, and
+  that this pick is refused just when you're running under one of them. That means whence's parent and
+  its session's leader, and theirs in turn, as far as /proc shows them. Working out the launches, and
+  naming what's left out, are only tested.
+- **A session whose origin you stated gets no other** (13). It's proved that grouping by clues gives no
+  origin to a session that it's told has one. Telling it so, adding your link, and the refusals of
+  `--link` are only tested.
+- **No `--at-least` cuts a stated link** (14). It's proved that a linked session never tops a launch. Which
+  launch it's in is only tested. That's ORIGIN's own if ORIGIN is an orphan. If it isn't, the session is
+  in a separate launch `from` ORIGIN, and `--ids` on an orphan above ORIGIN doesn't give it.
+
+**Not proved:** that every orphan is in a listed launch and a tied process is shown in each of its own
+(11), and that raising `--at-least` never adds an ID (12).
 
 **Tested on generated machines,** both scrambled ones and ones with a history of forks and exits, some
 of whose environments were split in place or written over, and some of which have stated links. The
@@ -238,7 +242,8 @@ printed report is read back, and:
 The launches are tried on the same machines, at each `--at-least` that makes a difference:
 - The list, the IDs and the reasons for leaving some out agree with a plain model.
 - Each orphan that's asked about is listed, and no process is listed in only some of its launches.
-- Raising `--at-least` never adds an ID, or parts a linked orphan from its stated origin.
+- Raising `--at-least` never adds an ID. A linked orphan's launch always holds its stated origin, or
+  is `from` it.
 - At 40 points, whichever process runs whence, it's refused just when it would be given an ancestor.
 
 **Tested by examples:** the options, and a /proc that's unreadable, malformed or changing. The built
