@@ -1,5 +1,79 @@
 # Reviews
 
+## 2027-01-09, a second look (442c344)
+
+**One bug in the program, and a small one in README.md.** The gaps are for the owner to decide, and add
+to those of the review below. A *stranger* is as in the tickets. Each orphan leads its own session,
+unless it says otherwise.
+
+### Bugs, worst first
+
+1. **A running process whose main thread has exited is taken to have no pipes, and I'm not told.**
+   - **Input.** Orphan A's standard output is a pipe to orphan B's standard input. There are five
+     strangers, and `--only` names all seven. A's main thread has exited while another runs:
+
+         python3 -c 'import ctypes, threading, time
+         threading.Thread(target=time.sleep, args=[60]).start(); ctypes.CDLL(None).pthread_exit(None)'
+
+   - **Right answer.** A still has the pipe open, as `ls -l /proc/A/task/*/fd` shows, and README.md counts
+     it as running. So A and B share a launcher, and `--ids B` prints both, as it does (at 75 points) if
+     the main thread stays. At the least, the report should say `Couldn't read the pipes of A`, since
+     NOTES.md says that those are listed.
+   - **What it did.** Both lines end `origin unknown`, with no match. `--ids B` prints B alone, so A would
+     be left running. The only warning is `Couldn't read the environment of A.`
+   - **The evidence is false too** (rule 7). If A, B and C have one pipe as their standard output, B and C
+     get `+46  same pipe, inode … (2 of 8 sessions)`, though three hold it. A gets no link or match.
+2. **README.md's command for a variable's name can print part of its value.**
+   - **Input.** A process's first variable is `PASS=caf\xe9-hunter2`, with one Latin-1 byte. Run
+     README.md's `tr … | sed -n '1s/=.*//p'` on it, with `LC_ALL=C.UTF-8`.
+   - **Right answer.** `PASS`, since README.md says that it "prints its name". It does with `LC_ALL=C`.
+   - **What it did.** It printed `PASS\xe9-hunter2`. whence itself isn't at fault.
+
+### Gaps that could hurt a user, worst first
+Each was seen. README.md, NOTES.md or a ticket allows it, or can be read to.
+
+1. **A weak link hides a strong match.** A and B share a pipe, and B and C share three variables, with
+   five strangers. A's heading says `closest match: session B (48 points)`. Now give A and one stranger
+   `PORT=1`. They get a launcher at 16 points, and the pipe is mentioned nowhere: not in the drawing, nor
+   in A's heading, which just says `link cut: 16 points`. I'd stop B and C and leave A running, which is
+   the fault that closest matches were meant to mend. Any weak clue that gives A an origin would do it.
+2. **The bigger a launch, the less it's found.** 30 daemons start in one burst with the same three
+   variables, which ten strangers lack. All 30 say `origin unknown`, with no match, and `--ids` gives one
+   of them, even at `--at-least 1`. Twelve among 30 strangers are cut apart at 39 points, while eight
+   hold together. One script that left most of an account's orphans is a likely case.
+3. **`--ids` can differ from the list that I just read, without a word,** since other sessions change
+   the points.
+   - Two pairs each share three variables, with four strangers, and are listed at 52 points. After I stop
+     the first pair, `--ids` on the second gives just one of the two.
+   - One pair, with five strangers, is listed as two launches. One more stranger starts, and `--ids` on
+     the first now gives both, so I'd kill a process that wasn't listed with it.
+4. **`--only --launches` and `--only --ids B` disagree if I name no other process.** B and C share three
+   variables, among eight orphans. The first lists B and C as one launch. The second prints B alone, with
+   no warning. README.md says to give the same options and the same processes, and I named none.
+5. **A subreaper's own record is ignored.** Two subreapers, such as two containers' `tini`, have each
+   adopted an orphan whose leader has vanished. The orphans have the same three variables, and there are
+   five strangers. They're drawn under one launcher, apart from the subreapers that each certainly
+   descends from. `--ids` on one orphan gives both, and `--ids` on a subreaper gives it alone. Nothing
+   says which one adopted which.
+6. **A parameter sweep is never one launch.** Nine jobs, 3 × 3, all share a pipe and three variables,
+   with 30 strangers. They're listed as six launches. `--ids` gives one job, even at `--at-least 1`, names
+   four as tied, and doesn't mention the other four.
+7. **A job left by `sudo -u app server &` isn't shown for `app`.** The orphan is root's `sudo`, so
+   `--user app` says `This account has no orphaned processes.` `--ids` refuses the server, and leaves it
+   out of sudo's IDs as `another account`.
+
+### What I tried
+The release build ran on real processes of my own, as root, with `--only`. Gaps 4 and 7 were seen on the
+made-up /proc. Real logins, hidepid, another user and a whole real account are still untried.
+- Threads that outlive the main one, a stopped process, and subreapers side by side.
+- Listing, stopping and asking again, and launches of 2 to 30 daemons among 3 to 30 strangers.
+- whence with invalid bytes in its own environment, a deleted working folder, a small stack, one CPU, a
+  session of its own, and a full output device. Odd values for `--user`, `--ids` and `--at-least`.
+- 3,000 runs on the same processes, and one with the IDs reversed and repeated. The report never changed.
+- A chain of 6,000 children (under a second, 72 MB), 304,000 descriptors (2 seconds), 1,500 daemons that
+  each add a variable to the last one's (2 seconds), and random sweeps of up to 3,000 jobs. The slowest,
+  2,000 jobs with 100 parameters each, took 15 seconds.
+
 ## 2027-01-09, after `--link` (273760f)
 
 **No bug found.** The gaps below are for the owner to decide.
