@@ -42,30 +42,58 @@ pub fn environ(entries: [Text]) -> Text { entries.map(entry => "{entry}\u{0}").j
 
 // Returns the name and the text of each file in the process's folder.
 pub fn Record.files(self) -> List<(Text, Text)> {
-  Process { pid, name, started, parent, group, session, user, .. } = @process
+  Threads { main_state, others } = @threads
   var files: List<(Text, Text)> = [
-    (
-      "stat",
-      stat_line(
-        pid,
-        name,
-        parent else 0,
-        session else 0,
-        started,
-        group: group else 0,
-        threads: @threads,
-      ),
-    ),
-    ("status", status_lines(user)),
+    ("status", status_lines(@process.user)),
     ("sessionid", "{@login else 0xffff_ffff}"),
   ]
 
-  if @environment is some(entries) { files.push(("environ", environ(entries))) }
+  for folder in @main_folders() {
+    files.push(("{folder}stat", @stat(@process.pid, main_state)))
+    if not @is_outlived() { files.append(@inherited(folder)) }
+  }
+
+  for at in 0..others {
+    id = @process.pid * 100 + at
+    files.push(("task/{id}/stat", @stat(id, 'S')))
+    files.append(@inherited("task/{id}/"))
+  }
+
+  files
+}
+
+// A thread that has exited has no environment, and its descriptors are listed as an empty folder.
+pub fn Record.empty_folders(self) -> List<Text> {
+  if @is_outlived() { @main_folders().map(folder => "{folder}fdinfo") } else { [] }
+}
+
+fn Record.is_outlived(self) -> Bool { @threads.main_state == 'Z' and @threads.others > 0 }
+
+// The process's own folder shows its main thread too.
+fn Record.main_folders(self) -> List<Text> { ["", "task/{@process.pid}/"] }
+
+fn Record.stat(self, thread: Int, state: Char) -> Text {
+  Process { name, started, parent, group, session, .. } = @process
+  threads = Threads { ..@threads, main_state: state }
+  stat_line(
+    thread,
+    name,
+    parent else 0,
+    session else 0,
+    started,
+    group: group else 0,
+    threads: threads,
+  )
+}
+
+fn Record.inherited(self, folder: Str) -> List<(Text, Text)> {
+  var files = List<(Text, Text)>()
+  if @environment is some(entries) { files.push(("{folder}environ", environ(entries))) }
   if @pipes is some(ends) {
     // They all have one file open too, which is no clue.
-    files.push(("fdinfo/9", fdinfo_lines(mount: 30, inode: 1)))
+    files.push(("{folder}fdinfo/9", fdinfo_lines(mount: 30, inode: 1)))
     for end in ends {
-      files.push(("fdinfo/{end.descriptor}", fdinfo_lines(pipe_mount, Int(end.inode))))
+      files.push(("{folder}fdinfo/{end.descriptor}", fdinfo_lines(pipe_mount, Int(end.inode))))
     }
   }
 

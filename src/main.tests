@@ -3,7 +3,7 @@ import exec { Exec }
 import random
 import system { At, Fs }
 import unix { FakeProcess }
-import server/scenarios { CommandResult, run_command, write_file }
+import server/scenarios { CommandResult, main_host, run_command, write_file }
 import ./facts
 import ./fake_proc { Record, Threads, fdinfo_lines, pipe_mount, stat_line, status_lines }
 import ./machines { Recipe, account }
@@ -181,7 +181,13 @@ test "the whole account is looked into, or with --only just the families named" 
 
 fn add_records(records: [Record]) {
   for record in records {
-    for (name, text) in record.files() { write_file("/proc/{record.process.pid}/{name}", text) }
+    folder = "/proc/{record.process.pid}"
+    main_host().edit_disk(disk => {
+      disk.files.retain((path, _) => not path.starts_with("{folder}/"))
+      for name in record.empty_folders() { disk.folders["{folder}/{name}"] = true }
+    })
+
+    for (name, text) in record.files() { write_file("{folder}/{name}", text) }
   }
 }
 
@@ -470,10 +476,59 @@ test "a zombie is marked, and keeps its place" with scenarios {
   })
 }
 
+const outlived = Threads { main_state: 'Z', others: 1 }
+
 test "a process isn't a zombie while a thread outlives its main one" with scenarios {
   with_machine(() => {
-    record = Record { process: daemon(10), threads: Threads { main_state: 'Z', others: 1 } }
+    record = Record { process: daemon(10), threads: outlived }
     expect report_on([record]).starts_with("10 \"p\"  orphan, started ")
+  })
+}
+
+// The drawing begins with a launcher of these orphans, and of nothing else.
+fn has_one_launcher(report: Str, pids: [Int]) -> Bool {
+  lines = pids.map(pid => {
+    corner = if pid == pids.last() { "└" } else { "├" }
+    "{corner}╌[1]╌ {pid} \"p\"  orphan, started {launch_time}\n"
+  })
+
+  report.starts_with("(vanished launcher 1)  started by {launch_time}\n{lines.join("")}\n")
+}
+
+test "a process keeps its pipeline when its main thread exits" with scenarios {
+  with_machine(() => {
+    var records = launched([(101, "", 700), (102, "", none)], strangers: 5)
+    records[0].threads = outlived
+    records[1].pipes = [PipeEnd { descriptor: 0, inode: 700 }]
+
+    report = report_on(records)
+    expect has_one_launcher(report, [101, 102]) and report.contains("[1] strong: 75 points\n")
+    expect not report.contains("Couldn't read")
+    expect run_on(records, "--ids 102") == given([101, 102])
+  })
+}
+
+test "a process keeps its variables when its main thread exits" with scenarios {
+  with_machine(() => {
+    var records = launched([(101, three, none), (102, three, none)], strangers: 5)
+    records[0].threads = outlived
+
+    report = report_on(records)
+    expect has_one_launcher(report, [101, 102]) and report.contains("[1] fair: 39 points\n")
+    expect not report.contains("Couldn't read")
+  })
+}
+
+test "a process whose main thread has exited counts among a pipe's holders" with scenarios {
+  with_machine(() => {
+    var records = launched([(101, "", 700), (102, "", 700), (103, "", 700)], strangers: 5)
+    records[0].threads = outlived
+
+    report = report_on(records)
+    expect has_one_launcher(report, [101, 102, 103])
+    expect report.contains(
+      "[1] strong: 40 points\n     +38  same pipe, inode 700 (3 of 8 sessions)\n"
+    )
   })
 }
 
