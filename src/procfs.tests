@@ -1,6 +1,6 @@
-import system { FakeDisk }
+import system { At, FakeDisk }
 import ./environment { Variable }
-import ./fake_proc { fdinfo_lines, stat_line, status_lines }
+import ./fake_proc { Threads, fdinfo_lines, stat_line, status_lines }
 
 with Fs, Disk, FileInfo, FileControl = FakeDisk.new()
 
@@ -138,4 +138,94 @@ test "an environment that takes too long to read is unknown" {
   Fs.read.answer_next(:timed_out)
   traces = read_traces(processes, pipe_mount: 15)
   expect traces.get(20) == Traces { pipes: [PipeEnd { descriptor: 1, inode: 700 }] }
+}
+
+type Calls = Int where 0 <= it <= 24
+
+// A thread begins to exit after some calls to /proc, and takes some more to finish.
+data Exit { after: Calls, takes: Calls }
+
+// One that's exiting has let go of its memory and its descriptors, though its state is still R.
+type Phase = running | exiting | exited
+
+// Shows threads 20 to 22 of process 20 as they exit. The first is its main one. Older kernels give
+// an empty environment for a thread that has none.
+type ExitingThreads { exits: [Exit?; 3], is_old_kernel: Bool, calls: Size = 0 }
+
+fn ExitingThreads.phase(self, thread: Int) -> Phase {
+  Exit { after, takes } = @exits[thread - 20] else return :running
+  if @calls <= after { :running } else if @calls <= after + takes { :exiting } else { :exited }
+}
+
+// Only the main thread is still shown after it has exited.
+fn ExitingThreads.shown(self) -> List<Int> {
+  [20, 21, 22].filter(thread => thread == 20 or @phase(thread) is not :exited)
+}
+
+// Counts a call. Returns the thread that it's about, and the rest of its path.
+fn ExitingThreads.visit(edit self, at: At) -> (Int, Text) {
+  @calls += 1
+  :path(path) = at else panic("it's read by name")
+  name = "{"{path}".trim_prefix("/proc/20/")}"
+  (digits, some(rest)) = name.trim_prefix("task/").cut('/') else return (20, name)
+  if digits.to_int() is some(thread) { (thread, "{rest}") } else { (20, name) }
+}
+
+fn ExitingThreads.stat(self, thread: Int) -> Text {
+  stat_line(
+    thread,
+    "worker",
+    parent: 1,
+    session: 0,
+    started: 500 + thread - 20,
+    flags: if @phase(thread) is :running { 0x40_0040 } else { 0x40_0044 },
+    threads: Threads {
+      main_state: if @phase(thread) is :exited { 'Z' } else { 'R' },
+      others: @shown().size - 1,
+    },
+  )
+}
+
+ExitingThreads is Fs {
+  fn read(edit self, at: At, _max_bytes: Int) -> Fs.read {
+    (thread, name) = @visit(at)
+    if not @shown().has(thread) { return :failed(:missing) }
+
+    is_running = @phase(thread) is :running
+    text: Text = match name {
+      "stat" => @stat(thread)
+      "environ" if is_running => "TOKEN=secret\u{0}"
+      "environ" if @is_old_kernel => ""
+      "fdinfo/0" | "fdinfo/1" if is_running => fdinfo_lines(mount: 15, inode: 700)
+      else => return :failed(:missing)
+    }
+
+    :ok(text.into_bytes())
+  }
+
+  fn list(edit self, at: At) -> Fs.list {
+    (thread, name) = @visit(at)
+    if name == "task" { return :ok(@shown().map(id => "{id}")) }
+    if not @shown().has(thread) { return :failed(:missing) }
+    if @phase(thread) is :running { :ok(["0", "1"]) } else { :ok([]) }
+  }
+
+  forward begin, write, list_with_stat, stat_path, prefetch, mkdir, mkdir_above, rename, remove
+}
+
+test "whenever threads exit, a process's clues are all read, or else are unknown" (
+  exits: [Exit?; 3],
+  is_old_kernel: Bool,
+) {
+  add_process(20)
+  processes = read_processes()
+  whole = Traces {
+    variables: [Variable { holder: 20, position: 1 }],
+    pipes: [PipeEnd { descriptor: 0, inode: 700 }, PipeEnd { descriptor: 1, inode: 700 }],
+  }
+
+  with Fs = ExitingThreads { exits, is_old_kernel } {
+    found = read_traces(processes, pipe_mount: 15)[20]
+    expect found == whole or (found == Traces {} and not exits.has(none))
+  }
 }
