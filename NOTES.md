@@ -25,6 +25,7 @@
 12. Raising `--at-least` never adds an ID to a list that I was given.
 13. A session whose origin I've stated gets no other origin.
 14. No `--at-least` cuts a stated link.
+15. A running process's pipes and variables are either counted or listed as unread.
 
 ## Other rules that a user would notice
 - A process counts as an orphan if its parent adopts orphans, even if that parent really started it,
@@ -50,6 +51,8 @@
   MAIL, LANG, TERM, COLORTERM and LS_COLORS. Named pipes aren't either.
 - Environments and pipes that couldn't be read are listed at the end, and the exit code is still 0.
   An environment counts as unread if any entry lacks an `=`, since it has been written over.
+- If a process's main thread has exited, its pipes and variables are those of the first other thread
+  that's still running once it has been read. If there's none, both count as unread.
 - A clue doesn't divide a session if all of its families hold it, or may in what couldn't be read. A
   family that wasn't looked into, since it's another account's or left out by `--only`, holds nothing.
 - If /proc is mounted with hidepid, a session's leader that's hidden is drawn as vanished. The report

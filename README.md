@@ -45,7 +45,7 @@ A solid line (`├──`) is a parent that the kernel reports. A dashed one is 
 of its evidence. A process with equally supported origins is drawn under each, and marked `TIE`.
 
 A process marked `zombie` has exited, and is only waiting for its parent to collect it, so killing it
-does nothing. One whose main thread has exited while others still run isn't a zombie.
+does nothing. One whose main thread has exited while others still run isn't a zombie, and keeps its clues.
 
 A clue draws no link if its other holder has a better match, or is too young to be an origin. So when
 the top of a tree is an orphan or a session's vanished leader, its line ends with the session that it
@@ -218,7 +218,8 @@ clues, passing one step's answer to the next, and laying out the report are only
   in a separate launch `from` ORIGIN, and `--ids` on an orphan above ORIGIN doesn't give it.
 
 **Not proved:** that every orphan is in a listed launch and a tied process is shown in each of its own
-(11), and that raising `--at-least` never adds an ID (12).
+(11), that raising `--at-least` never adds an ID (12), and that a running process's pipes and variables
+are counted or else listed as unread (15). That's tested with threads that exit at any point as it's read.
 
 **Tested on generated machines,** both scrambled ones and ones with a history of forks and exits, some
 of whose environments were split in place or written over, and some of which have stated links. The
@@ -232,7 +233,8 @@ printed report is read back, and:
 - Each line of evidence is true of both ends of its link, with the right counts and points.
 - Each session that has no origin lists just its closest matches, with evidence that's true of both.
 - It's the same whatever the secrets in the environments are.
-- A process is marked as a zombie just when none of its threads is left, and nothing else changes.
+- A process is marked as a zombie just when none of its threads is left, and nothing else changes. So
+  one whose main thread has exited keeps its clues.
 - A process that's named, or a `--reaper`, is refused just when it isn't found.
 - A linked session has its stated origin and no other, and links are refused as a plain model says. By
   the true history, an origin is too young just when it didn't start before the session's leader.

@@ -10,6 +10,7 @@ pub Malformed is Shown {
   fn text(self) -> LogLine { "{@file} isn't in the format that Linux uses" }
 }
 
+const exiting_flag = 0x4
 const kernel_thread_flag = 0x0020_0000
 const no_login = 0xffff_ffff
 
@@ -21,6 +22,7 @@ data Stat {
   session: Pid?,
   is_kernel_thread: Bool,
   is_zombie: Bool,
+  is_exiting: Bool,  // This thread has begun to exit, or has finished. Others may still run.
 }
 
 // The name is in parentheses, and may itself hold any byte, so it ends at the last parenthesis.
@@ -31,16 +33,18 @@ fn parse_stat(stat: [u8]) -> Stat? {
 
   // proc(5) numbers the fields from 1, and the first after the name is the third.
   state = try fields.get(3 - 3)
+  flags = try fields.get(9 - 3)?.to_int()
   threads = try fields.get(20 - 3)?.to_int()
   Stat {
     name: name.utf8_lossy(),
     parent: Pid.of(try fields.get(4 - 3)?.to_int()),
     group: Pid.of(try fields.get(5 - 3)?.to_int()),
     session: Pid.of(try fields.get(6 - 3)?.to_int()),
-    is_kernel_thread: ((try fields.get(9 - 3)?.to_int()) & kernel_thread_flag) != 0,
+    is_kernel_thread: (flags & kernel_thread_flag) != 0,
     started: try Ticks.of(try fields.get(22 - 3)?.to_int()),
     // The state is the main thread's, which is still counted after it exits.
     is_zombie: state == "Z" and threads <= 1,
+    is_exiting: state == "Z" or (flags & exiting_flag) != 0,
   }
 }
 
@@ -65,7 +69,7 @@ fn read_real_user(pid: Pid) -> u32 {
 
 // Returns none for a kernel thread, and if the ID went to another process while it was read.
 fn read_process(pid: Pid) -> Process? {
-  Stat { name, started, parent, group, session, is_kernel_thread, is_zombie } = read_stat(pid)
+  Stat { name, started, parent, group, session, is_kernel_thread, is_zombie, .. } = read_stat(pid)
   if is_kernel_thread { return none }
 
   user = read_real_user(pid)
@@ -141,8 +145,8 @@ pub fn find_pipe_mount() -> Int? {
   none
 }
 
-fn read_pipes(pid: Pid, pipe_mount: Int) -> List<PipeEnd> {
-  pipes = read_descriptors("/proc/{pid}/fdinfo").filter(open => open.mount == pipe_mount)
+fn read_pipes(thread: Path, pipe_mount: Int) -> List<PipeEnd> {
+  pipes = read_descriptors("{thread}/fdinfo").filter(open => open.mount == pipe_mount)
   pipes.map(open => PipeEnd { descriptor: open.number, inode: open.inode })
 }
 
@@ -152,29 +156,56 @@ fn read_login(pid: Pid) -> u32? {
   if login == no_login { none } else { u32.of(login) }
 }
 
+// What one thread shows of its process. Once it begins to exit, it seems to have no pipes, and on
+// older kernels no variables. So this only counts if the thread is seen running afterward.
+data View { environ: List<u8>? = none, pipes: List<PipeEnd>? = none }
+
+fn read_view(thread: Path, pipe_mount: Int?) -> View {
+  var view = View { environ: unless_withheld(() => io.read("{thread}/environ")) }
+  if pipe_mount is some(mount) {
+    view.pipes = unless_withheld(() => read_pipes(thread, mount))
+  }
+
+  view
+}
+
+fn read_running_thread(pid: Pid, pipe_mount: Int?) -> View {
+  for name in unless_withheld(() => io.list_names("/proc/{pid}/task")) else [] {
+    thread: Path = "/proc/{pid}/task/{name}"
+    view = read_view(thread, pipe_mount)
+    if current_stat(thread) is some(stat) and not stat.is_exiting { return view }
+  }
+
+  View {}
+}
+
 pub fn read_traces(processes: [Process], pipe_mount: Int?) -> Map<Pid, Traces> {
   var numbering = Numbering.new(), all_traces = Map<Pid, Traces>()
   for process in processes {
     pid = process.pid
-    var traces = Traces { login: read_login(pid) }
-    environ = unless_withheld(() => io.read("/proc/{pid}/environ"))
-    if pipe_mount is some(mount) { traces.pipes = unless_withheld(() => read_pipes(pid, mount)) }
+    login = read_login(pid)
 
-    // The environment is numbered last, so that no variable is said to be in the wrong process.
-    if not is_still_running(process) {
-      traces = Traces {}
-    } else if environ is some(entries) {
-      traces.variables = numbering.parse(pid, entries)
+    // A process's own folder shows its main thread, which others may outlive.
+    folder: Path = "/proc/{pid}"
+    var view = read_view(folder, pipe_mount), stat = current_stat(folder)
+    if stat?.is_exiting == true and not process.is_zombie {
+      view = read_running_thread(pid, pipe_mount)
+      stat = current_stat(folder)
     }
 
-    all_traces[pid] = traces
+    // What we read may be about a new process with the same ID. The environment is numbered after
+    // that's ruled out, so that no variable is said to be in the wrong process.
+    all_traces[pid] = if stat?.started == process.started {
+      variables = if view.environ is some(entries) { numbering.parse(pid, entries) } else { none }
+      Traces { login, variables, pipes: view.pipes }
+    } else {
+      Traces {}
+    }
   }
 
   all_traces
 }
 
-// If it isn't, what we read may be about a new process with the same ID.
-fn is_still_running(process: Process) -> Bool {
-  stat = unless_withheld(() => io.read("/proc/{process.pid}/stat")) else return false
-  parse_stat(stat)?.started == process.started
+fn current_stat(thread: Path) -> Stat? {
+  parse_stat(try unless_withheld(() => io.read("{thread}/stat")))
 }

@@ -40,6 +40,7 @@ test "a name can't pass for other fields" {
     session: 4,
     is_kernel_thread: false,
     is_zombie: false,
+    is_exiting: false,
   }
 }
 
@@ -57,6 +58,7 @@ test "files from a real /proc are understood" {
     session: 1441,
     is_kernel_thread: false,
     is_zombie: false,
+    is_exiting: false,
   }
 
   expect parse_descriptor("0", "pos:\t0\nflags:\t0100000\nmnt_id:\t20\nino:\t455504\n")
