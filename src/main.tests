@@ -778,6 +778,88 @@ test "a launch's heading gives all of the matches that tie" with scenarios {
   })
 }
 
+// 101 shares a pipe with 102, which has more in common with 103. 101 shares PORT with 104 too.
+fn weakly_linked() -> List<Record> {
+  var records = launched(
+    [(101, "PORT=1", 700), (102, three, 700), (103, three, none), (104, "PORT=1", none)],
+    strangers: 4,
+  )
+
+  records[3].process.started += 100
+  records
+}
+
+test "a match that's stronger than a session's link is shown too" with scenarios {
+  with_machine(() => {
+    report = report_on(weakly_linked())
+    expect report.starts_with("""
+      (vanished launcher 1)  started by {launch_time}
+      ├╌[1]╌ 101 "p"  orphan, started {launch_time}; closest match: session 102 [2]
+      └╌[1]╌ 104 "p"  orphan, started 2027-01-15 08:00:02 UTC
+
+      (vanished launcher 2)  started by {launch_time}
+      ├╌[3]╌ 102 "p"  orphan, started {launch_time}
+      └╌[3]╌ 103 "p"  orphan, started {launch_time}
+
+      """)
+    expect report.contains("[1] fair: 16 points\n") and report.contains("[3] strong: 50 points\n")
+    expect report.contains(outbid_evidence.replace("[1]", "[2]")) and report.count("; closest") == 1
+  })
+}
+
+test "a stronger match is in a heading if the link is cut, and changes no launch" with scenarios {
+  with_machine(() => {
+    cut = "1 process; weakest link: none; link cut: 16 points"
+    expect headings(report_on(weakly_linked(), "--launches"))[..3] == [
+      "launch 1: {cut}; closest match: session 102 (48 points)",
+      "launch 2: 2 processes; weakest link: 50 points",
+      "launch 3: {cut}",
+    ]
+    expect headings(report_on(weakly_linked(), "--launches --at-least 16"))[0]
+      == "launch 1: 2 processes; weakest link: 16 points"
+    expect run_on(weakly_linked(), "--ids 101") == given([101])
+    expect run_on(weakly_linked(), "--ids 102") == given([102, 103])
+  })
+}
+
+test "a match that's only as strong as a session's link isn't shown" with scenarios {
+  with_machine(() => {
+    rows: List<(Pid, Str, u64?)> = [
+      (101, "Q=1 PORT=1", none),
+      (102, "Q=1 {three}", none),
+      (103, three, none),
+      (104, "PORT=1", none),
+    ]
+    records = launched(rows, strangers: 4)
+    report = report_on(records)
+    expect has_one_launcher(report, [101, 104]) and report.contains("[1] fair: 18 points\n")
+    expect not report.contains("; closest")
+    expect not report_on(records, "--launches").contains("; closest")
+  })
+}
+
+test "a stronger match follows a tie, on each of the session's lines" with scenarios {
+  with_machine(() => {
+    rows: List<(Pid, Str, u64?)> = [
+      (101, "Q=1 PORT=1", 700),
+      (102, three, 700),
+      (103, three, none),
+      (104, "PORT=1", none),
+      (105, "Q=1", none),
+    ]
+    report = report_on(with_child(launched(rows, strangers: 3), 106, of: 0))
+    line = " 101 \"p\"  orphan, started {launch_time}; {tie}; closest match: session 102 [2]"
+    expect report.contains("{line}\n") and report.contains("{line}; descendants shown above\n")
+  })
+}
+
+test "a session with a stated origin shows no match" with scenarios {
+  with_machine(() => {
+    records = launched([(100, "", none)], strangers: 0) + weakly_linked()
+    expect not report_on(records, "--link 100:101").contains("; closest match: session 102")
+  })
+}
+
 test "a launch lists zombies and other accounts' processes, and warnings follow" with scenarios {
   with_empty_proc(() => {
     expect report_on(mixed_children(), "--launches") == """
