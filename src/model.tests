@@ -30,6 +30,12 @@ fn is_linked(machine: Machine, session: Unit) -> Bool {
   machine.links.any(link => facts.linked_top(machine, link) == session.label)
 }
 
+// Only clues can give it an origin.
+fn is_adrift(machine: Machine, session: Unit) -> Bool {
+  not is_linked(machine, session)
+    and (session.label.starts_with("vanished") or facts.is_orphan(machine, session.members[0]))
+}
+
 fn contests(machine: Machine) -> List<Contest> {
   var all = List<Contest>()
   for top, families in facts.families(machine).group_by(family => family.top) {
@@ -60,9 +66,7 @@ fn contests(machine: Machine) -> List<Contest> {
         age: session.age(),
         deadline: session.deadline(machine),
         findings: session.findings,
-        is_adrift: not is_linked(machine, session)
-          and (session.label.starts_with("vanished")
-            or facts.is_orphan(machine, session.members[0])),
+        is_adrift: is_adrift(machine, session),
       }),
     })
   }
@@ -197,11 +201,10 @@ fn modeled(machine: Machine) -> Page {
     page.captions[label] = pages.caption(verb, started, origins: page.links_to(label).size)
   }
 
-  for session in sessions.filter(session => page.links_to(session.label).is_empty()) {
-    if session.label.starts_with("vanished") or facts.is_orphan(machine, session.members[0]) {
-      matches = closest_matches(session, sessions, page)
-      if not matches.is_empty() { page.matches[session.label] = matches }
-    }
+  for session in sessions.filter(session => is_adrift(machine, session)) {
+    matches = closest_matches(session, sessions, page)
+    (_, points) = weighed_origins(page, session.label)
+    if matches.any(found => found.note.total() > points) { page.matches[session.label] = matches }
   }
 
   page
@@ -215,9 +218,8 @@ test "the report agrees with a plain model" (recipe: Recipe) {
 
 // Returns the weighed origins that a node is drawn under, and their points, which are 0 if it has
 // none.
-fn weighed_origins(page: Page, child: Contender) -> (List<Text>, Int) {
-  links =
-    page.links_to(child.label).filter(link => link.note?.verdict.ends_with("points") else false)
+fn weighed_origins(page: Page, child: Str) -> (List<Text>, Int) {
+  links = page.links_to(child).filter(link => link.note?.verdict.ends_with("points") else false)
   (links.map(link => link.origin), links.first()?.note?.total() else 0)
 }
 
@@ -227,19 +229,35 @@ test "whatever is as well supported as an origin that's shown is shown too" (rec
     page = machine.page()
     for contest in contests(machine) {
       for child in contest.contenders.filter(contender => contender.is_adrift) {
-        (origins, points) = weighed_origins(page, child)
+        (origins, points) = weighed_origins(page, child.label)
         for other in contest.contenders {
           if other == child or support(child, other) < max(points, 1) { continue }
 
           if other.is_adrift {
             // They have a launcher in common, unless the other has a better match elsewhere.
-            (its_origins, its_points) = weighed_origins(page, other)
+            (its_origins, its_points) = weighed_origins(page, other.label)
             expect its_points > support(child, other)
               or origins.any(origin => its_origins.has(origin))
           } else if other.age < child.deadline {
             expect page.ancestors(child.label).has(other.label)
           }
         }
+      }
+    }
+  }
+}
+
+// This doesn't ask why a clue drew no link, or how matches are chosen.
+test "no session shares more with another than is shown on its own line" (recipe: Recipe) {
+  for machine in recipe.machines() {
+    (page, sessions) = (machine.page(), facts.sessions(machine))
+    for session in sessions.filter(session => is_adrift(machine, session)) {
+      notes = page.links_to(session.label).filter_map(link => link.note)
+        + (page.matches.get(session.label) else []).map(found => found.note)
+      shown = notes.map(note => note.total()).max() else 0
+      for other in sessions.filter(other => other != session and other.login() == session.login()) {
+        expect worth(in_common(session.findings, other.findings)) <= shown
+          or page.ancestors(other.label).has(session.label)
       }
     }
   }

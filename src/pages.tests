@@ -89,6 +89,7 @@ data Line {
   label: Text,
   caption: Text,
   matches: List<(Text, Int)>,
+  points_back: Bool,
 }
 
 // Returns the name and the number of each match, from what follows "closest " on a line.
@@ -117,7 +118,7 @@ fn read_line(text: Str) -> Line {
   }
 
   (subject, remarks) = halves(rest, "  ")
-  (caption, closest) = remarks.cut_text("; closest ")
+  (caption, closest) = remarks.trim_suffix(shown_above).cut_text("; closest ")
   label = subject.trim_suffix(" \"p\"").trim_chars(parentheses)
   matches = closest.map(listed => read_matches(listed)) else []
   Line {
@@ -127,6 +128,7 @@ fn read_line(text: Str) -> Line {
     label,
     caption,
     matches,
+    points_back: remarks.ends_with(shown_above),
   }
 }
 
@@ -144,22 +146,24 @@ pub fn read(report: Str) -> Page {
     }
   }
 
-  // Each note is used, either by links or by the matches on one line.
+  // Each note is used, either by links or by the matches of one node.
   link_numbers = Set.of(lines.filter_map(line => line.note_number)).keys()
-  match_numbers = lines.flat_map(line => Set.of(line.matches.map(((_, n)) => n)).keys())
+  uses = Set.of(lines.flat_map(line => line.matches.map(((_, n)) => (line.label, n))))
+  match_numbers = uses.map(((_, n)) => n)
   expect (link_numbers + match_numbers).sorted() == List.filled_by(notes.size, at => at + 1)
 
   var page = Page {}
   for at, line in lines {
     // A node that's drawn again says the same, and points back if it has descendants.
-    caption = line.caption.trim_suffix(shown_above)
-    expect page.captions.get_or_insert(line.label, caption) == caption
-    expect line.caption.ends_with(shown_above) == page.links.any(link => link.origin == line.label)
+    expect page.captions.get_or_insert(line.label, line.caption) == line.caption
+    expect lines[..at].all(above => above.label != line.label or above.matches == line.matches)
+    expect line.points_back == page.links.any(link => link.origin == line.label)
 
-    for (name, n) in line.matches {
-      same_as = line.matches.find_where(((_, other)) => other == n)
-      page.matches.get_or_insert(line.label, [])
-        .push(DrawnMatch { name, note: notes[n - 1], same_as })
+    if not line.matches.is_empty() {
+      page.matches[line.label] = line.matches.map(((name, n)) => {
+        same_as = line.matches.find_where(((_, other)) => other == n)
+        DrawnMatch { name, note: notes[n - 1], same_as }
+      })
     }
 
     // A corner hangs from the first character of its origin's label.

@@ -50,12 +50,12 @@ fn weakest(links: [DrawnLink]) -> Text {
 
 fn remark(whole: Page, top: Str) -> Text {
   if is_live(whole, top) { return "; from {top} \"p\"" }
-  if whole.links_to(top).first()?.note is some(note) { return "; link cut: {note.total()} points" }
 
-  matches = whole.matches.get(top) else return ""
+  cut = whole.links_to(top).first()?.note.map(note => "; link cut: {note.total()} points") else ""
+  matches = whole.matches.get(top) else return cut
   noun = if matches.size == 1 { "match" } else { "matches" }
   names = matches.map(found => found.name).join(", ")
-  "; closest {noun}: {names} ({matches[0].note.total()} points)"
+  "{cut}; closest {noun}: {names} ({matches[0].note.total()} points)"
 }
 
 // The generated IDs never wrap around.
