@@ -16,7 +16,8 @@
 5. Environment values are never printed. README.md gives the two limits that the owner has accepted.
 6. A rare clue never counts for less than a common one of its kind.
 7. Every orphan that I ask about is shown, and the evidence that's listed for a link is true.
-8. A session with no origin never keeps its best match from me, and equal matches are all shown.
+8. A session with no origin never keeps its best match from me, nor does a link from weighed clues
+   keep a stronger one from me. Equal matches are all shown.
 9. A match never looks like a link or changes one, and its evidence is true of both sessions.
 10. `--ids` gives only processes that are in exactly PID's launches, and never one that I'm running
     under. whence itself never sends a signal.
@@ -64,7 +65,9 @@
   that adopts orphans, but no origin that I stated or that rests on weighed clues.
 - Of launches with the same processes, one that has no `from` is listed first. A launch whose processes
   are the first few of another's comes before it.
-- A launch's closest matches are those of the drawing. A top whose link was cut gets none.
+- A launch's closest matches are those of its top in the drawing, so a launcher's heading has none.
+- A tied session shows its matches on each of its lines, with the same numbers. A match may be drawn
+  above the session, though never below it.
 - If several named processes are in no launch, the first on the command line is the one that's refused.
 - `--launches` on an account with no orphans says so, as the drawing does.
 - `--ids` on a zombie leaves it out like any other, so it may print nothing and still exit with 0.

@@ -53,6 +53,9 @@ shares the most points with, if there's any:
 
     101 "web"  orphan, started 2027-01-08 17:00:07 UTC; origin unknown; closest match: session 102 [3]
 
+A session whose origin comes from weighed clues shows its closest matches too, after its time or its
+`TIE`, if they have more points than that link. One whose origin you stated shows none.
+
 The number leads to the evidence, but a match isn't a link, and isn't drawn for its own sake. It may be
 older or younger, and is never from another login or drawn below this one. All that tie are listed,
 oldest first. A session that has no ID in this namespace is named by its oldest process, as
@@ -104,7 +107,7 @@ A link that you stated is never cut either.
 Processes are listed oldest first, and launches are ordered by their processes and then their running
 tops. A heading's `weakest link` is the fewest points on the launch's own links, or else `stated`,
 `certain`, `observed` or `none`. `from` names a running top. Any other top may have `link cut`, with the
-points of the origin that it lost, or its closest matches. For the evidence, see the drawing.
+points of the origin that it lost, and then its closest matches. For the evidence, see the drawing.
 
 **What `--ids` gives** is the processes that are in exactly the same launches as PID, oldest first, apart
 from zombies and those of another account than PID's. Each other process of those launches is named on
@@ -200,9 +203,9 @@ clues, passing one step's answer to the next, and laying out the report are only
 - **Every orphan is shown, with true evidence** (7). It's only proved that a clue is counted as having at
   least two holders, that its points go by its counts, and that comparing two sorted lists of clues
   finds just those that are in both. The rest is only tested, including the table of points above.
-- **A session with no origin shows all of its closest matches** (8). It's proved that, of the sessions
-  compared, just those with the most points are picked, unless that's 0. Which are compared, and their
-  points, are only tested.
+- **A session with no origin, or a weaker link, shows all of its closest matches** (8). It's proved that,
+  of the sessions compared, just those with the most points are picked, unless that's 0 or no more than
+  the link has. Which are compared, their points and the link's are only tested.
 - **A match never changes a link, or looks like one** (9). It's proved that adding the matches leaves the
   tree as it was, and that a match never has a link's number. Its evidence is only tested.
 - **`--ids` gives just PID's launch, and nothing that you're running under** (10). It's proved that it
@@ -231,7 +234,8 @@ printed report is read back, and:
 - A variable counts for nothing unless someone is seen to lack it.
 - Whatever is as well supported as an origin that's shown is shown too.
 - Each line of evidence is true of both ends of its link, with the right counts and points.
-- Each session that has no origin lists just its closest matches, with evidence that's true of both.
+- Each session that has no origin, or a weaker link from clues, lists just its closest matches, with
+  evidence that's true of both.
 - It's the same whatever the secrets in the environments are.
 - A process is marked as a zombie just when none of its threads is left, and nothing else changes. So
   one whose main thread has exited keeps its clues.

@@ -66,8 +66,8 @@ fn relatives(tree: Tree, wanted: [NodeId]) -> List<Bool> {
   downward.ancestors(downward.reached(wanted.map(id => Int(id))))
 }
 
-// The links from one origin share a note if they have the same evidence, and so do the matches on
-// one line. A match never shares one with a link.
+// The links from one origin share a note if they have the same evidence, and so do the matches of
+// one session. A match never shares one with a link.
 type Citation = links_from(NodeId) | matches_of(NodeId)
 
 type Page {
@@ -134,12 +134,13 @@ fn Page.describe(edit self, id: NodeId) -> Text {
     }
   }
 
-  match @origin_counts[id] {
-    0 if @tree.nodes[id] is :orphan(_) => "{subject}; origin unknown{@closest_matches(id)}"
-    0 => "{subject}{@closest_matches(id)}"
-    1 => subject
-    else => "{subject}; TIE: one of {@origin_counts[id]} equally supported origins"
+  origins = match @origin_counts[id] {
+    0 if @tree.nodes[id] is :orphan(_) => "; origin unknown"
+    0 | 1 => ""
+    else => "; TIE: one of {@origin_counts[id]} equally supported origins"
   }
+
+  "{subject}{origins}{@closest_matches(id)}"
 }
 
 fn Page.closest_matches(edit self, id: NodeId) -> Text {

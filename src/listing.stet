@@ -38,8 +38,8 @@ fn weakest_link(weakest: Strength?) -> Text {
 // Says what's known of where a launch came from, if anything is.
 fn origin(tree: Tree, launch: Launch) -> Text {
   if tree.nodes[launch.top] is :running(top) { return "; from {drawing.name(top)}" }
-  if launch.cut_points is some(points) { return "; link cut: {points} points" }
-  closest_matches(tree, launch.top)
+  cut = if launch.cut_points is some(points) { "; link cut: {points} points" } else { "" }
+  cut + closest_matches(tree, launch.top)
 }
 
 fn closest_matches(tree: Tree, top: NodeId) -> Text {

@@ -37,7 +37,7 @@ pub data Match { oldest: Process, evidence: Evidence }
 pub type Tree {
   pub readonly nodes: List<Node> = [],
   pub readonly links: List<Link> = [],
-  // The closest matches of the sessions that have no origin, by the node at the top of each.
+  // The closest matches of the sessions that have no origin or a weaker one, by the top of each.
   pub readonly matches: Map<NodeId, List<Match>> = Map(),
 }
   claim every link in @links { link.origin < @nodes.size and link.child < @nodes.size }

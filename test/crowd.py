@@ -47,6 +47,13 @@ assert outbid.count("(vanished launcher") == 600
 assert outbid.count("; origin unknown; closest match: session ") == 600
 assert launches.count("; closest match: session ") == 600 and len(ids.split()) == 1
 
+# A fourth shares a variable with the first, which gets a weaker link than its match.
+weakly, launches, ids = report(
+    {name: str(n) for name in names} for n in range(500) for names in ["PQR", "PQXYZ", "XYZ", "R"])
+assert weakly.count("(vanished launcher") == 1000
+assert weakly.count(" UTC; closest match: session ") == 500
+assert "; closest match" not in launches and len(ids.split()) == 2
+
 chain, launches, ids = report([{}] * 2000, is_chain=True)
 assert chain.count("] stated: you gave this link\n") == 1999
 assert launches.startswith("launch 1: 2000 processes; weakest link: stated\n")
