@@ -934,6 +934,8 @@ fn given(pids: [Int], stderr: Str = "") -> CommandResult {
 
 fn left_out(pid: Int, reason: Str) -> Text { "whence: left out {pid} ({reason})\n" }
 
+fn separate(pids: [Int]) -> Text { pids.map(pid => left_out(pid, "separate launch")).join("") }
+
 test "--ids gives a launch's processes, and fewer as --at-least rises" with scenarios {
   with_machine(() => {
     records = pair_and_cousin()
@@ -971,7 +973,7 @@ test "--ids gives all of a session" with scenarios {
 
 test "--ids keeps a shell apart from what it left behind, and only takes an orphan" with scenarios {
   with_machine(() => {
-    expect run_on(left_by_shell(), "--ids 101") == given([101, 102])
+    expect run_on(left_by_shell(), "--ids 101") == given([101, 102], separate([103]))
     expect run_on(left_by_shell(), "--ids 103") == given([103])
     expect run_on(left_by_shell(), "--ids 102") == refused("process 102 isn't an orphan")
   })
@@ -1143,6 +1145,40 @@ test "what's stated to come from a live shell is a separate launch" with scenari
 
       """
     expect run_on(records, "--link 101:102") == refused("process 102 isn't an orphan")
+  })
+}
+
+// The wrapper 101 runs 102, and the daemon 103 runs 104. 105 is one more orphan.
+fn wrapper_and_daemon() -> List<Record> {
+  records = launched([(101, "", none), (103, "", none), (105, "", none)], strangers: 0)
+  with_child(with_child(records, 102, of: 0), 104, of: 1)
+}
+
+test "--ids names the separate launches below what it gives, at any depth" with scenarios {
+  with_machine(() => {
+    (records, links) = (wrapper_and_daemon(), "--link 102:103 --link 104:105")
+    expect run_on(records, "{links} --ids 101") == given([101, 102], separate([103, 104, 105]))
+    expect run_on(records, "{links} --ids 103") == given([103, 104], separate([105]))
+    expect run_on(records, "--ids 101") == given([101, 102])
+  })
+}
+
+test "--ids names a separate launch that hangs by clues, until that link is cut" with scenarios {
+  with_machine(() => {
+    var records = supervisor_and_pair()
+    records[1].process.parent = 101
+    expect report_on(records).contains("[1] strong: 50 points\n")
+    expect run_on(records, "--ids 101") == given([101, 102], separate([103]))
+    expect run_on(records, "--ids 101 --at-least 51") == given([101, 102])
+  })
+}
+
+test "a process that's left out for another reason keeps it, and its place by age" with scenarios {
+  with_machine(() => {
+    var records = with_child(wrapper_and_daemon(), 106, of: 0)
+    for edit record in records[4..] { record.threads = Threads { main_state: 'Z' } }
+    expect run_on(records, "--link 102:103 --ids 101")
+      == given([101, 102], separate([103, 104]) + left_out(106, "zombie"))
   })
 }
 
