@@ -1309,3 +1309,31 @@ test "any links are refused just when the model says, and in its words" (recipe:
     }
   })
 }
+
+// This doesn't ask what a launch is, or why a process would be left out of one.
+test "all that hangs below what --ids gives is given or named, once" (recipe: Recipe, pick: u8)
+    with scenarios {
+  var rng = random.new(recipe.seed)
+  machines = recipe.machines()
+  machine = machines[pick % machines.size]
+  page = machine.page()
+  at_least = rng.sample(plain_launches.thresholds(page), 1)[0]
+  ancestors = plain_launches.uncut_ancestors(machine, page, at_least)
+  orphans = machine.records.filter(
+    record => record.process.user == account and facts.is_orphan(machine, record)
+  )
+  with_empty_proc(() => {
+    add_records(machine.records)
+    for record in orphans {
+      options = "--at-least {at_least}{link_options(machine.links)}"
+      run = run_command("--ids {record.process.pid} {options}")
+      expect run.exit_code == 0
+
+      ids = run.stdout.lines()
+      for pid, above in ancestors {
+        if not ids.any(id => above.has(id)) { continue }
+        expect ids.count(id => id == "{pid}") + run.stderr.count("whence: left out {pid} (") == 1
+      }
+    }
+  })
+}

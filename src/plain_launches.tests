@@ -61,11 +61,20 @@ fn remark(whole: Page, top: Str) -> Text {
 // The generated IDs never wrap around.
 pub fn age(machine: Machine, pid: Int) -> (Int, Int) { (machine.record(pid).process.started, pid) }
 
+fn after_cuts(take page: Page, at_least: Int) -> Page {
+  page.links.retain(link => not (weighed_points(link) is some(points) and points < at_least))
+  page
+}
+
+// Returns all that each process hangs from, at any depth, by links that aren't cut.
+pub fn uncut_ancestors(machine: Machine, whole: Page, at_least: Int) -> Map<Int, Set<Text>> {
+  page = after_cuts(whole, at_least)
+  Map.of(machine.pids(), pid => (Int(pid), page.ancestors("{pid}")))
+}
+
 // Returns every launch, in order. `whole` is the machine's page.
 pub fn all(machine: Machine, whole: Page, at_least: Int) -> List<PlainLaunch> {
-  var page = copy whole
-  page.links.retain(link => not (weighed_points(link) is some(points) and points < at_least))
-
+  page = after_cuts(whole, at_least)
   pids = machine.pids().map(pid => Int(pid)).sorted_by(pid => age(machine, pid))
   all_tops = Set.of(pids.flat_map(pid => tops(page, "{pid}"))).keys()
   all_tops
