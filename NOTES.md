@@ -27,6 +27,7 @@
 13. A session whose origin I've stated gets no other origin.
 14. No `--at-least` cuts a stated link.
 15. A running process's pipes and variables are either counted or listed as unread.
+16. `--ids` names all that it leaves out below the processes that it gives.
 
 ## Other rules that a user would notice
 - A process counts as an orphan if its parent adopts orphans, even if that parent really started it,
@@ -70,6 +71,8 @@
   above the session, though never below it.
 - If several named processes are in no launch, the first on the command line is the one that's refused.
 - `--launches` on an account with no orphans says so, as the drawing does.
+- A zombie or another account's process that's only in a separate launch is named with `separate launch`.
+  A separate launch isn't named if it only hangs below processes that are left out themselves.
 - `--ids` on a zombie leaves it out like any other, so it may print nothing and still exit with 0.
 - Links are checked after `--reaper` and the processes that I name are found, even if the account has no
   orphans. One is only refused for its origin's age if none is refused for another reason.

@@ -111,8 +111,10 @@ points of the origin that it lost, and then its closest matches. For the evidenc
 
 **What `--ids` gives** is the processes that are in exactly the same launches as PID, oldest first, apart
 from zombies and those of another account than PID's. Each other process of those launches is named on
-standard error, with `tie`, `zombie` or `another account`, and warnings go there too. It refuses, and
-prints no ID, if PID isn't an orphan or if you're running under one of the processes that it would give.
+standard error, with `tie`, `zombie` or `another account`. So is any other process that hangs below one
+that's given, at any depth and by any links that aren't cut, with `separate launch`. Each is named once,
+oldest first, and warnings follow. It refuses, and prints no ID, if PID isn't an orphan or if you're
+running under one of the processes that it would give.
 
 ## Stating a link
 
@@ -212,13 +214,16 @@ clues, passing one step's answer to the next, and laying out the report are only
   picks just the processes that are in exactly PID's launches, have its account and aren't zombies, and
   that this pick is refused just when you're running under one of them. That means whence's parent and
   its session's leader, and theirs in turn, as far as /proc shows them. Working out the launches, and
-  naming what's left out, are only tested.
+  naming what's left out of them, are only tested.
+- **`--ids` names all that it leaves out below what it gives** (16). It's proved that each process that
+  was found below is given or named, and that naming them changes no ID and drops no other reason.
+  Finding them is only tested.
 - **A session whose origin you stated gets no other** (13). It's proved that grouping by clues gives no
   origin to a session that it's told has one. Telling it so, adding your link, and the refusals of
   `--link` are only tested.
 - **No `--at-least` cuts a stated link** (14). It's proved that a linked session never tops a launch. Which
   launch it's in is only tested. That's ORIGIN's own if ORIGIN is an orphan. If it isn't, the session is
-  in a separate launch `from` ORIGIN, and `--ids` on an orphan above ORIGIN doesn't give it.
+  in a separate launch `from` ORIGIN, and `--ids` on an orphan above ORIGIN names it as left out.
 
 **Not proved:** that every orphan is in a listed launch and a tied process is shown in each of its own
 (11), that raising `--at-least` never adds an ID (12), and that a running process's pipes and variables
@@ -246,7 +251,8 @@ printed report is read back, and:
   account's orphans on a made-up /proc.
 
 The launches are tried on the same machines, at each `--at-least` that makes a difference:
-- The list, the IDs and the reasons for leaving some out agree with a plain model.
+- The list, the IDs and the reasons for leaving some out agree with a plain model. All that hangs
+  below a process that's given is given or named.
 - Each orphan that's asked about is listed, and no process is listed in only some of its launches.
 - Raising `--at-least` never adds an ID. A linked orphan's launch always holds its stated origin, or
   is `from` it.

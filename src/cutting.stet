@@ -34,6 +34,11 @@ fn Strength.rank(self) -> (Int, Int) {
   }
 }
 
+// Returns the points of a link that's cut, and none for one that's kept.
+fn Strength.points_if_cut(self, at_least: Threshold) -> Int? {
+  if self is :weighed(points) and points < at_least { points } else { none }
+}
+
 // A link that wasn't cut.
 data Branch { child: NodeId, strength: Strength }
 
@@ -53,7 +58,7 @@ pub fn launches(tree: Tree, at_least: Threshold) -> List<Launch> {
     }
 
     branch = Branch { child, strength: strength(basis) }
-    if branch.strength is :weighed(points) and points < at_least {
+    if branch.strength.points_if_cut(at_least) is some(points) {
       cut_points[child] = points
       continue
     }
@@ -105,6 +110,19 @@ fn follow(tree: Tree, top: NodeId, first: [Branch], onward: [List<Branch>]) -> L
     weakest: branches.map(branch => branch.strength).min_by(one => one.rank()),
     cut_points: none,
   }
+}
+
+// Returns these processes and all that hang from them by links that aren't cut, in any launch.
+pub fn at_or_below(tree: Tree, tops: [NodeId], at_least: Threshold) -> List<NodeId> {
+  uncut = tree.downward_by(link => strength(link.basis).points_if_cut(at_least) is none)
+  var processes = List<NodeId>()
+
+  // allow(slow-guard): it's checked once in a run
+  for id, is_reached in uncut.reached(tops.map(top => Int(top))) {
+    if is_reached and tree.nodes[id] is not :vanished(_) { processes.push(id) }
+  }
+
+  processes
 }
 
 // Returns the positions of the launches that each process is in, in rising order. A process that's

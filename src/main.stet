@@ -3,7 +3,7 @@ import io
 import unix
 import ./accounts
 import ./census { Census, NoSuchProcess, NotAnOrphan }
-import ./cutting { Launch, Threshold }
+import ./cutting { Threshold }
 import ./drawing
 import ./listing
 import ./origins
@@ -83,11 +83,19 @@ fn list_launches(census: Census, tree: Tree, wanted: [NodeId], at_least: Thresho
   listing.list(tree, launches, procfs.read_boot_time())
 }
 
-fn give_ids(census: Census, launches: [Launch], asked: NodeId, own_lineage: [Int]) -> Answer {
+fn give_ids(
+  census: Census,
+  tree: Tree,
+  asked: NodeId,
+  at_least: Threshold,
+  own_lineage: [Int],
+) -> Answer {
   processes = census.processes
   if census.parentage(asked) is not :adopted { fail NotAnOrphan { pid: processes[asked].pid } }
 
-  selection = stopping.select(processes, launches, asked, own_lineage)
+  var selection = stopping.select(processes, cutting.launches(tree, at_least), asked, own_lineage)
+  selection.name_the_rest(cutting.at_or_below(tree, selection.given, at_least))
+
   var answer = Answer { text: "" }
   for at in selection.given { answer.text.add("{processes[at].pid}\n") }
   for (at, reason) in selection.left_out {
@@ -109,7 +117,7 @@ fn explain(census: Census, options: Options, own_lineage: [Int]) -> Answer {
   tree = origins.reconstruct(census, traces, stated)
   at_least = options.at_least else default_threshold
   var answer = if options.ids is not none {
-    give_ids(census, cutting.launches(tree, at_least), asked: wanted[0], own_lineage)
+    give_ids(census, tree, asked: wanted[0], at_least, own_lineage)
   } else if options.launches {
     Answer { text: list_launches(census, tree, wanted, at_least) }
   } else {

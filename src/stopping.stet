@@ -7,6 +7,7 @@ pub table Reason  | phrase: Str {
   tie             | "tie"
   zombie          | "zombie"
   another_account | "another account"
+  separate_launch | "separate launch"
 }
 
 // Both lists have the oldest first.
@@ -124,4 +125,17 @@ pub fn select(
   }
 
   selection
+}
+
+// Names the rest of what's `below` the processes that are given, since it would be left running.
+pub fn Selection.name_the_rest(edit self, below: [NodeId]) {
+  claim @given == old @given
+  claim every entry in old @left_out { @left_out.has(entry) }
+  claim every at in below {
+    @given.has(at) or any entry in @left_out { entry.0 == at }
+  }
+
+  known = Set.of(@given + @left_out.map(((at, _)) => at))
+  @left_out.append(below.filter(at => not known.has(at)).map(at => (at, Reason.separate_launch)))
+  @left_out.sort_by(((at, _)) => at)
 }

@@ -37,15 +37,35 @@ fn modeled(machine: Machine, launches: [PlainLaunch], asked: Process) -> List<(N
   })
 }
 
+// Adds each other process that hangs below one that's given.
+fn with_separate(
+  take listed: List<(NodeId, Reason?)>,
+  processes: [Process],
+  ancestors: Map<Int, Set<Text>>,
+) -> List<(NodeId, Reason?)> {
+  given = listed.filter(((_, reason)) => reason is none).map(((at, _)) => "{processes[at].pid}")
+  for at, process in processes {
+    is_below = given.any(label => ancestors[process.pid].has(label))
+    if is_below and not listed.any(((other, _)) => other == at) {
+      listed.push((at, :separate_launch))
+    }
+  }
+
+  listed.sorted_by(((at, _)) => at)
+}
+
 test "the IDs, and the reasons for leaving some out, agree with a plain model" (recipe: Recipe) {
   for machine in machines_with_zombies(recipe) {
     (tree, page, processes) = (machine.tree(), machine.page(), machine.census().processes)
     for at_least in plain_launches.thresholds(page) {
       launches = cutting.launches(tree, at_least)
       plain = plain_launches.all(machine, page, at_least)
+      ancestors = plain_launches.uncut_ancestors(machine, page, at_least)
       for asked in orphans(machine) {
-        expected = modeled(machine, plain, asked)
-        expect select(processes, launches, machine.node(asked.pid), []) == Selection {
+        var selection = select(processes, launches, machine.node(asked.pid), [])
+        selection.name_the_rest(cutting.at_or_below(tree, selection.given, at_least))
+        expected = with_separate(modeled(machine, plain, asked), processes, ancestors)
+        expect selection == Selection {
           given: expected.filter(((_, reason)) => reason is none).map(((at, _)) => at),
           left_out: expected.filter_map(((at, reason)) => some((at, try reason))),
         }

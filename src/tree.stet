@@ -111,8 +111,13 @@ pub fn Tree.eldest(self, id: NodeId) -> NodeId { eldest_below(@nodes, id) }
 pub fn Tree.is_older(self, a: NodeId, than: NodeId) -> Bool { precedes(@nodes, a, than) }
 
 // Returns a graph with an edge from each origin to its child.
-pub fn Tree.downward(self) -> Graph {
-  edges = @links.map(link => (Int(link.origin), Int(link.child)))
+pub fn Tree.downward(self) -> Graph { @downward_by(_ => true) }
+
+pub fn Tree.downward_by(self, is_followed: fn(Link) -> Bool) -> Graph {
+  edges = @links.filter_map(link => {
+    if is_followed(link) { (Int(link.origin), Int(link.child)) } else { none }
+  })
+
   Graph.from_edges(@nodes.size, edges) else panic("links join the tree's own nodes")
 }
 
