@@ -1182,6 +1182,47 @@ test "a process that's left out for another reason keeps it, and its place by ag
   })
 }
 
+test "whence runs under the stated origin of its own session, or of an ancestor's" with scenarios {
+  with_machine(() => {
+    records = wrapper_and_daemon()
+    add_whence(parent: 105, session: 105)
+    links = each("--link 102:105", "--link 102:103 --link 104:105")
+    expect run_on(records, "{links} --ids 101") == refused("you're running under process 101")
+    expect run_on(records, "--link 102:103 --ids 101") == given([101, 102], separate([103, 104]))
+  })
+}
+
+test "whence runs under its session's stated origin, even if the leader has vanished"
+    with scenarios {
+  with_machine(() => {
+    var records = wrapper_and_daemon()
+    records[2].process = Process { ..records[2].process, pid: 107, session: 106, started: 107 }
+    add_whence(parent: 1, session: 106)
+    expect run_on(records, "--link 102:107 --ids 101")
+      == refused("you're running under process 101")
+  })
+}
+
+test "a stated origin of a session with no ID only counts below that orphan" with scenarios {
+  with_machine(() => {
+    var records = wrapper_and_daemon()
+    for edit record in records { record.process.session = none }
+    add_whence(parent: 104, session: 0)
+    expect run_on(records, "--link 102:103 --ids 101")
+      == refused("you're running under process 101")
+    expect run_on(records, "--link 102:105 --ids 101") == given([101, 102], separate([105]))
+  })
+}
+
+test "whence doesn't run under an origin that rests on clues" with scenarios {
+  with_machine(() => {
+    var records = supervisor_and_pair()
+    records[1].process.parent = 101
+    add_whence(parent: 103, session: 103)
+    expect run_on(records, "--ids 101") == given([101, 102], separate([103]))
+  })
+}
+
 test "stated links form a chain, in whichever order they're given" with scenarios {
   with_machine(() => {
     links = each("--link 102:103 --link 101:102", "--link 101:102 --link 102:103")

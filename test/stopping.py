@@ -55,6 +55,18 @@ try:
         ["/bin/sh", "-c", script, "sh"] + WHENCE, stdout=subprocess.PIPE, stderr=subprocess.PIPE)
     refusal = f"whence: you're running under process {above.pid}\n"
     assert above.communicate(timeout=60) == (b"exit 1\n", refusal.encode())
+
+    # An orphaned shell says that a wrapper's child started it, and asks for the wrapper's launch.
+    wrapper = start(["/bin/sh", "-c", "sleep 90 & echo $!; wait"], stdout=subprocess.PIPE)
+    child = int(wrapper.stdout.readline())
+    try:
+        script = f'"$@" --link {child}:$$ --ids {wrapper.pid}; echo "exit $?"'
+        shell = start(
+            ["/bin/sh", "-c", script, "sh"] + WHENCE, stdout=subprocess.PIPE, stderr=subprocess.PIPE)
+        refusal = f"whence: you're running under process {wrapper.pid}\n"
+        assert shell.communicate(timeout=60) == (b"exit 1\n", refusal.encode())
+    finally:
+        os.kill(child, signal.SIGKILL)
 finally:
     for process in started:
         process.kill()
