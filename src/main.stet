@@ -145,7 +145,7 @@ fn report(options: Options) -> Answer {
   }
 
   census = Census.new(others, options.reapers)
-  var answer = explain(census, options, stopping.lineage(processes, own_pid))
+  var answer = explain(census, options, stopping.lineage(processes, options.links, own_pid))
 
   // Process 1 is always running, but the mount option hidepid hides it from other accounts.
   if not processes.any(process => process.pid == 1) { answer.remarks.add(hidden_warning) }

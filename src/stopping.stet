@@ -1,6 +1,7 @@
 // Chooses the process IDs that --ids gives, which the user is about to pass to kill.
 import ./cutting { Launch }
 import ./process { Pid, Process }
+import ./stating { StatedLink }
 import ./tree { NodeId }
 
 pub table Reason  | phrase: Str {
@@ -22,10 +23,22 @@ pub RunningUnder is Shown {
 // Returns this ID and those of the processes that it certainly descends from. The tree won't do for
 // that: it lacks whence itself, and has no link from a parent that adopts orphans. A session's
 // leader counts, since it's an ancestor even if the generations between have exited.
-pub fn lineage(processes: [Process], own_pid: Int) -> List<Int> {
+pub fn lineage(processes: [Process], links: [StatedLink], own_pid: Int) -> List<Int> {
   claim result.has(own_pid)
   claim every process in processes {
     if result.has(process.pid) { has_forebears(result, process) }
+  }
+
+  claim every link in links {
+    every orphan in processes {
+      every process in processes {
+        if orphan.pid == link.orphan
+            and is_in_session_of(process, orphan)
+            and result.has(process.pid) {
+          result.has(link.origin)
+        }
+      }
+    }
   }
 
   var pids: List<Int> = [own_pid], at = 0
@@ -56,6 +69,11 @@ spec fn are_followed(pids: [Int], count: Int, processes: [Process]) -> Bool {
 spec fn has_forebears(pids: [Int], process: Process) -> Bool {
   (if process.parent is some(parent) { pids.has(parent) })
     and (if process.session is some(leader) { pids.has(leader) })
+}
+
+// An orphan whose session has no ID stands for that session by itself.
+spec fn is_in_session_of(process: Process, orphan: Process) -> Bool {
+  if orphan.session is none { process.pid == orphan.pid } else { process.session == orphan.session }
 }
 
 spec fn is_in_same_launches(launches: [Launch], a: NodeId, b: NodeId) -> Bool {

@@ -85,12 +85,15 @@ test "raising the threshold never adds an ID" (recipe: Recipe) {
   }
 }
 
-// Climbs by the kernel's parents, and by the leaders of their sessions.
+// Climbs by the kernel's parents, and by the leaders and the stated origins of their sessions.
 fn is_above(machine: Machine, pid: Pid, below: Pid) -> Bool {
   if pid == below { return true }
   if not machine.pids().has(below) { return false }
   Process { parent, session, .. } = machine.record(below).process
-  [parent, session].any(next => next is some(up) and up != below and is_above(machine, pid, up))
+  link = machine.links.first_where(one => machine.record(one.orphan).process.session == session)
+  [parent, session, link?.origin].any(
+    next => next is some(up) and up != below and is_above(machine, pid, up)
+  )
 }
 
 // Each process takes a turn as the shell that runs whence. Scrambled machines are left out, since
@@ -100,7 +103,7 @@ test "it refuses just when it would give an ancestor, and names the oldest" (rec
     (launches, processes) = (cutting.launches(machine.tree(), 40), machine.census().processes)
     for shell in processes {
       whence = Process { ..shell, pid: 999, parent: shell.pid }
-      own_lineage = lineage(processes + [whence], whence.pid)
+      own_lineage = lineage(processes + [whence], machine.links, whence.pid)
       for orphan in orphans(machine) {
         asked = machine.node(orphan.pid)
         elsewhere = select(processes, launches, asked, [])
@@ -118,5 +121,5 @@ test "it refuses just when it would give an ancestor, and names the oldest" (rec
 // /proc can show that, if an ID goes to another process while it's read.
 test "a lineage ends even if parents form a cycle" {
   processes = [Process { ..daemon(10), parent: 20 }, Process { ..daemon(20), parent: 10 }]
-  expect lineage(processes, 10) == [10, 20]
+  expect lineage(processes, [], 10) == [10, 20]
 }
