@@ -4,9 +4,6 @@
 - **What should a `--link` do if ORIGIN didn't start before the session?** The ticket doesn't refuse it,
   but drawing it would break rule 1 or 2. So it's refused, with exit code 1, as
   `whence: process 103 didn't start before process 102's session`.
-- **Am I running under the stated origin of my own session?** Not for rule 10, which still goes by the
-  kernel's parents and sessions alone. So `--ids` may give a supervisor that I say started the tmux I'm
-  in, as it would without `--link`. It never gives the tmux. The alternative is to refuse that too.
 
 ## Rules that must always hold
 1. No process is given an ancestor that started after it.
@@ -20,7 +17,7 @@
    keep a stronger one from me. Equal matches are all shown.
 9. A match never looks like a link or changes one, and its evidence is true of both sessions.
 10. `--ids` gives only processes that are in exactly PID's launches, and never one that I'm running
-    under. whence itself never sends a signal.
+    under, by what /proc shows or by my own links. whence itself never sends a signal.
 11. Every orphan that I ask about is in a listed launch, and a tied process is shown in each of its
     launches.
 12. Raising `--at-least` never adds an ID to a list that I was given.
@@ -62,8 +59,9 @@
 - A zombie's threads go by the kernel's count, which includes any dead ones that a debugger has yet to
   collect. Until it does, the process isn't marked.
 - `--reaper` refuses the ID of a kernel thread or of whence itself, unless that has a visible child.
-- I'm running under whence's parent and its session's leader, and theirs in turn. That takes in a parent
-  that adopts orphans, but no origin that I stated or that rests on weighed clues.
+- I'm running under whence's parent, its session's leader and the origin that I stated for its session,
+  and theirs in turn. That takes in a parent that adopts orphans, but no origin that rests on weighed
+  clues. If a linked orphan's session has no ID, its origin only counts if I'm running under that orphan.
 - Of launches with the same processes, one that has no `from` is listed first. A launch whose processes
   are the first few of another's comes before it.
 - A launch's closest matches are those of its top in the drawing, so a launcher's heading has none.

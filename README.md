@@ -136,6 +136,9 @@ clues, and joins no launcher of sessions. If its leader is running, later sessio
 as they are to a live shell. Every clue keeps its points. Neither process counts as named, so with
 `--only`, name them too if you want their clues compared.
 
+If you state the origin of your own session, or of the session of a process that you're running under,
+then you're running under that origin too, and under all that it runs under. `--ids` won't give those.
+
 The links are checked in the order given. whence refuses, and prints nothing on standard output, if:
 1. ORIGIN or PID isn't found.
 2. PID, or else its session's running leader, isn't an orphan.
@@ -147,10 +150,9 @@ the process IDs shows which came first.
 
 ## Limits
 
-- `--ids` only knows what you're running under as far as /proc shows it. If hidepid hides a process in
-  between, such as `sudo`, one above that may be missed. You then get the warning of hidden processes.
-- A stated link doesn't add to what you're running under, so `--ids` may give the process that you say
-  started your own session.
+- `--ids` only knows what you're running under as far as /proc and your links show it. If hidepid hides a
+  process in between, such as `sudo`, one above that may be missed. You then get the warning of hidden
+  processes.
 - Once process IDs have wrapped around, a true `--link` to a vanished leader may be refused, if ORIGIN's
   ID makes it look younger than that leader.
 - The IDs are those of the moment when /proc was read. A process may start or exit before `kill` runs.
@@ -212,9 +214,10 @@ clues, passing one step's answer to the next, and laying out the report are only
   tree as it was, and that a match never has a link's number. Its evidence is only tested.
 - **`--ids` gives just PID's launch, and nothing that you're running under** (10). It's proved that it
   picks just the processes that are in exactly PID's launches, have its account and aren't zombies, and
-  that this pick is refused just when you're running under one of them. That means whence's parent and
-  its session's leader, and theirs in turn, as far as /proc shows them. Working out the launches, and
-  naming what's left out of them, are only tested.
+  that this pick is refused just when you're running under one of them. It's proved that those include
+  whence's parent, its session's leader and its session's stated origin, and theirs in turn, as far as
+  /proc shows them. That they include nothing else, working out the launches, and naming what's left out
+  of them are only tested.
 - **`--ids` names all that it leaves out below what it gives** (16). It's proved that each process that
   was found below is given or named, and that naming them changes no ID and drops no other reason.
   Finding them is only tested.

@@ -22,7 +22,8 @@ pub RunningUnder is Shown {
 
 // Returns this ID and those of the processes that it certainly descends from. The tree won't do for
 // that: it lacks whence itself, and has no link from a parent that adopts orphans. A session's
-// leader counts, since it's an ancestor even if the generations between have exited.
+// leader counts, since it's an ancestor even if the generations between have exited, and so does
+// the origin that the user states for that session.
 pub fn lineage(processes: [Process], links: [StatedLink], own_pid: Int) -> List<Int> {
   claim result.has(own_pid)
   claim every process in processes {
@@ -43,9 +44,15 @@ pub fn lineage(processes: [Process], links: [StatedLink], own_pid: Int) -> List<
 
   var pids: List<Int> = [own_pid], at = 0
   while at < pids.size {
-    invariant pids.has(own_pid) and are_followed(pids, at, processes)
+    invariant pids.has(own_pid) and are_followed(pids, at, processes, links)
 
     for process in processes {
+      if leader_id(process) == pids[at] {
+        for link in links {
+          if link.orphan == process.pid { pids.push_unique(link.origin) }
+        }
+      }
+
       if process.pid != pids[at] { continue }
       if process.parent is some(parent) { pids.push_unique(parent) }
       if process.session is some(leader) { pids.push_unique(leader) }
@@ -57,11 +64,15 @@ pub fn lineage(processes: [Process], links: [StatedLink], own_pid: Int) -> List<
   pids
 }
 
-// The first `count` of the IDs have their forebears in the list.
-spec fn are_followed(pids: [Int], count: Int, processes: [Process]) -> Bool {
+// It's still the session's ID after the leader has exited. If there's no ID, an orphan stands in.
+fn leader_id(process: Process) -> Pid { process.session else process.pid }
+
+// The first `count` of the IDs have their forebears and stated origins in the list.
+spec fn are_followed(pids: [Int], count: Int, processes: [Process], links: [StatedLink]) -> Bool {
   0 <= count <= pids.size and every at in 0..count {
     every process in processes {
-      if process.pid == pids[at] { has_forebears(pids, process) }
+      (if process.pid == pids[at] { has_forebears(pids, process) })
+        and (if leader_id(process) == pids[at] { has_origins(pids, process, links) })
     }
   }
 }
@@ -69,6 +80,12 @@ spec fn are_followed(pids: [Int], count: Int, processes: [Process]) -> Bool {
 spec fn has_forebears(pids: [Int], process: Process) -> Bool {
   (if process.parent is some(parent) { pids.has(parent) })
     and (if process.session is some(leader) { pids.has(leader) })
+}
+
+spec fn has_origins(pids: [Int], orphan: Process, links: [StatedLink]) -> Bool {
+  every link in links {
+    if link.orphan == orphan.pid { pids.has(link.origin) }
+  }
 }
 
 // An orphan whose session has no ID stands for that session by itself.
