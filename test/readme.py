@@ -2,6 +2,7 @@
 """Runs README.md's commands for a variable's name on real processes."""
 import os
 import pathlib
+import random
 import subprocess
 
 README = (pathlib.Path(__file__).resolve().parent.parent / "README.md").read_text("utf-8")
@@ -23,11 +24,22 @@ def look_up(file, process, place, locale):
     return run.stdout + run.stderr
 
 
+def check(file, process, environment):
+    for place, name in enumerate(environment, start=1):
+        for locale in LOCALES:
+            printed = look_up(file, process, place, locale)
+            assert printed == name + b"\n", (environment[name], locale, printed)
+
+
+# Each byte is tried amid text, and then in runs that may or may not be UTF-8.
+rng = random.Random(1)
+values = [b"caf\xe9-hunter2"] + [b"a%cb=hunter2" % byte for byte in range(1, 256)]
+values += [bytes(rng.choices(b"a= \n\\\x80\xa9\xc3\xe2\xf0\xff", k=n % 12)) for n in range(100)]
+names = [b"PASS"] + [b"V%d" % n for n in range(1, len(values))]
+everything = dict(zip(names, values))
+
 try:
-    sleeper = start(["/bin/sleep", "90"], {b"PASS": b"caf\xe9-hunter2"})
-    for locale in LOCALES:
-        printed = look_up("environ", sleeper, 1, locale)
-        assert printed == b"PASS\n", (locale, printed)
+    check("environ", start(["/bin/sleep", "90"], everything), everything)
 finally:
     for process in started:
         process.kill()
