@@ -65,7 +65,9 @@ A well-known variable is shown by its name, as `$PWD` or `$SSH_CONNECTION` is. A
 its place, since what looks like a name may be part of a value. `$11365:4` is the fourth entry in that
 process's environment, and if it's safe to look, this prints its name:
 
-    tr '\0\n' '\n ' < /proc/11365/environ | sed -n '4s/=.*//p'
+    LC_ALL=C tr '\0\n' '\n ' < /proc/11365/environ | LC_ALL=C sed -n '4s/=.*//p'
+
+Keep `LC_ALL=C`, or a byte that isn't valid in your locale lets the rest of the value through.
 
 Command lines aren't read, since a shell expands values into them.
 
