@@ -67,7 +67,10 @@ process's environment, and if it's safe to look, this prints its name:
 
     LC_ALL=C tr '\0\n' '\n ' < /proc/11365/environ | LC_ALL=C sed -n '4s/=.*//p'
 
-Keep `LC_ALL=C`, or a byte that isn't valid in your locale lets the rest of the value through.
+Keep `LC_ALL=C`, or a byte that isn't valid in your locale lets the rest of the value through. If the
+process's main thread has exited, that file is empty or can't be read, so ask its other threads:
+
+    cat /proc/11365/task/*/environ 2> /dev/null | LC_ALL=C tr '\0\n' '\n ' | LC_ALL=C sed -n '4s/=.*//p'
 
 Command lines aren't read, since a shell expands values into them.
 
@@ -264,8 +267,9 @@ The launches are tried on the same machines, at each `--at-least` that makes a d
 - At 40 points, whichever process runs whence, it's refused just when it would be given an ancestor.
 
 **Tested by examples:** the options, and a /proc that's unreadable, malformed or changing. The built
-program is run on real orphans, a real zombie and 2,000 processes, and its IDs are used to stop a real
-launch. That's only with `--only`, so whole accounts, logins and hidepid are tried on the made-up /proc
-alone. 5,000 processes took about a second, and 4,096 that were all tied with each other took 16.
+program is run on real orphans, a real zombie, a process whose main thread has exited and 2,000
+processes, and its IDs are used to stop a real launch. That's only with `--only`, so whole accounts,
+logins and hidepid are tried on the made-up /proc alone. The commands above for a variable's name are run
+on values with every byte. 5,000 processes took about a second, and 4,096 that were all tied with each other took 16.
 `--launches` and `--ids` take as long as the drawing. Contrived ties cost more: 200 processes that each
 lacked a different one of 200 variables made a report of 190 MB.

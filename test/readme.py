@@ -4,9 +4,17 @@ import os
 import pathlib
 import random
 import subprocess
+import sys
+import time
 
 README = (pathlib.Path(__file__).resolve().parent.parent / "README.md").read_text("utf-8")
 LOCALES = ["C", "C.UTF-8"]
+OUTLIVED = """
+import ctypes, threading, time
+for _ in range(2):
+    threading.Thread(target=time.sleep, args=[90]).start()
+ctypes.CDLL(None).pthread_exit(None)
+"""
 started = []
 
 
@@ -40,6 +48,13 @@ everything = dict(zip(names, values))
 
 try:
     check("environ", start(["/bin/sleep", "90"], everything), everything)
+
+    outlived = start([sys.executable, "-c", OUTLIVED], everything)
+    deadline = time.monotonic() + 30
+    while "\nState:\tZ" not in open(f"/proc/{outlived.pid}/status").read():
+        assert time.monotonic() < deadline, "its main thread didn't exit"
+        time.sleep(0.01)
+    check("task/*/environ", outlived, everything)
 finally:
     for process in started:
         process.kill()
