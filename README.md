@@ -53,13 +53,13 @@ shares the most points with, if there's any:
 
     101 "web"  orphan, started 2027-01-08 17:00:07 UTC; origin unknown; closest match: session 102 [3]
 
-A session whose origin comes from weighed clues shows its closest matches too, after its time or its
-`TIE`, if they have more points than that link. One whose origin you stated shows none.
-
 The number leads to the evidence, but a match isn't a link, and isn't drawn for its own sake. It may be
 older or younger, and is never from another login or drawn below this one. All that tie are listed,
 oldest first. A session that has no ID in this namespace is named by its oldest process, as
 `process 102`.
+
+A session whose origin comes from weighed clues shows its closest matches too, after its time or its
+`TIE`, if they have more points than that link. One whose origin you stated shows none.
 
 A well-known variable is shown by its name, as `$PWD` or `$SSH_CONNECTION` is. Any other is shown by
 its place, since what looks like a name may be part of a value. `$11365:4` is the fourth entry in that
@@ -219,10 +219,10 @@ clues, passing one step's answer to the next, and laying out the report are only
   tree as it was, and that a match never has a link's number. Its evidence is only tested.
 - **`--ids` gives just PID's launch, and nothing that you're running under** (10). It's proved that it
   picks just the processes that are in exactly PID's launches, have its account and aren't zombies, and
-  that this pick is refused just when you're running under one of them. It's proved that those include
-  whence's parent, its session's leader and its session's stated origin, and theirs in turn, as far as
-  /proc shows them. That they include nothing else, working out the launches, and naming what's left out
-  of them are only tested.
+  that this pick is refused just when you're running under one of them. It's proved that you count as
+  running under whence's parent, its session's leader and its session's stated origin, and theirs in
+  turn, as far as /proc shows them. That nothing else counts, working out the launches, and naming what's
+  left out of them are only tested.
 - **`--ids` names all that it leaves out below what it gives** (16). It's proved that each process that
   was found below is given or named, and that naming them changes no ID and drops no other reason.
   Finding them is only tested.
@@ -269,7 +269,7 @@ The launches are tried on the same machines, at each `--at-least` that makes a d
 **Tested by examples:** the options, and a /proc that's unreadable, malformed or changing. The built
 program is run on real orphans, a real zombie, a process whose main thread has exited and 2,000
 processes, and its IDs are used to stop a real launch. That's only with `--only`, so whole accounts,
-logins and hidepid are tried on the made-up /proc alone. The commands above for a variable's name are run
-on values with every byte. 5,000 processes took about a second, and 4,096 that were all tied with each other took 16.
-`--launches` and `--ids` take as long as the drawing. Contrived ties cost more: 200 processes that each
-lacked a different one of 200 variables made a report of 190 MB.
+logins and hidepid are tried on the made-up /proc alone. The commands above for a variable's name are
+run on values with every byte. 5,000 processes took about a second, and 4,096 that were all tied with
+each other took 16. `--launches` and `--ids` take as long as the drawing. Contrived ties cost more: 200
+processes that each lacked a different one of 200 variables made a report of 190 MB.
