@@ -19,6 +19,8 @@ It exits with 1 if a process or an account isn't found, a request is refused or 
 with 2 for a wrong option, and with 101 if the report can't be written. A `--reaper` that's hidden from
 you counts as found if it's the parent of a process that you can see.
 
+If the account has no orphans, it says so, in place of a drawing or a list of launches.
+
 To try it, leave three orphans behind, two of them from the same environment:
 
     start() { setsid sh -c 'sleep 20 > /dev/null 2>&1 & echo $!'; }
@@ -215,27 +217,27 @@ clues, passing one step's answer to the next, and laying out the report are only
 - **A session with no origin, or a weaker link, shows all of its closest matches** (8). It's proved that,
   of the sessions compared, just those with the most points are picked, unless that's 0 or no more than
   the link has. Which are compared, their points and the link's are only tested.
-- **A match never changes a link, or looks like one** (9). It's proved that adding the matches leaves the
+- **A match never changes a link, or looks like one** (8). It's proved that adding the matches leaves the
   tree as it was, and that a match never has a link's number. Its evidence is only tested.
-- **`--ids` gives just PID's launch, and nothing that you're running under** (10). It's proved that it
+- **`--ids` gives just PID's launch, and nothing that you're running under** (9). It's proved that it
   picks just the processes that are in exactly PID's launches, have its account and aren't zombies, and
   that this pick is refused just when you're running under one of them. It's proved that you count as
   running under whence's parent, its session's leader and its session's stated origin, and theirs in
   turn, as far as /proc shows them. That nothing else counts, working out the launches, and naming what's
   left out of them are only tested.
-- **`--ids` names all that it leaves out below what it gives** (16). It's proved that each process that
+- **`--ids` names all that it leaves out below what it gives** (9). It's proved that each process that
   was found below is given or named, and that naming them changes no ID and drops no other reason.
   Finding them is only tested.
-- **A session whose origin you stated gets no other** (13). It's proved that grouping by clues gives no
+- **A session whose origin you stated gets no other** (11). It's proved that grouping by clues gives no
   origin to a session that it's told has one. Telling it so, adding your link, and the refusals of
   `--link` are only tested.
-- **No `--at-least` cuts a stated link** (14). It's proved that a linked session never tops a launch. Which
+- **No `--at-least` cuts a stated link** (11). It's proved that a linked session never tops a launch. Which
   launch it's in is only tested. That's ORIGIN's own if ORIGIN is an orphan. If it isn't, the session is
   in a separate launch `from` ORIGIN, and `--ids` on an orphan above ORIGIN names it as left out.
 
-**Not proved:** that every orphan is in a listed launch and a tied process is shown in each of its own
-(11), that raising `--at-least` never adds an ID (12), and that a running process's pipes and variables
-are counted or else listed as unread (15). That's tested with threads that exit at any point as it's read.
+**Not proved:** that every orphan is in a listed launch (7), that a tied process is shown in each of its
+own (4), that raising `--at-least` never adds an ID (10), and that a running process's pipes and variables
+are counted or else listed as unread (12). That's tested with threads that exit at any point as it's read.
 
 **Tested on generated machines,** both scrambled ones and ones with a history of forks and exits, some
 of whose environments were split in place or written over, and some of which have stated links. The
