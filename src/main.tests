@@ -11,6 +11,13 @@ import ./pages
 import ./plain_launches
 import ./process { PipeEnd }
 import ./samples { child, daemon, orphan }
+import ./end_to_end/scenes {
+  add_leftovers, clueless, launch_time, launched, left_by_shell, left_in_session, mixed_children,
+  other_three, outbid_pipe, pair_and_cousin, supervisor_and_pair, three, torn, with_child,
+  wrapper_and_daemon,
+}
+
+pub const own_pid = 4242
 
 // Hides the program's own descriptors until it has opened its pipe.
 type OwnDescriptors { earlier_pipes: Int }
@@ -33,15 +40,13 @@ OwnDescriptors is Fs {
     remove
 }
 
-const own_pid = 4242
-
 fn main_with_own_descriptors() -> u8 {
   with unix.Process = FakeProcess { own_pid } {
     with Fs = OwnDescriptors { earlier_pipes: Exec.pipe.calls.size } { main() }
   }
 }
 
-fn with_empty_proc(scene: fn()) {
+pub fn with_empty_proc(scene: fn()) {
   own_pipe = fdinfo_lines(pipe_mount, inode: 9999)
   scenarios.run(
     main_with_own_descriptors,
@@ -55,7 +60,7 @@ fn with_empty_proc(scene: fn()) {
   )
 }
 
-fn with_machine(scene: fn()) {
+pub fn with_machine(scene: fn()) {
   with_empty_proc(() => {
     add_process(1, "init", parent: 0, session: 1, user: 9)
     scene()
@@ -63,13 +68,40 @@ fn with_machine(scene: fn()) {
 }
 
 // The simulated program runs as user 0.
-fn add_process(pid: Int, name: Str, parent: Int, session: Int, user: Int = 0) {
+pub fn add_process(pid: Int, name: Str, parent: Int, session: Int, user: Int = 0) {
   write_file("/proc/{pid}/stat", stat_line(pid, name, parent, session, started: pid * 6000))
   write_file("/proc/{pid}/status", status_lines(user))
 }
 
+pub fn add_records(records: [Record]) {
+  for record in records {
+    folder = "/proc/{record.process.pid}"
+    main_host().edit_disk(disk => {
+      disk.files.retain((path, _) => not path.starts_with("{folder}/"))
+      for name in record.empty_folders() { disk.folders["{folder}/{name}"] = true }
+    })
+
+    for (name, text) in record.files() { write_file("{folder}/{name}", text) }
+  }
+}
+
+// Gives whence its own entry in /proc.
+pub fn add_whence(parent: Int, session: Int) { add_process(own_pid, "whence", parent, session) }
+
+// Runs the program with --only on all of these processes.
+pub fn run_on(records: [Record], options: Str) -> CommandResult {
+  add_records(records)
+  run_command("{options} --only {records.map(record => "{record.process.pid}").join(" ")}")
+}
+
+pub fn report_on(records: [Record], options: Str = "") -> Text {
+  run = run_on(records, options)
+  expect run.exit_code == 0 and run.stderr == ""
+  run.stdout
+}
+
 // Returns the IDs of the processes that a command draws.
-fn drawn_pids(arguments: Str) -> List<Int> {
+pub fn drawn_pids(arguments: Str) -> List<Int> {
   run = run_command(arguments)
   expect run.exit_code == 0 and run.stderr == ""
   run.stdout.lines().filter_map(line => {
@@ -77,6 +109,50 @@ fn drawn_pids(arguments: Str) -> List<Int> {
     before.words().last()?.to_int()
   })
 }
+
+pub fn link_options(links: [StatedLink]) -> Text {
+  links.map(link => " --link {link.origin}:{link.orphan}").join("")
+}
+
+pub fn headings(list: Str) -> List<Text> {
+  list.lines().filter(line => line.starts_with("launch ")).map(line => "{line}")
+}
+
+// The drawing begins with a launcher of these orphans, and of nothing else.
+pub fn has_one_launcher(report: Str, pids: [Int]) -> Bool {
+  lines = pids.map(pid => {
+    corner = if pid == pids.last() { "└" } else { "├" }
+    "{corner}╌[1]╌ {pid} \"p\"  orphan, started {launch_time}\n"
+  })
+
+  report.starts_with("(vanished launcher 1)  started by {launch_time}\n{lines.join("")}\n")
+}
+
+pub const hidden_note =
+  "Some processes are hidden from you, so orphans may be missing, and a leader "
+    + "may not have vanished.\n"
+
+pub const tie = "TIE: one of 2 equally supported origins"
+
+pub fn refused(message: Str) -> CommandResult {
+  CommandResult { exit_code: 1, stderr: "whence: {message}\n" }
+}
+
+pub fn refusal(pid: Int) -> CommandResult {
+  CommandResult { exit_code: 1, stderr: "whence: there's no process {pid} that you can see\n" }
+}
+
+pub fn too_young(origin: Int, orphan: Int) -> CommandResult {
+  refused("process {origin} didn't start before process {orphan}'s session")
+}
+
+pub fn given(pids: [Int], stderr: Str = "") -> CommandResult {
+  CommandResult { stdout: pids.map(pid => "{pid}\n").join(""), stderr }
+}
+
+pub fn left_out(pid: Int, reason: Str) -> Text { "whence: left out {pid} ({reason})\n" }
+
+pub fn separate(pids: [Int]) -> Text { pids.map(pid => left_out(pid, "separate launch")).join("") }
 
 test "the caller's orphans are drawn, and nobody else's" with scenarios {
   with_machine(() => {
@@ -89,9 +165,6 @@ test "the caller's orphans are drawn, and nobody else's" with scenarios {
       .starts_with("20 \"node\"  orphan, started 2027-01-15 08:20:00 UTC; origin unknown\n")
   })
 }
-
-const hidden_note = "Some processes are hidden from you, so orphans may be missing, and a leader "
-  + "may not have vanished.\n"
 
 // Mounted with hidepid, /proc shows nothing of other accounts.
 test "the report says so if /proc hides processes" with scenarios {
@@ -111,10 +184,6 @@ test "--reaper names a process that adopts orphans" with scenarios {
     expect drawn_pids("--reaper 10") == [20]
     expect run_command("--reaper 0").exit_code == 2
   })
-}
-
-fn refusal(pid: Int) -> CommandResult {
-  CommandResult { exit_code: 1, stderr: "whence: there's no process {pid} that you can see\n" }
 }
 
 test "--reaper refuses an ID that's no process, and no process's parent" with scenarios {
@@ -178,50 +247,6 @@ test "the whole account is looked into, or with --only just the families named" 
     expect run_command("--only 10").stdout.contains("Couldn't read the environment of 10, 11.\n")
   })
 }
-
-fn add_records(records: [Record]) {
-  for record in records {
-    folder = "/proc/{record.process.pid}"
-    main_host().edit_disk(disk => {
-      disk.files.retain((path, _) => not path.starts_with("{folder}/"))
-      for name in record.empty_folders() { disk.folders["{folder}/{name}"] = true }
-    })
-
-    for (name, text) in record.files() { write_file("{folder}/{name}", text) }
-  }
-}
-
-fn recorded(process: Process, login: u32, variables: Str, pipes: [(Int, u64)] = []) -> Record {
-  Record {
-    process,
-    login,
-    environment: "PATH=/bin HOME=/home/{login} {variables}".words().map(word => "{word}"),
-    pipes: pipes.map(((descriptor, inode)) => PipeEnd { descriptor, inode }),
-  }
-}
-
-// What two contractors left running as user 1000, and a process of root's that looks like theirs.
-fn add_leftovers() {
-  feeder = orphan(101, session: 100)
-  filter = Process { ..orphan(102, session: 100), group: 101, started: feeder.started + 1 }
-  server = orphan(110, session: 100)
-  split_keys = "API_KEYS=Zmlyc3RrZXk= c2Vjb25kU0VDUkVUa2V5MQ=="
-  add_records([
-    recorded(Process { ..daemon(50), user: 0 }, login: 5, split_keys, [(2, 800)]),
-    recorded(feeder, login: 5, "PWD=/srv", [(1, 700)]),
-    recorded(filter, login: 5, "PWD=/srv", [(0, 700)]),
-    recorded(server, login: 5, ""),
-    recorded(child(111, of: server), login: 5, "PWD=/srv"),
-    recorded(daemon(200), login: 5, split_keys, [(2, 800)]),
-    recorded(daemon(210), login: 5, split_keys, [(2, 800)]),
-    recorded(daemon(300), login: 6, "TMUX=a"),
-    recorded(daemon(310), login: 6, "JOB=b"),
-    recorded(daemon(320), login: 6, "TMUX=a JOB=b"),
-    Record { process: daemon(400) },
-  ])
-}
-
-const tie = "TIE: one of 2 equally supported origins"
 
 test "a whole account is explained from its clues" with scenarios {
   with_machine(() => {
@@ -317,40 +342,6 @@ test "on a kernel that gives no inodes, the report says that pipes weren't read"
   })
 }
 
-// Each row has an orphan that leads its own session, its variables, and any pipe that's its
-// standard output. They start within one second, long before the strangers do.
-fn launched(rows: [(Pid, Str, u64?)], strangers: Size) -> List<Record> {
-  records = rows.map(((pid, variables, output)) => Record {
-    process: Process { ..daemon(pid), started: pid },
-    environment: variables.words().map(word => "{word}"),
-    pipes: if output is some(inode) { [PipeEnd { descriptor: 1, inode }] } else { List<PipeEnd>() },
-  })
-
-  records + List.filled_by(strangers, at => {
-    Record { process: daemon(Pid(200 + at)), environment: [], pipes: [] }
-  })
-}
-
-// Runs the program with --only on all of these processes.
-fn run_on(records: [Record], options: Str) -> CommandResult {
-  add_records(records)
-  run_command("{options} --only {records.map(record => "{record.process.pid}").join(" ")}")
-}
-
-fn report_on(records: [Record], options: Str = "") -> Text {
-  run = run_on(records, options)
-  expect run.exit_code == 0 and run.stderr == ""
-  run.stdout
-}
-
-const three = "X=1 Y=1 Z=1"
-const launch_time = "2027-01-15 08:00:01 UTC"
-
-// 101 shares a pipe with 102, which has more in common with 103.
-fn outbid_pipe() -> List<Record> {
-  launched([(101, "", 700), (102, three, 700), (103, three, none)], strangers: 5)
-}
-
 const outbid_evidence = """
   [1] strong: 48 points
        +46  same pipe, inode 700 (2 of 8 sessions)
@@ -378,8 +369,6 @@ test "a clue that lost to a better one is shown as the closest match" with scena
     expect run_command("101").stdout.starts_with("{line}\n\n{outbid_evidence}\n├──     observed")
   })
 }
-
-const other_three = "U=1 V=1 W=1"
 
 // 101 shares a pipe with 102 and 103, which each have more in common with another.
 fn twice_outbid_pipe() -> List<Record> {
@@ -485,16 +474,6 @@ test "a process isn't a zombie while a thread outlives its main one" with scenar
   })
 }
 
-// The drawing begins with a launcher of these orphans, and of nothing else.
-fn has_one_launcher(report: Str, pids: [Int]) -> Bool {
-  lines = pids.map(pid => {
-    corner = if pid == pids.last() { "└" } else { "├" }
-    "{corner}╌[1]╌ {pid} \"p\"  orphan, started {launch_time}\n"
-  })
-
-  report.starts_with("(vanished launcher 1)  started by {launch_time}\n{lines.join("")}\n")
-}
-
 test "a process keeps its pipeline when its main thread exits" with scenarios {
   with_machine(() => {
     var records = launched([(101, "", 700), (102, "", none)], strangers: 5)
@@ -593,10 +572,6 @@ test "a report is given just when /proc knows of every ID on the command line" (
   })
 }
 
-fn link_options(links: [StatedLink]) -> Text {
-  links.map(link => " --link {link.origin}:{link.orphan}").join("")
-}
-
 // The other tests on generated machines skip /proc and main, so this ties them to the real thing.
 test "a generated account gets the same report through /proc" (recipe: Recipe, pick: u8)
     with scenarios {
@@ -618,59 +593,6 @@ test "a generated account gets the same report through /proc" (recipe: Recipe, p
     expect run_command("--user {account}{link_options(machine.links)}")
       == CommandResult { stdout: expected + warning }
   })
-}
-
-// Adds a child that stays in its parent's session, and has no variables or pipes.
-fn with_child(take records: List<Record>, pid: Pid, of: Size) -> List<Record> {
-  process = Process { ..child(pid, of: records[of].process), started: pid }
-  records + [Record { process, environment: [], pipes: [] }]
-}
-
-// 101 and 102 are alike, 103 is a child of 102, and 104 has just one of their variables.
-fn pair_and_cousin() -> List<Record> {
-  both = "{three} PORT=1"
-  records = launched([(101, both, none), (102, both, none), (104, "PORT=1", none)], strangers: 5)
-  with_child(records, 103, of: 1)
-}
-
-// 102 has as much in common with 101 as with 103.
-fn torn() -> List<Record> {
-  rows: List<(Pid, Str, u64?)> = [
-    (101, three, none),
-    (102, "{three} {other_three}", none),
-    (103, other_three, none),
-  ]
-  launched(rows, strangers: 5)
-}
-
-// The leader of their session has exited, and a weak clue groups 101 with 102.
-fn left_in_session() -> List<Record> {
-  var records = launched([(101, "PORT=1", none), (102, "PORT=1", none), (103, "", none)], 0)
-  for edit record in records { record.process.session = 100 }
-  records
-}
-
-// 102 is a child of 101 that leads a session of its own, in which 103 was left.
-fn left_by_shell() -> List<Record> {
-  var records = launched([(101, "", none), (102, "", none), (103, "", none)], strangers: 0)
-  records[1].process.parent = 101
-  records[1].process.name = "bash"
-  records[2].process.session = 102
-  records
-}
-
-// The children of 101 are a zombie, one of another account, and an ordinary one.
-fn mixed_children() -> List<Record> {
-  var records = launched([(101, "", none)], strangers: 0)
-  for pid in 102..=104 { records = with_child(records, Pid(pid), of: 0) }
-  records[1].threads = Threads { main_state: 'Z' }
-  records[1].environment = none
-  records[2].process.user = 7
-  records
-}
-
-fn headings(list: Str) -> List<Text> {
-  list.lines().filter(line => line.starts_with("launch ")).map(line => "{line}")
 }
 
 test "--launches lists each launch, or just that of a process which is named" with scenarios {
@@ -874,10 +796,6 @@ test "a launch lists zombies and other accounts' processes, and warnings follow"
   })
 }
 
-fn refused(message: Str) -> CommandResult {
-  CommandResult { exit_code: 1, stderr: "whence: {message}\n" }
-}
-
 test "--launches refuses a process that's in no launch" with scenarios {
   with_machine(() => {
     expect run_command("--launches")
@@ -927,14 +845,6 @@ test "a generated account's launches are listed through /proc as the model says"
     }
   })
 }
-
-fn given(pids: [Int], stderr: Str = "") -> CommandResult {
-  CommandResult { stdout: pids.map(pid => "{pid}\n").join(""), stderr }
-}
-
-fn left_out(pid: Int, reason: Str) -> Text { "whence: left out {pid} ({reason})\n" }
-
-fn separate(pids: [Int]) -> Text { pids.map(pid => left_out(pid, "separate launch")).join("") }
 
 test "--ids gives a launch's processes, and fewer as --at-least rises" with scenarios {
   with_machine(() => {
@@ -1000,9 +910,6 @@ test "--ids prints not even a blank line if it has no ID to give" with scenarios
   })
 }
 
-// Gives whence its own entry in /proc.
-fn add_whence(parent: Int, session: Int) { add_process(own_pid, "whence", parent, session) }
-
 test "--ids refuses to give a process that whence is running under" with scenarios {
   with_machine(() => {
     records = with_child(launched([(101, "", none)], strangers: 0), 102, of: 0)
@@ -1038,11 +945,6 @@ test "an ancestor that's left out anyway is no reason to refuse" with scenarios 
     add_whence(parent: 101, session: 100)
     expect run_on(records, "--ids 103") == given([102, 103], left_out(101, "another account"))
   })
-}
-
-// Orphans from 101 up, with no variables or pipes.
-fn clueless(count: Size) -> List<Record> {
-  launched(List.filled_by(count, at => (Pid(101 + at), "", none)), strangers: 0)
 }
 
 const stated_note = "stated: you gave this link"
@@ -1089,11 +991,6 @@ test "a stated link goes to the vanished leader, whichever orphan is given" with
     expect headings(report_on(leaderless_pair(), "{link} --launches"))
       == ["launch 1: 3 processes; weakest link: stated"]
   })
-}
-
-// 101 has no variables, and 102 and 103 are alike.
-fn supervisor_and_pair() -> List<Record> {
-  launched([(101, "", none), (102, three, none), (103, three, none)], strangers: 5)
 }
 
 test "a linked session joins no launcher, and a later one is traced to it" with scenarios {
@@ -1146,12 +1043,6 @@ test "what's stated to come from a live shell is a separate launch" with scenari
       """
     expect run_on(records, "--link 101:102") == refused("process 102 isn't an orphan")
   })
-}
-
-// The wrapper 101 runs 102, and the daemon 103 runs 104. 105 is one more orphan.
-fn wrapper_and_daemon() -> List<Record> {
-  records = launched([(101, "", none), (103, "", none), (105, "", none)], strangers: 0)
-  with_child(with_child(records, 102, of: 0), 104, of: 1)
 }
 
 test "--ids names the separate launches below what it gives, at any depth" with scenarios {
@@ -1295,10 +1186,6 @@ test "orphans whose sessions have no ID are each linked by themselves" with scen
     for edit record in records { record.process.session = none }
     expect run_on(records, "--link 101:102 --link 101:104 --ids 101") == given([101, 102, 104])
   })
-}
-
-fn too_young(origin: Int, orphan: Int) -> CommandResult {
-  refused("process {origin} didn't start before process {orphan}'s session")
 }
 
 test "--link refuses to give a process a younger ancestor, or to make a cycle" with scenarios {
