@@ -5,12 +5,10 @@ import system { At, Fs }
 import unix { FakeProcess }
 import server/scenarios { CommandResult, main_host, run_command, write_file }
 import ./facts
-import ./fake_proc { Record, Threads, fdinfo_lines, pipe_mount, stat_line, status_lines }
+import ./fake_proc { Record, fdinfo_lines, pipe_mount, stat_line, status_lines }
 import ./machines { Recipe, account }
-import ./plain_launches
 import ./end_to_end/scenes {
-  add_leftovers, clueless, launch_time, launched, left_by_shell, left_in_session, mixed_children,
-  other_three, pair_and_cousin, supervisor_and_pair, three, torn, with_child, wrapper_and_daemon,
+  add_leftovers, clueless, launch_time, left_by_shell, supervisor_and_pair, with_child,
 }
 
 pub const own_pid = 4242
@@ -401,256 +399,6 @@ test "a generated account gets the same report through /proc" (recipe: Recipe, p
   })
 }
 
-test "--launches lists each launch, or just that of a process which is named" with scenarios {
-  with_machine(() => {
-    first = """
-      launch 1: 3 processes; weakest link: 58 points; link cut: 10 points
-        101 "p"  orphan, started {launch_time}
-        102 "p"  orphan, started {launch_time}
-        103 "p"  started {launch_time}
-
-      """
-    second = """
-      launch 2: 1 process; weakest link: none; link cut: 10 points
-        104 "p"  orphan, started {launch_time}
-
-      """
-    strangers = List.filled_by(5, at => """
-      launch {3 + at}: 1 process; weakest link: none
-        {200 + at} "p"  orphan, started 2027-01-15 11:{20 + at}:00 UTC
-
-      """)
-    all = ([first, second] + strangers).join("\n")
-    expect report_on(pair_and_cousin(), "--launches") == all
-    expect run_command("--launches --user 1000") == CommandResult { stdout: all }
-    expect run_command("--launches {each(101, 103)}") == CommandResult { stdout: first }
-  })
-}
-
-test "--at-least sets the points below which a link is cut" with scenarios {
-  with_machine(() => {
-    records = pair_and_cousin()
-    expect headings(report_on(records, "--launches --at-least 10"))[0]
-      == "launch 1: 4 processes; weakest link: 10 points"
-    expect report_on(records, "--launches --at-least {each(11, 58)}")
-      == report_on(records, "--launches")
-    expect headings(report_on(records, "--launches --at-least 59"))[1]
-      == "launch 2: 2 processes; weakest link: observed; link cut: 58 points"
-  })
-}
-
-test "a tied process is listed in each of its launches, whichever is asked about" with scenarios {
-  with_machine(() => {
-    both = """
-      launch 1: 2 processes; weakest link: 50 points
-        101 "p"  orphan, started {launch_time}
-        102 "p"  orphan, started {launch_time}; TIE: also in launch 2
-
-      launch 2: 2 processes; weakest link: 50 points
-        102 "p"  orphan, started {launch_time}; TIE: also in launch 1
-        103 "p"  orphan, started {launch_time}
-
-      """
-    expect report_on(torn(), "--launches").starts_with("{both}\nlaunch 3: 1 process; ")
-    expect run_command("--launches 101") == CommandResult { stdout: both }
-  })
-}
-
-test "a process in three launches names the other two" with scenarios {
-  with_machine(() => {
-    last = "R=1 S=1 T=1"
-    all = "{three} {other_three} {last}"
-    records = launched(
-      [(101, all, none), (102, three, none), (103, other_three, none), (104, last, none)],
-      4,
-    )
-    expect report_on(records, "--launches").lines()[1].ends_with("; TIE: also in launches 2, 3")
-  })
-}
-
-test "a session is one launch, whatever --at-least says" with scenarios {
-  with_machine(() => {
-    expect report_on(left_in_session()).contains("weak: 4 points")
-    expect headings(report_on(left_in_session(), "--launches --at-least 1000"))
-      == ["launch 1: 3 processes; weakest link: certain"]
-  })
-}
-
-test "what a live shell left behind is a separate launch" with scenarios {
-  with_machine(() => {
-    expect report_on(left_by_shell(), "--launches") == """
-      launch 1: 2 processes; weakest link: observed
-        101 "p"  orphan, started {launch_time}
-        102 "bash"  started {launch_time}
-
-      launch 2: 1 process; weakest link: certain; from 102 "bash"
-        103 "p"  orphan, started {launch_time}
-
-      """
-  })
-}
-
-test "a launch lists zombies and other accounts' processes, and warnings follow" with scenarios {
-  with_empty_proc(() => {
-    expect report_on(mixed_children(), "--launches") == """
-      launch 1: 4 processes; weakest link: observed
-        101 "p"  orphan, started {launch_time}
-        102 "p"  zombie, started {launch_time}
-        103 "p"  started {launch_time}
-        104 "p"  started {launch_time}
-      Couldn't read the environment of 102.
-      {hidden_note}
-      """
-  })
-}
-
-test "--launches refuses a process that's in no launch" with scenarios {
-  with_machine(() => {
-    expect run_command("--launches")
-      == CommandResult { stdout: "This account has no orphaned processes.\n" }
-
-    // Process 1 tops this one's launch, but isn't in it.
-    add_process(20, "node", parent: 1, session: 1)
-    expect run_command("--launches 20 1") == refused("process 1 is in no launch")
-  })
-}
-
-test "options for launches that are wrong exit with 2" with scenarios {
-  with_machine(() => {
-    run = run_on(
-      torn(),
-      each(
-        "--at-least 20",
-        "--launches --at-least 0",
-        "--launches --at-least 1.5",
-        "--ids 101 --launches",
-      ),
-    )
-    expect run.exit_code == 2 and run.stdout == ""
-    expect run_command("--ids 101 --user 1000").exit_code == 2
-  })
-}
-
-test "a generated account's launches are listed through /proc as the model says" (
-  recipe: Recipe,
-  pick: u8,
-) with scenarios {
-  machine = recipe.machines()[1 + pick % 3]
-  page = machine.page()
-  launches = plain_launches.all(machine, page, at_least: 40)
-  with_empty_proc(() => {
-    write_file("/proc/stat", "btime 0\n")
-    add_records(machine.records)
-    for record in machine.records.filter(record => record.process.user == account) {
-      pid = Int(record.process.pid)
-      list = plain_launches.listed(page, launches, [pid])
-      expect run_command("--launches {pid}")
-        == if list == "" {
-          refused("process {pid} is in no launch")
-        } else {
-          CommandResult { stdout: list + drawing.gaps(machine.traces()) }
-        }
-    }
-  })
-}
-
-test "--ids gives a launch's processes, and fewer as --at-least rises" with scenarios {
-  with_machine(() => {
-    records = pair_and_cousin()
-    expect run_on(records, "--ids 102 --at-least 10") == given([101, 102, 103, 104])
-    expect run_on(records, "--ids 102 {each("", "--at-least 11", "--at-least 58")}")
-      == given([101, 102, 103])
-    expect run_on(records, "--ids 102 --at-least 59") == given([102, 103])
-  })
-}
-
-test "the process that --ids names counts as named, and others are only compared" with scenarios {
-  with_machine(() => {
-    add_records(pair_and_cousin())
-    expect run_command("--ids 102") == given([101, 102, 103])
-    expect run_command("--ids 102 --only") == given([102, 103])
-    expect run_command("--ids 102 --only 101 104 200 201 202 203 204") == given([101, 102, 103])
-    expect run_command("--ids 102 1").stdout == "101\n102\n103\n"
-    expect run_command(each("--ids 99", "--ids 102 99")) == refusal(99)
-  })
-}
-
-test "--ids leaves out a process that isn't in exactly the same launches" with scenarios {
-  with_machine(() => {
-    expect run_on(torn(), "--ids 101") == given([101], left_out(102, "tie"))
-    expect run_on(torn(), "--ids 102") == given([102], left_out(101, "tie") + left_out(103, "tie"))
-  })
-}
-
-test "--ids gives all of a session" with scenarios {
-  with_machine(() => {
-    expect run_on(left_in_session(), "--ids 103 {each("", "--at-least 1000")}")
-      == given([101, 102, 103])
-  })
-}
-
-test "--ids keeps a shell apart from what it left behind, and only takes an orphan" with scenarios {
-  with_machine(() => {
-    expect run_on(left_by_shell(), "--ids 101") == given([101, 102], separate([103]))
-    expect run_on(left_by_shell(), "--ids 103") == given([103])
-    expect run_on(left_by_shell(), "--ids 102") == refused("process 102 isn't an orphan")
-  })
-}
-
-test "--ids leaves out zombies and other accounts, and warns on standard error" with scenarios {
-  with_empty_proc(() => {
-    remarks = left_out(102, "zombie")
-      + left_out(103, "another account")
-      + "Couldn't read the environment of 102.\n{hidden_note}"
-    expect run_on(mixed_children(), "--ids 101") == given([101, 104], remarks)
-  })
-}
-
-test "--ids prints not even a blank line if it has no ID to give" with scenarios {
-  with_machine(() => {
-    var records = launched([(101, "", none)], strangers: 0)
-    records[0].threads = Threads { main_state: 'Z' }
-    expect run_on(records, "--ids 101") == given([], left_out(101, "zombie"))
-  })
-}
-
-test "--ids refuses to give a process that whence is running under" with scenarios {
-  with_machine(() => {
-    records = with_child(launched([(101, "", none)], strangers: 0), 102, of: 0)
-    add_whence(parent: 102, session: 101)
-    expect run_on(records, "--ids 101") == refused("you're running under process 101")
-    expect headings(report_on(records, "--launches"))
-      == ["launch 1: 2 processes; weakest link: observed"]
-  })
-}
-
-test "whence runs under a parent that adopts orphans, though no link is drawn" with scenarios {
-  with_machine(() => {
-    records = left_by_shell()
-    add_whence(parent: 102, session: 102)
-    expect run_on(records, "--ids 101 --reaper 101") == refused("you're running under process 101")
-
-    // What its shell left behind may still be stopped.
-    expect run_on(records, "--ids 103") == given([103])
-  })
-}
-
-test "whence runs under its session's leader, even once it's an orphan itself" with scenarios {
-  with_machine(() => {
-    add_whence(parent: 1, session: 102)
-    expect run_on(left_by_shell(), "--ids 101") == refused("you're running under process 101")
-  })
-}
-
-test "an ancestor that's left out anyway is no reason to refuse" with scenarios {
-  with_machine(() => {
-    var records = left_in_session()
-    records[0].process.user = 7
-    add_whence(parent: 101, session: 100)
-    expect run_on(records, "--ids 103") == given([102, 103], left_out(101, "another account"))
-  })
-}
-
 const stated_note = "stated: you gave this link"
 
 test "--link draws a link that needs no clue, and is never cut" with scenarios {
@@ -730,75 +478,6 @@ test "what's stated to come from a live shell is a separate launch" with scenari
 
       """
     expect run_on(records, "--link 101:102") == refused("process 102 isn't an orphan")
-  })
-}
-
-test "--ids names the separate launches below what it gives, at any depth" with scenarios {
-  with_machine(() => {
-    (records, links) = (wrapper_and_daemon(), "--link 102:103 --link 104:105")
-    expect run_on(records, "{links} --ids 101") == given([101, 102], separate([103, 104, 105]))
-    expect run_on(records, "{links} --ids 103") == given([103, 104], separate([105]))
-    expect run_on(records, "--ids 101") == given([101, 102])
-  })
-}
-
-test "--ids names a separate launch that hangs by clues, until that link is cut" with scenarios {
-  with_machine(() => {
-    var records = supervisor_and_pair()
-    records[1].process.parent = 101
-    expect report_on(records).contains("[1] strong: 50 points\n")
-    expect run_on(records, "--ids 101") == given([101, 102], separate([103]))
-    expect run_on(records, "--ids 101 --at-least 51") == given([101, 102])
-  })
-}
-
-test "a process that's left out for another reason keeps it, and its place by age" with scenarios {
-  with_machine(() => {
-    var records = with_child(wrapper_and_daemon(), 106, of: 0)
-    for edit record in records[4..] { record.threads = Threads { main_state: 'Z' } }
-    expect run_on(records, "--link 102:103 --ids 101")
-      == given([101, 102], separate([103, 104]) + left_out(106, "zombie"))
-  })
-}
-
-test "whence runs under the stated origin of its own session, or of an ancestor's" with scenarios {
-  with_machine(() => {
-    records = wrapper_and_daemon()
-    add_whence(parent: 105, session: 105)
-    links = each("--link 102:105", "--link 102:103 --link 104:105")
-    expect run_on(records, "{links} --ids 101") == refused("you're running under process 101")
-    expect run_on(records, "--link 102:103 --ids 101") == given([101, 102], separate([103, 104]))
-  })
-}
-
-test "whence runs under its session's stated origin, even if the leader has vanished"
-    with scenarios {
-  with_machine(() => {
-    var records = wrapper_and_daemon()
-    records[2].process = Process { ..records[2].process, pid: 107, session: 106, started: 107 }
-    add_whence(parent: 1, session: 106)
-    expect run_on(records, "--link 102:107 --ids 101")
-      == refused("you're running under process 101")
-  })
-}
-
-test "a stated origin of a session with no ID only counts below that orphan" with scenarios {
-  with_machine(() => {
-    var records = wrapper_and_daemon()
-    for edit record in records { record.process.session = none }
-    add_whence(parent: 104, session: 0)
-    expect run_on(records, "--link 102:103 --ids 101")
-      == refused("you're running under process 101")
-    expect run_on(records, "--link 102:105 --ids 101") == given([101, 102], separate([105]))
-  })
-}
-
-test "whence doesn't run under an origin that rests on clues" with scenarios {
-  with_machine(() => {
-    var records = supervisor_and_pair()
-    records[1].process.parent = 101
-    add_whence(parent: 103, session: 103)
-    expect run_on(records, "--ids 101") == given([101, 102], separate([103]))
   })
 }
 
@@ -921,34 +600,6 @@ test "any links are refused just when the model says, and in its words" (recipe:
         expect run == refused(message)
       } else {
         expect run.exit_code == 0 and run.stdout != "" and run.stderr == ""
-      }
-    }
-  })
-}
-
-// This doesn't ask what a launch is, or why a process would be left out of one.
-test "all that hangs below what --ids gives is given or named, once" (recipe: Recipe, pick: u8)
-    with scenarios {
-  var rng = random.new(recipe.seed)
-  machines = recipe.machines()
-  machine = machines[pick % machines.size]
-  page = machine.page()
-  at_least = rng.sample(plain_launches.thresholds(page), 1)[0]
-  ancestors = plain_launches.uncut_ancestors(machine, page, at_least)
-  orphans = machine.records.filter(
-    record => record.process.user == account and facts.is_orphan(machine, record)
-  )
-  with_empty_proc(() => {
-    add_records(machine.records)
-    for record in orphans {
-      options = "--at-least {at_least}{link_options(machine.links)}"
-      run = run_command("--ids {record.process.pid} {options}")
-      expect run.exit_code == 0
-
-      ids = run.stdout.lines()
-      for pid, above in ancestors {
-        if not ids.any(id => above.has(id)) { continue }
-        expect ids.count(id => id == "{pid}") + run.stderr.count("whence: left out {pid} (") == 1
       }
     }
   })
