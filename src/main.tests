@@ -4,8 +4,8 @@ import exec { Exec }
 import system { At, Fs }
 import unix { FakeProcess }
 import server/scenarios { CommandResult, main_host, run_command, write_file }
-import ./fake_proc { Record, fdinfo_lines, pipe_mount, stat_line, status_lines }
-import ./end_to_end/scenes { launch_time }
+import ./fake_proc { Record, fdinfo_lines, pipe_mount }
+import ./end_to_end/scenes { bare, launch_time }
 
 pub const own_pid = 4242
 
@@ -52,15 +52,9 @@ pub fn with_empty_proc(scene: fn()) {
 
 pub fn with_machine(scene: fn()) {
   with_empty_proc(() => {
-    add_process(1, "init", parent: 0, session: 1, user: 9)
+    add_records([bare(1, "init", parent: none, session: 1, user: 9)])
     scene()
   })
-}
-
-// The simulated program runs as user 0.
-pub fn add_process(pid: Int, name: Str, parent: Int, session: Int, user: Int = 0) {
-  write_file("/proc/{pid}/stat", stat_line(pid, name, parent, session, started: pid * 6000))
-  write_file("/proc/{pid}/status", status_lines(user))
 }
 
 pub fn add_records(records: [Record]) {
@@ -76,7 +70,9 @@ pub fn add_records(records: [Record]) {
 }
 
 // Gives whence its own entry in /proc.
-pub fn add_whence(parent: Int, session: Int) { add_process(own_pid, "whence", parent, session) }
+pub fn add_whence(parent: Pid, session: Pid?) {
+  add_records([bare(own_pid, "whence", parent, session)])
+}
 
 // Runs the program with --only on all of these processes.
 pub fn run_on(records: [Record], options: Str) -> CommandResult {
@@ -128,12 +124,10 @@ pub fn refused(message: Str) -> CommandResult {
   CommandResult { exit_code: 1, stderr: "whence: {message}\n" }
 }
 
-pub fn refusal(pid: Int) -> CommandResult {
-  CommandResult { exit_code: 1, stderr: "whence: there's no process {pid} that you can see\n" }
-}
+pub fn not_found(pid: Int) -> Text { "there's no process {pid} that you can see" }
 
-pub fn too_young(origin: Int, orphan: Int) -> CommandResult {
-  refused("process {origin} didn't start before process {orphan}'s session")
+pub fn too_young(origin: Int, orphan: Int) -> Text {
+  "process {origin} didn't start before process {orphan}'s session"
 }
 
 pub fn given(pids: [Int], stderr: Str = "") -> CommandResult {

@@ -3,16 +3,15 @@
 import random
 import server/scenarios { CommandResult, run_command, write_file }
 import ../machines { Recipe, account }
-import ../main { add_process, add_records, drawn_pids, refusal, tie, with_empty_proc, with_machine }
-import ../samples { orphan }
-import ./scenes { add_leftovers }
+import ../main { add_records, drawn_pids, not_found, refused, tie, with_empty_proc, with_machine }
+import ./scenes { add_leftovers, bare }
 
 test "the caller's orphans are drawn, and nobody else's" with scenarios {
   with_machine(() => {
-    add_process(10, "cron", parent: 1, session: 10, user: 7)
+    add_records([bare(10, "cron", parent: 1, session: 10, user: 7)])
     expect run_command("") == CommandResult { stdout: "This account has no orphaned processes.\n" }
 
-    add_process(20, "node", parent: 1, session: 20)
+    add_records([bare(20, "node", parent: 1, session: 20)])
     expect drawn_pids("") == [20]
     expect run_command("").stdout
       .starts_with("20 \"node\"  orphan, started 2027-01-15 08:20:00 UTC; origin unknown\n")
@@ -22,13 +21,13 @@ test "the caller's orphans are drawn, and nobody else's" with scenarios {
 test "--user chooses the account, by name or by ID" with scenarios {
   with_machine(() => {
     write_file("/etc/passwd", "root:x:0:0::/root:/bin/sh\nproject:x:7:7::/srv:/bin/sh\n")
-    add_process(10, "node", parent: 1, session: 10, user: 7)
-    add_process(20, "cron", parent: 1, session: 20)
+    add_records([
+      bare(10, "node", parent: 1, session: 10, user: 7),
+      bare(20, "cron", parent: 1, session: 20),
+    ])
     expect drawn_pids("--user project") == [10] and drawn_pids("-u 7") == [10]
-    expect run_command("-u nobody") == CommandResult {
-      exit_code: 1,
-      stderr: "whence: /etc/passwd has no account named nobody, so give its user ID\n",
-    }
+    expect run_command("-u nobody")
+      == refused("/etc/passwd has no account named nobody, so give its user ID")
 
     expect run_command("-u 7 10").exit_code == 2
   })
@@ -36,19 +35,23 @@ test "--user chooses the account, by name or by ID" with scenarios {
 
 test "processes that are named are drawn, whoever owns them" with scenarios {
   with_machine(() => {
-    for pid in [10, 20, 30] { add_process(pid, "node", parent: 1, session: pid, user: pid) }
+    for pid in [10, 20, 30] {
+      add_records([bare(pid, "node", parent: 1, session: pid, user: u32(pid))])
+    }
+
     expect drawn_pids("30 10 30") == [10, 30]
-    expect run_command("10 40")
-      == CommandResult { exit_code: 1, stderr: "whence: there's no process 40 that you can see\n" }
+    expect run_command("10 40") == refused(not_found(40))
   })
 }
 
 test "the whole account is looked into, or with --only just the families named" with scenarios {
   with_machine(() => {
-    add_process(10, "node", parent: 1, session: 10)
-    add_process(11, "node", parent: 10, session: 10)
-    add_process(20, "node", parent: 1, session: 20)
-    add_process(30, "cron", parent: 1, session: 30, user: 7)
+    add_records([
+      bare(10, "node", parent: 1, session: 10),
+      bare(11, "node", parent: 10, session: 10),
+      bare(20, "node", parent: 1, session: 20),
+      bare(30, "cron", parent: 1, session: 30, user: 7),
+    ])
     expect run_command("10").stdout.contains("Couldn't read the environment of 10, 11, 20.\n")
     expect run_command("--only 10").stdout.contains("Couldn't read the environment of 10, 11.\n")
   })
@@ -73,8 +76,10 @@ test "a clue is weighed against the whole account, or with --only the others nam
 
 test "--reaper names a process that adopts orphans" with scenarios {
   with_machine(() => {
-    add_process(10, "tini", parent: 0, session: 10)
-    add_process(20, "node", parent: 10, session: 20)
+    add_records([
+      bare(10, "tini", parent: none, session: 10),
+      bare(20, "node", parent: 10, session: 20),
+    ])
     expect drawn_pids("") == []
     expect drawn_pids("--reaper 10") == [20]
     expect run_command("--reaper 0").exit_code == 2
@@ -83,16 +88,16 @@ test "--reaper names a process that adopts orphans" with scenarios {
 
 test "--reaper refuses an ID that's no process, and no process's parent" with scenarios {
   with_machine(() => {
-    expect run_command("--reaper 4194304") == refusal(4_194_304)
+    expect run_command("--reaper 4194304") == refused(not_found(4_194_304))
 
-    add_process(20, "node", parent: 1, session: 20)
-    expect run_command("--only 20 --reaper 4194304") == refusal(4_194_304)
+    add_records([bare(20, "node", parent: 1, session: 20)])
+    expect run_command("--only 20 --reaper 4194304") == refused(not_found(4_194_304))
   })
 }
 
 test "--reaper accepts a hidden process that's a visible one's parent" with scenarios {
   with_machine(() => {
-    add_process(20, "node", parent: 10, session: 20)
+    add_records([bare(20, "node", parent: 10, session: 20)])
     expect drawn_pids("--reaper 10") == [20]
     expect run_command("--only 20 --reaper 10").stdout.starts_with("20 \"node\"  orphan, started ")
   })
@@ -120,7 +125,7 @@ test "a report is given just when /proc knows of every ID on the command line" (
       if unknown.is_empty() {
         expect run.exit_code == 0 and run.stdout != "" and run.stderr == ""
       } else {
-        expect unknown.any(pid => run == refusal(pid))
+        expect unknown.any(pid => run == refused(not_found(pid)))
       }
     }
   })

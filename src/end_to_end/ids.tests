@@ -5,11 +5,10 @@ import ../facts
 import ../fake_proc { Threads }
 import ../machines { Recipe, account }
 import ../main {
-  add_records, given, hidden_note, left_out, link_options, refusal, refused, report_on, run_on,
-  separate, tie, with_empty_proc, with_machine,
+  add_records, given, hidden_note, left_out, link_options, not_found, refused, report_on, run_on,
+  separate, with_empty_proc, with_machine,
 }
 import ../plain_launches
-import ../samples { orphan }
 import ./scenes {
   launched, left_by_shell, left_in_session, mixed_children, pair_and_cousin, supervisor_and_pair,
   torn, with_child, wrapper_and_daemon,
@@ -32,7 +31,7 @@ test "the process that --ids names counts as named, and others are only compared
     expect run_command("--ids 102 --only") == given([102, 103])
     expect run_command("--ids 102 --only 101 104 200 201 202 203 204") == given([101, 102, 103])
     expect run_command("--ids 102 1").stdout == "101\n102\n103\n"
-    expect run_command(each("--ids 99", "--ids 102 99")) == refusal(99)
+    expect run_command(each("--ids 99", "--ids 102 99")) == refused(not_found(99))
   })
 }
 

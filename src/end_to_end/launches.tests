@@ -3,13 +3,11 @@ import server/scenarios { CommandResult, run_command, write_file }
 import ../drawing
 import ../machines { Recipe, account }
 import ../main {
-  add_process, add_records, headings, hidden_note, refused, report_on, run_on, with_empty_proc,
-  with_machine,
+  add_records, headings, hidden_note, refused, report_on, run_on, with_empty_proc, with_machine,
 }
 import ../plain_launches
-import ../samples { orphan }
 import ./scenes {
-  launch_time, launched, left_by_shell, left_in_session, mixed_children, other_three,
+  bare, launch_time, launched, left_by_shell, left_in_session, mixed_children, other_three,
   pair_and_cousin, three, torn,
 }
 
@@ -122,7 +120,7 @@ test "--launches refuses a process that's in no launch" with scenarios {
       == CommandResult { stdout: "This account has no orphaned processes.\n" }
 
     // Process 1 tops this one's launch, but isn't in it.
-    add_process(20, "node", parent: 1, session: 1)
+    add_records([bare(20, "node", parent: 1, session: 1)])
     expect run_command("--launches 20 1") == refused("process 1 is in no launch")
   })
 }

@@ -5,13 +5,12 @@ import ../facts
 import ../fake_proc { Record }
 import ../machines { Recipe, account }
 import ../main {
-  add_process, add_records, add_whence, drawn_pids, given, headings, left_out, link_options,
-  own_pid, refusal, refused, report_on, run_on, too_young, with_empty_proc, with_machine,
+  add_records, add_whence, drawn_pids, given, headings, left_out, link_options, not_found, own_pid,
+  refused, report_on, run_on, too_young, with_empty_proc, with_machine,
 }
 import ../process { Pid }
-import ../samples { orphan }
 import ../stating { StatedLink }
-import ./scenes { clueless, launch_time, left_by_shell, supervisor_and_pair, with_child }
+import ./scenes { bare, clueless, launch_time, left_by_shell, supervisor_and_pair, with_child }
 
 const stated_note = "stated: you gave this link"
 
@@ -125,7 +124,7 @@ test "a stated link may cross logins and accounts" with scenarios {
 
 test "neither process of a link counts as named" with scenarios {
   with_machine(() => {
-    for pid in [10, 20, 30] { add_process(pid, "node", parent: 1, session: pid) }
+    for pid in [10, 20, 30] { add_records([bare(pid, "node", parent: 1, session: pid)]) }
     expect drawn_pids("--link 10:20 {each("", "--user 0")}") == [10, 20, 30]
     expect run_command("--link 10:20 --only 30") == run_command("--only 30")
     expect run_command("--link 10:20 --only --ids 10")
@@ -144,10 +143,10 @@ test "orphans whose sessions have no ID are each linked by themselves" with scen
 test "--link refuses a process that isn't found, even if there are no orphans" with scenarios {
   with_machine(() => {
     add_whence(parent: 1, session: 1)
-    expect run_command("--link 98:99") == refusal(98)
-    expect run_command("--link 1:99") == refusal(99)
-    expect run_command("--link 1:{own_pid}") == refusal(own_pid)
-    expect run_on(leaderless_pair(), "--link 4194304:103") == refusal(4_194_304)
+    expect run_command("--link 98:99") == refused(not_found(98))
+    expect run_command("--link 1:99") == refused(not_found(99))
+    expect run_command("--link 1:{own_pid}") == refused(not_found(own_pid))
+    expect run_on(leaderless_pair(), "--link 4194304:103") == refused(not_found(4_194_304))
   })
 }
 
@@ -156,7 +155,7 @@ test "--link refuses a process that isn't an orphan, or else a leader that isn't
     records = with_child(left_by_shell(), 104, of: 2)
     expect run_on(records, "--link 101:104") == refused("process 104 isn't an orphan")
     expect run_on(records, "--link 101:103") == refused("process 102 isn't an orphan")
-    expect run_on(records, "--link 99:104") == refusal(99)
+    expect run_on(records, "--link 99:104") == refused(not_found(99))
     expect run_on(records, "--link 101:104 --link 99:103") == refused("process 104 isn't an orphan")
   })
 }
@@ -171,10 +170,10 @@ test "--link refuses a second link for a session" with scenarios {
 
 test "--link refuses to give a process a younger ancestor, or to make a cycle" with scenarios {
   with_machine(() => {
-    expect run_on(clueless(2), "--link 102:101") == too_young(102, 101)
-    expect run_on(clueless(2), "--link 101:101") == too_young(101, 101)
-    expect run_on(clueless(2), "--link 101:102 --link 102:101") == too_young(102, 101)
-    expect run_on(clueless(2), "--link 102:101 --link 99:102") == refusal(99)
+    expect run_on(clueless(2), "--link 102:101") == refused(too_young(102, 101))
+    expect run_on(clueless(2), "--link 101:101") == refused(too_young(101, 101))
+    expect run_on(clueless(2), "--link 101:102 --link 102:101") == refused(too_young(102, 101))
+    expect run_on(clueless(2), "--link 102:101 --link 99:102") == refused(not_found(99))
   })
 }
 
@@ -183,7 +182,7 @@ test "a stated origin has to be older than the leader, running or vanished" with
     var records = clueless(4)
     for edit record in records[2..] { record.process.session = 101 }
     origin = each(102, 103)
-    expect run_on(records[each(0, 1)..], "--link {origin}:104") == too_young(origin, 104)
+    expect run_on(records[each(0, 1)..], "--link {origin}:104") == refused(too_young(origin, 104))
   })
 }
 

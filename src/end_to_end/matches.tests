@@ -3,7 +3,7 @@ import server/scenarios { run_command }
 import ../fake_proc { Record }
 import ../main { given, has_one_launcher, headings, report_on, run_on, tie, with_machine }
 import ../process { Pid }
-import ../samples { child, orphan }
+import ../samples { child }
 import ./scenes {
   launch_time, launched, other_three, outbid_pipe, supervisor_and_pair, three, with_child,
 }

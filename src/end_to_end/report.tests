@@ -5,10 +5,9 @@ import ../facts
 import ../fake_proc { pipe_mount }
 import ../machines { Recipe, account }
 import ../main {
-  add_process, add_records, hidden_note, link_options, tie, with_empty_proc, with_machine,
+  add_records, hidden_note, link_options, refused, tie, with_empty_proc, with_machine,
 }
-import ../samples { orphan }
-import ./scenes { add_leftovers }
+import ./scenes { add_leftovers, bare }
 
 test "a whole account is explained from its clues" with scenarios {
   with_machine(() => {
@@ -100,7 +99,7 @@ test "a generated account gets the same report through /proc" (recipe: Recipe, p
 // Mounted with hidepid, /proc shows nothing of other accounts.
 test "the report says so if /proc hides processes" with scenarios {
   with_empty_proc(() => {
-    add_process(20, "node", parent: 1, session: 10)
+    add_records([bare(20, "node", parent: 1, session: 10)])
     expect run_command("--user 7")
       == CommandResult { stdout: "This account has no orphaned processes.\n{hidden_note}" }
     expect run_command("").stdout.ends_with(hidden_note)
@@ -135,9 +134,6 @@ test "on a kernel that gives no inodes, the report says that pipes weren't read"
 test "a /proc that can't be understood is an error" with scenarios {
   with_machine(() => {
     write_file("/proc/20/stat", "nonsense")
-    expect run_command("") == CommandResult {
-      exit_code: 1,
-      stderr: "whence: \"/proc/20/stat\" isn't in the format that Linux uses\n",
-    }
+    expect run_command("") == refused("\"/proc/20/stat\" isn't in the format that Linux uses")
   })
 }

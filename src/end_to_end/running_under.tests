@@ -1,6 +1,5 @@
 // Tests that --ids never gives a process that the user is running under (rule 9).
 import server/scenarios
-import ../machines { account }
 import ../main {
   add_whence, given, headings, left_out, refused, report_on, run_on, separate, with_machine,
 }
@@ -71,7 +70,7 @@ test "a stated origin of a session with no ID only counts below that orphan" wit
   with_machine(() => {
     var records = wrapper_and_daemon()
     for edit record in records { record.process.session = none }
-    add_whence(parent: 104, session: 0)
+    add_whence(parent: 104, session: none)
     expect run_on(records, "--link 102:103 --ids 101")
       == refused("you're running under process 101")
     expect run_on(records, "--link 102:105 --ids 101") == given([101, 102], separate([105]))

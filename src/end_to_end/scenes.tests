@@ -5,10 +5,13 @@ import ../process { Pid, PipeEnd, Process }
 import ../samples { child, daemon, orphan }
 
 pub const three = "X=1 Y=1 Z=1"
-
 pub const other_three = "U=1 V=1 W=1"
-
 pub const launch_time = "2027-01-15 08:00:01 UTC"
+
+// Its variables and pipes can't be read. By default it belongs to user 0, who runs the program.
+pub fn bare(pid: Pid, name: Str, parent: Pid?, session: Pid?, user: u32 = 0) -> Record {
+  Record { process: Process { ..daemon(pid), name, parent, session, user } }
+}
 
 // Each row has an orphan that leads its own session, its variables, and any pipe that's its
 // standard output. They start within one second, long before the strangers do.

@@ -6,7 +6,7 @@ import ../machines { Recipe }
 import ../main { given, has_one_launcher, report_on, run_on, with_empty_proc, with_machine }
 import ../pages
 import ../process { PipeEnd }
-import ../samples { child, daemon, orphan }
+import ../samples { child, daemon }
 import ./scenes { launched, three }
 
 const outlived = Threads { main_state: 'Z', others: 1 }
