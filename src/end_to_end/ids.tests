@@ -9,9 +9,10 @@ import ../main {
   separate, with_empty_proc, with_machine,
 }
 import ../plain_launches
+import ../process { Pid }
 import ./scenes {
-  launched, left_by_shell, left_in_session, mixed_children, pair_and_cousin, supervisor_and_pair,
-  torn, with_child, wrapper_and_daemon,
+  clueless, launched, left_by_shell, left_in_session, mixed_children, other_three, pair_and_cousin,
+  supervisor_and_pair, three, torn, with_child, wrapper_and_daemon,
 }
 
 test "--ids gives a launch's processes, and fewer as --at-least rises" with scenarios {
@@ -21,6 +22,26 @@ test "--ids gives a launch's processes, and fewer as --at-least rises" with scen
     expect run_on(records, "--ids 102 {each("", "--at-least 11", "--at-least 58")}")
       == given([101, 102, 103])
     expect run_on(records, "--ids 102 --at-least 59") == given([102, 103])
+  })
+}
+
+test "if --ids or --at-least is given twice, the last counts" with scenarios {
+  with_machine(() => {
+    expect run_on(clueless(2), "--ids 101 --ids 102") == given([102])
+
+    pair = launched([(101, three, none), (102, three, none)], strangers: 5)
+    expect report_on(pair).contains("[1] fair: 39 points\n")
+    expect run_on(pair, "--ids 101 --at-least 1000 --at-least 39") == given([101, 102])
+    expect run_on(pair, "--ids 101 --at-least 39 --at-least 1000") == given([101])
+  })
+}
+
+test "--at-least takes any points that fit in 63 bits" with scenarios {
+  with_machine(() => {
+    expect run_on(clueless(2), "--ids 101 --at-least 9223372036854775807") == given([101])
+
+    run = run_on(clueless(2), "--ids 101 --at-least 9223372036854775808")
+    expect run.exit_code == 2 and run.stdout == ""
   })
 }
 
@@ -90,6 +111,22 @@ test "--ids names a separate launch that hangs by clues, until that link is cut"
     expect report_on(records).contains("[1] strong: 50 points\n")
     expect run_on(records, "--ids 101") == given([101, 102], separate([103]))
     expect run_on(records, "--ids 101 --at-least 51") == given([101, 102])
+  })
+}
+
+test "a separate launch isn't named if it only hangs below what's left out" with scenarios {
+  with_machine(() => {
+    rows: List<(Pid, Str, u64?)> = [
+      (101, three, none),
+      (102, "{three} {other_three}", none),
+      (104, other_three, none),
+      (105, "", none),
+    ]
+    records = with_child(launched(rows, strangers: 4), 103, of: 1)
+    expect run_on(records, "--link 103:105 --ids 101")
+      == given([101], left_out(102, "tie") + left_out(103, "tie"))
+    expect run_on(records, "--link 103:105 --ids 102")
+      == given([102, 103], left_out(101, "tie") + left_out(104, "tie") + separate([105]))
   })
 }
 

@@ -111,6 +111,20 @@ test "stated links form a chain, in whichever order they're given" with scenario
   })
 }
 
+test "the stated links from one origin share a number" with scenarios {
+  with_machine(() => {
+    expect report_on(clueless(3), "--link 101:102 --link 101:103").starts_with("""
+      101 "p"  orphan, started {launch_time}; origin unknown
+      ├╌[1]╌ 102 "p"  orphan, started {launch_time}
+      └╌[1]╌ 103 "p"  orphan, started {launch_time}
+
+      [1] {stated_note}
+
+      ├──     observed
+      """)
+  })
+}
+
 test "a stated link may cross logins and accounts" with scenarios {
   with_machine(() => {
     var records = clueless(2)

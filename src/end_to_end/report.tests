@@ -1,13 +1,15 @@
-// Tests the drawing as a whole, and the warnings and errors for what can't be read.
+// Tests the drawing as a whole, what counts as a clue, and the warnings and errors for what can't
+// be read.
 import server/scenarios { CommandResult, run_command, write_file }
 import ../drawing
 import ../facts
-import ../fake_proc { pipe_mount }
+import ../fake_proc { fdinfo_lines, pipe_mount }
 import ../machines { Recipe, account }
 import ../main {
-  add_records, hidden_note, link_options, refused, tie, with_empty_proc, with_machine,
+  add_records, given, hidden_note, link_options, refused, report_on, run_on, tie, with_empty_proc,
+  with_machine,
 }
-import ./scenes { add_leftovers, bare }
+import ./scenes { add_leftovers, bare, clueless, launched }
 
 test "a whole account is explained from its clues" with scenarios {
   with_machine(() => {
@@ -93,6 +95,33 @@ test "a generated account gets the same report through /proc" (recipe: Recipe, p
     add_records(machine.records)
     expect run_command("--user {account}{link_options(machine.links)}")
       == CommandResult { stdout: expected + warning }
+  })
+}
+
+test "routine variables and named pipes aren't clues" with scenarios {
+  with_machine(() => {
+    names = "_ SHLVL HOME USER LOGNAME SHELL MAIL LANG TERM COLORTERM LS_COLORS"
+    routine = names.words().map(name => "{name}=1").join(" ")
+    add_records(launched([(101, routine, none), (102, routine, none)], strangers: 5))
+
+    // A named pipe is on the mount of its folder.
+    for pid in [101, 102] {
+      write_file("/proc/{pid}/fdinfo/1", fdinfo_lines(mount: 30, inode: 700))
+    }
+
+    only = "--only 101 102 200 201 202 203 204"
+    expect run_command(only).stdout.count("; origin unknown\n") == 7
+    expect run_command("--ids 101 --at-least 1 {only}") == given([101])
+  })
+}
+
+test "a refusal comes with no warnings" with scenarios {
+  with_machine(() => {
+    var records = clueless(2)
+    records[1].environment = none
+    expect report_on(records, "--launches").ends_with("\nCouldn't read the environment of 102.\n")
+    expect run_on(records, "--launches --link 102:101")
+      == refused("process 102 didn't start before process 101's session")
   })
 }
 
