@@ -35,6 +35,20 @@ pub fn Census.new(unsorted: [Process], reapers: [Pid]) -> Census {
   census
 }
 
+// Leaves out whence itself, whose ID is `own_pid`. It fails if a reaper isn't found.
+pub fn Census.of_others(processes: [Process], own_pid: Int, reapers: [Pid]) -> Census {
+  others = processes.filter(process => process.pid != own_pid)
+  for pid in reapers {
+    // A reaper may be hidden from us, and then it's only known as a parent.
+    is_parent = processes.any(process => process.parent == pid)
+    if not is_parent and not others.any(process => process.pid == pid) {
+      fail NoSuchProcess { pid }
+    }
+  }
+
+  Census.new(others, reapers)
+}
+
 // A child is born into its parent's session, and either can only leave it to lead a new one.
 fn Census.was_born_elsewhere(self, child_at: Size, parent_at: Size) -> Bool {
   (child, parent) = (@processes[child_at], @processes[parent_at])

@@ -112,17 +112,12 @@ fn follow(tree: Tree, top: NodeId, first: [Branch], onward: [List<Branch>]) -> L
   }
 }
 
-// Returns these processes and all that hang from them by links that aren't cut, in any launch.
-pub fn at_or_below(tree: Tree, tops: [NodeId], at_least: Threshold) -> List<NodeId> {
+// Flags these nodes and all that hang from them by links that aren't cut, in any launch.
+pub fn at_or_below(tree: Tree, tops: [NodeId], at_least: Threshold) -> List<Bool> {
   uncut = tree.downward_by(link => strength(link.basis).points_if_cut(at_least) is none)
-  var processes = List<NodeId>()
 
   // allow(slow-guard): it's checked once in a run
-  for id, is_reached in uncut.reached(tops.map(top => Int(top))) {
-    if is_reached and tree.nodes[id] is not :vanished(_) { processes.push(id) }
-  }
-
-  processes
+  uncut.reached(tops.map(top => Int(top)))
 }
 
 // Returns the positions of the launches that each process is in, in rising order. A process that's

@@ -2,7 +2,7 @@ import cli
 import io
 import unix
 import ./accounts
-import ./census { Census, NoSuchProcess, NotAnOrphan }
+import ./census { Census, NoSuchProcess }
 import ./cutting { Threshold }
 import ./drawing
 import ./listing
@@ -83,29 +83,9 @@ fn list_launches(census: Census, tree: Tree, wanted: [NodeId], at_least: Thresho
   listing.list(tree, launches, procfs.read_boot_time())
 }
 
-fn give_ids(
-  census: Census,
-  tree: Tree,
-  asked: NodeId,
-  at_least: Threshold,
-  own_lineage: [Int],
-) -> Answer {
-  processes = census.processes
-  if census.parentage(asked) is not :adopted { fail NotAnOrphan { pid: processes[asked].pid } }
-
-  var selection = stopping.select(processes, cutting.launches(tree, at_least), asked, own_lineage)
-  selection.name_the_rest(cutting.at_or_below(tree, selection.given, at_least))
-
-  var answer = Answer { text: "" }
-  for at in selection.given { answer.text.add("{processes[at].pid}\n") }
-  for (at, reason) in selection.left_out {
-    answer.remarks.add("whence: left out {processes[at].pid} ({reason.phrase})\n")
-  }
-
-  answer
-}
-
-fn explain(census: Census, options: Options, own_lineage: [Int]) -> Answer {
+fn explain(processes: [Process], options: Options) -> Answer {
+  own_pid = unix.Process.pid()
+  census = Census.of_others(processes, own_pid, options.reapers)
   wanted = wanted_processes(census, options)
   stated = stating.check(census, options.links)
   if wanted.is_empty() {
@@ -117,7 +97,9 @@ fn explain(census: Census, options: Options, own_lineage: [Int]) -> Answer {
   tree = origins.reconstruct(census, traces, stated)
   at_least = options.at_least else default_threshold
   var answer = if options.ids is not none {
-    give_ids(census, tree, asked: wanted[0], at_least, own_lineage)
+    ancestors = stopping.running_under(processes, options.links, own_pid)
+    selection = stopping.select(census, tree, asked: wanted[0], at_least, ancestors)
+    Answer { text: selection.given_lines(census), remarks: selection.left_out_lines(census) }
   } else if options.launches {
     Answer { text: list_launches(census, tree, wanted, at_least) }
   } else {
@@ -133,19 +115,8 @@ const hidden_warning = """
   """
 
 fn report(options: Options) -> Answer {
-  own_pid = unix.Process.pid()
   processes = procfs.read_processes()
-  others = processes.filter(process => process.pid != own_pid)
-  for pid in options.reapers {
-    // A reaper may be hidden from us, and then it's only known as a parent.
-    is_parent = processes.any(process => process.parent == pid)
-    if not is_parent and not others.any(process => process.pid == pid) {
-      fail NoSuchProcess { pid }
-    }
-  }
-
-  census = Census.new(others, options.reapers)
-  var answer = explain(census, options, stopping.lineage(processes, options.links, own_pid))
+  var answer = explain(processes, options)
 
   // Process 1 is always running, but the mount option hidepid hides it from other accounts.
   if not processes.any(process => process.pid == 1) { answer.remarks.add(hidden_warning) }

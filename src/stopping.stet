@@ -1,8 +1,9 @@
 // Chooses the process IDs that --ids gives, which the user is about to pass to kill.
-import ./cutting { Launch }
+import ./census { Census, NotAnOrphan }
+import ./cutting { Launch, Threshold }
 import ./process { Pid, Process }
 import ./stating { StatedLink }
-import ./tree { NodeId }
+import ./tree { NodeId, Tree }
 
 pub table Reason  | phrase: Str {
   tie             | "tie"
@@ -12,7 +13,7 @@ pub table Reason  | phrase: Str {
 }
 
 // Both lists have the oldest first.
-pub data Selection { given: List<NodeId> = [], left_out: List<(NodeId, Reason)> = [] }
+pub data Selection { given: List<NodeId>, left_out: List<(NodeId, Reason)> }
 
 pub data RunningUnder { pid: Pid }
 
@@ -24,7 +25,7 @@ pub RunningUnder is Shown {
 // that: it lacks whence itself, and has no link from a parent that adopts orphans. A session's
 // leader counts, since it's an ancestor even if the generations between have exited, and so does
 // the origin that the user states for that session.
-pub fn lineage(processes: [Process], links: [StatedLink], own_pid: Int) -> List<Int> {
+pub fn running_under(processes: [Process], links: [StatedLink], own_pid: Int) -> List<Int> {
   claim result.has(own_pid)
   claim every process in processes {
     if result.has(process.pid) { has_forebears(result, process) }
@@ -105,72 +106,132 @@ spec fn belongs(processes: [Process], launches: [Launch], at: NodeId, asked: Nod
     and processes[at].user == processes[asked].user
 }
 
-// Goes through the processes of the launches that `asked` is in. `processes` are the census's. It
-// fails if it would give one that's in `own_lineage`.
+spec fn shares_a_launch(launches: [Launch], a: NodeId, b: NodeId) -> Bool {
+  any launch in launches { launch.processes.has(a) and launch.processes.has(b) }
+}
+
+// Returns what --ids says of the orphan `asked`. It fails if that isn't an orphan, or if it would
+// give one of the `ancestors`, which are the IDs that the user is running under.
 pub fn select(
-  processes: [Process],
-  launches: [Launch],
+  census: Census,
+  tree: Tree,
   asked: NodeId,
-  own_lineage: [Int],
+  at_least: Threshold,
+  ancestors: [Int],
 ) -> Selection {
+  spec cut = cutting.launches(tree, at_least)
   claim if succeeds {
     every at: NodeId {
-      result.given.has(at) == belongs(processes, launches, at, asked)
+      result.given.has(at) == belongs(census.processes, cut, at, asked)
     }
   }
 
   claim if succeeds {
-    every at in result.given { not own_lineage.has(processes[at].pid) }
+    every at in result.given { not ancestors.has(census.processes[at].pid) }
   }
 
-  claim if fails {
-    any at, process in processes {
-      own_lineage.has(process.pid) and belongs(processes, launches, at, asked)
+  claim if fails and census.parentage(asked) is :adopted {
+    any at, process in census.processes {
+      ancestors.has(process.pid) and belongs(census.processes, cut, at, asked)
     }
   }
+
+  // Each other process of its launches is named, with a reason of its own.
+  claim if succeeds {
+    every at, _ in census.processes {
+      if shares_a_launch(cut, at, asked) and not result.given.has(at) {
+        any entry in result.left_out { entry.0 == at and entry.1 is not :separate_launch }
+      }
+    }
+  }
+
+  // Nothing below what's given is left running without a word.
+  claim if succeeds {
+    every at, _ in census.processes {
+      if cutting.at_or_below(tree, result.given, at_least).get(at) == true {
+        result.given.has(at) or any entry in result.left_out { entry.0 == at }
+      }
+    }
+  }
+
+  processes = census.processes
+  if census.parentage(asked) is not :adopted { fail NotAnOrphan { pid: processes[asked].pid } }
+
+  reasons = reasons_against(processes, cutting.launches(tree, at_least), asked)
+  var given = List<NodeId>()
+  for at, process in processes {
+    if reasons[at] is not none { continue }
+    if ancestors.has(process.pid) { fail RunningUnder { pid: process.pid } }
+    given.push(at)
+  }
+
+  // Of all the separate launches, only those below what's given are worth naming.
+  is_below = cutting.at_or_below(tree, given, at_least)
+  var left_out = List<(NodeId, Reason)>()
+  for at, found in reasons {
+    reason = found else continue
+    if reason is not :separate_launch or is_below[at] { left_out.push((at, reason)) }
+  }
+
+  Selection { given, left_out }
+}
+
+// Returns why each process can't be given with `asked`, or none if it can.
+fn reasons_against(processes: [Process], launches: [Launch], asked: NodeId) -> List<Reason?> {
+  claim result.size == processes.size
+  claim every at, reason in result { is_fitting(reason, processes, launches, at, asked) }
 
   homes = cutting.homes(launches)
   asked_homes = homes.get(asked) else panic("every orphan is in a launch")
-  var selection = Selection {}
+  var reasons = List<Reason?>()
   for at, process in processes {
-    invariant every id: NodeId {
-      selection.given.has(id) == (id < at and belongs(processes, launches, id, asked))
-    }
+    invariant reasons.size == at
+    invariant every id, reason in reasons { is_fitting(reason, processes, launches, id, asked) }
 
     prove every position, launch in launches {
       launch.processes.has(at) == cutting.is_home(homes, at, position)
         and launch.processes.has(asked) == cutting.is_home(homes, asked, position)
     }
 
-    its_homes = homes.get(at) else continue
-    prove (its_homes == asked_homes) == is_in_same_launches(launches, at, asked)
-    if not its_homes.has_any(asked_homes) { continue }
-
-    if its_homes != asked_homes {
-      selection.left_out.push((at, :tie))
-    } else if process.is_zombie {
-      selection.left_out.push((at, :zombie))
-    } else if process.user != processes[asked].user {
-      selection.left_out.push((at, :another_account))
-    } else if own_lineage.has(process.pid) {
-      fail RunningUnder { pid: process.pid }
-    } else {
-      selection.given.push(at)
+    reason: Reason? = match homes.get(at) {
+      some(its_homes) if its_homes == asked_homes => own_reason(process, asked: processes[asked])
+      some(its_homes) if its_homes.has_any(asked_homes) => :tie
+      else => :separate_launch
     }
+
+    prove (reason is none) == belongs(processes, launches, at, asked)
+    prove (reason is some(:separate_launch)) == not shares_a_launch(launches, at, asked)
+    reasons.push(reason)
   }
 
-  selection
+  reasons
 }
 
-// Names the rest of what's `below` the processes that are given, since it would be left running.
-pub fn Selection.name_the_rest(edit self, below: [NodeId]) {
-  claim @given == old @given
-  claim every entry in old @left_out { @left_out.has(entry) }
-  claim every at in below {
-    @given.has(at) or any entry in @left_out { entry.0 == at }
-  }
+spec fn is_fitting(
+  reason: Reason?,
+  processes: [Process],
+  launches: [Launch],
+  at: NodeId,
+  asked: NodeId,
+) -> Bool {
+  (reason is none) == belongs(processes, launches, at, asked)
+    and (reason is some(:separate_launch)) != shares_a_launch(launches, at, asked)
+}
 
-  known = Set.of(@given + @left_out.map(((at, _)) => at))
-  @left_out.append(below.filter(at => not known.has(at)).map(at => (at, Reason.separate_launch)))
-  @left_out.sort_by(((at, _)) => at)
+// Returns why a process can't be given even though it's in the same launches as `asked`.
+fn own_reason(process: Process, asked: Process) -> Reason? {
+  if process.is_zombie { return :zombie }
+  if process.user != asked.user { :another_account } else { none }
+}
+
+// Returns the text for standard output.
+pub fn Selection.given_lines(self, census: Census) -> Text {
+  @given.map(at => "{census.processes[at].pid}\n").join("")
+}
+
+// Returns the text for standard error.
+pub fn Selection.left_out_lines(self, census: Census) -> Text {
+  @left_out
+    .map(((at, reason)) => "whence: left out {census.processes[at].pid} ({reason.phrase})\n")
+    .join("")
 }

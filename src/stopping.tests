@@ -56,16 +56,13 @@ fn with_separate(
 
 test "the IDs, and the reasons for leaving some out, agree with a plain model" (recipe: Recipe) {
   for machine in machines_with_zombies(recipe) {
-    (tree, page, processes) = (machine.tree(), machine.page(), machine.census().processes)
+    (census, tree, page) = (machine.census(), machine.tree(), machine.page())
     for at_least in plain_launches.thresholds(page) {
-      launches = cutting.launches(tree, at_least)
       plain = plain_launches.all(machine, page, at_least)
       ancestors = plain_launches.uncut_ancestors(machine, page, at_least)
       for asked in orphans(machine) {
-        var selection = select(processes, launches, machine.node(asked.pid), [])
-        selection.name_the_rest(cutting.at_or_below(tree, selection.given, at_least))
-        expected = with_separate(modeled(machine, plain, asked), processes, ancestors)
-        expect selection == Selection {
+        expected = with_separate(modeled(machine, plain, asked), census.processes, ancestors)
+        expect select(census, tree, machine.node(asked.pid), at_least, []) == Selection {
           given: expected.filter(((_, reason)) => reason is none).map(((at, _)) => at),
           left_out: expected.filter_map(((at, reason)) => some((at, try reason))),
         }
@@ -76,10 +73,11 @@ test "the IDs, and the reasons for leaving some out, agree with a plain model" (
 
 test "raising the threshold never adds an ID" (recipe: Recipe) {
   for machine in machines_with_zombies(recipe) {
-    (tree, processes) = (machine.tree(), machine.census().processes)
-    cuts = plain_launches.thresholds(machine.page()).map(points => cutting.launches(tree, points))
+    (census, tree) = (machine.census(), machine.tree())
+    thresholds = plain_launches.thresholds(machine.page())
     for asked in orphans(machine) {
-      lists = cuts.map(launches => select(processes, launches, machine.node(asked.pid), []).given)
+      node = machine.node(asked.pid)
+      lists = thresholds.map(at_least => select(census, tree, node, at_least, []).given)
       for at in 1..lists.size { expect lists[at].all(id => lists[at - 1].has(id)) }
     }
   }
@@ -100,18 +98,19 @@ fn is_above(machine: Machine, pid: Pid, below: Pid) -> Bool {
 // their parents may form a cycle, which the next test has.
 test "it refuses just when it would give an ancestor, and names the oldest" (recipe: Recipe) {
   for machine in recipe.machines().filter(machine => not machine.births.is_empty()) {
-    (launches, processes) = (cutting.launches(machine.tree(), 40), machine.census().processes)
+    (census, tree) = (machine.census(), machine.tree())
+    processes = census.processes
     for shell in processes {
       whence = Process { ..shell, pid: 999, parent: shell.pid }
-      own_lineage = lineage(processes + [whence], machine.links, whence.pid)
+      ancestors = running_under(processes + [whence], machine.links, whence.pid)
       for orphan in orphans(machine) {
         asked = machine.node(orphan.pid)
-        elsewhere = select(processes, launches, asked, [])
+        elsewhere = select(census, tree, asked, at_least: 40, [])
         pids = elsewhere.given.map(at => processes[at].pid)
         if pids.first_where(pid => is_above(machine, pid, below: shell.pid)) is some(pid) {
-          expect select(processes, launches, asked, own_lineage) fails RunningUnder { pid }
+          expect select(census, tree, asked, at_least: 40, ancestors) fails RunningUnder { pid }
         } else {
-          expect select(processes, launches, asked, own_lineage) == elsewhere
+          expect select(census, tree, asked, at_least: 40, ancestors) == elsewhere
         }
       }
     }
@@ -119,7 +118,7 @@ test "it refuses just when it would give an ancestor, and names the oldest" (rec
 }
 
 // /proc can show that, if an ID goes to another process while it's read.
-test "a lineage ends even if parents form a cycle" {
+test "the search for what whence runs under ends even if parents form a cycle" {
   processes = [Process { ..daemon(10), parent: 20 }, Process { ..daemon(20), parent: 10 }]
-  expect lineage(processes, [], 10) == [10, 20]
+  expect running_under(processes, [], 10) == [10, 20]
 }
