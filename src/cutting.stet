@@ -7,25 +7,28 @@ pub type Threshold = Int where it >= 1
 
 // Only a link that clues make between sessions goes by its points. One inside a session counts as
 // certain.
-pub type Strength = weighed(points: Int) | stated | certain | observed
+pub type LinkKind = weighed(points: Int) | stated | certain | observed
 
 // `top` is an orphan or a placeholder that's left with no origin, or else a running process that
 // isn't in the launch.
 pub data Launch {
   top: NodeId,
   processes: List<NodeId>,  // oldest first
-  weakest: Strength?,       // none if it has no links
+  weakest: LinkKind?,       // none if it has no links
   cut_points: Int?,         // those of the link from the top's origin, if that was cut
 }
 
-fn strength(basis: Basis) -> Strength {
-  :inferred(evidence) = basis else return :observed
-  if evidence is :stated { return :stated }
-  if evidence.points_between_sessions() is some(points) { :weighed(points) } else { :certain }
+fn kind_of(basis: Basis) -> LinkKind {
+  match basis {
+    :inferred(:between_sessions(tally)) => :weighed(tally.points)
+    :inferred(:stated) => :stated
+    :inferred(:same_session(_, _) | :within_session(_)) => :certain
+    :observed => :observed
+  }
 }
 
 // The weakest sorts first.
-fn Strength.rank(self) -> (Int, Int) {
+fn LinkKind.rank(self) -> (Int, Int) {
   match self {
     :weighed(points) => (0, points)
     :stated => (1, 0)
@@ -35,12 +38,12 @@ fn Strength.rank(self) -> (Int, Int) {
 }
 
 // Returns the points of a link that's cut, and none for one that's kept.
-fn Strength.points_if_cut(self, at_least: Threshold) -> Int? {
+fn LinkKind.points_if_cut(self, at_least: Threshold) -> Int? {
   if self is :weighed(points) and points < at_least { points } else { none }
 }
 
 // A link that wasn't cut.
-data Branch { child: NodeId, strength: Strength }
+data Branch { child: NodeId, kind: LinkKind }
 
 // Returns all of the tree's launches, in the order in which they're listed.
 pub fn launches(tree: Tree, at_least: Threshold) -> List<Launch> {
@@ -57,8 +60,8 @@ pub fn launches(tree: Tree, at_least: Threshold) -> List<Launch> {
       if link.basis is :inferred(:stated) { placed.has(link.child) }
     }
 
-    branch = Branch { child, strength: strength(basis) }
-    if branch.strength.points_if_cut(at_least) is some(points) {
+    branch = Branch { child, kind: kind_of(basis) }
+    if branch.kind.points_if_cut(at_least) is some(points) {
       cut_points[child] = points
       continue
     }
@@ -107,14 +110,14 @@ fn follow(tree: Tree, top: NodeId, first: [Branch], onward: [List<Branch>]) -> L
   Launch {
     top,
     processes: reached.keys().filter(id => tree.nodes[id] is not :vanished(_)).sorted(),
-    weakest: branches.map(branch => branch.strength).min_by(one => one.rank()),
+    weakest: branches.map(branch => branch.kind).min_by(kind => kind.rank()),
     cut_points: none,
   }
 }
 
 // Flags these nodes and all that hang from them by links that aren't cut, in any launch.
 pub fn at_or_below(tree: Tree, tops: [NodeId], at_least: Threshold) -> List<Bool> {
-  uncut = tree.downward_by(link => strength(link.basis).points_if_cut(at_least) is none)
+  uncut = tree.downward_by(link => kind_of(link.basis).points_if_cut(at_least) is none)
 
   // allow(slow-guard): it's checked once in a run
   uncut.reached(tops.map(top => Int(top)))

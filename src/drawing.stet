@@ -2,6 +2,7 @@
 import printf
 import time
 import ./process { Pid, Process, Ticks, Traces }
+import ./scale { Tally }
 import ./tree { Basis, Evidence, Link, Match, NodeId, Role, Tree }
 import ./wording
 
@@ -40,9 +41,7 @@ pub fn draw(tree: Tree, wanted: [NodeId], booted: Moment) -> Text {
     page.text.add("\n")
   }
 
-  for (_, evidence), number in page.note_numbers {
-    page.text.add("[{number}] {wording.evidence(evidence)}\n")
-  }
+  for note, number in page.note_numbers { page.text.add("[{number}] {note.words()}\n") }
 
   "{page.text}{legend}\n"
 }
@@ -66,9 +65,16 @@ fn relatives(tree: Tree, wanted: [NodeId]) -> List<Bool> {
   downward.ancestors(downward.reached(wanted.map(id => Int(id))))
 }
 
-// The links from one origin share a note if they have the same evidence, and so do the matches of
-// one session. A match never shares one with a link.
-type Citation = links_from(NodeId) | matches_of(NodeId)
+// What a number in the drawing leads to. The links from one origin share a note if they have the
+// same evidence, and so do the matches of one session. A match never shares one with a link.
+type Note = links_from(NodeId, Evidence) | matches_of(NodeId, Tally)
+
+fn Note.words(self) -> Text {
+  match self {
+    :links_from(_, evidence) => wording.evidence(evidence)
+    :matches_of(_, tally) => wording.weighed(tally)
+  }
+}
 
 type Page {
   tree: read Tree,
@@ -78,7 +84,7 @@ type Page {
   text: Text = "",
   drawn: Set<NodeId> = Set(),
   launcher_numbers: Map<NodeId, Size> = Map(),
-  note_numbers: Map<(Citation, Evidence), Size> = Map(),
+  note_numbers: Map<Note, Size> = Map(),
 }
   // No two notes have the same number.
   claim every key, number in @note_numbers {
@@ -111,17 +117,17 @@ fn Page.add_branch(edit self, id: NodeId, indent: Str) {
 fn Page.stroke(edit self, origin: NodeId, basis: Basis) -> Text {
   claim if basis is :observed { result == "──" } else { result.starts_with("╌[") }
   claim if basis is :inferred(evidence) {
-    @note_numbers.get((:links_from(origin), evidence)) is some(number) and result == "╌[{number}]╌"
+    @note_numbers.get(:links_from(origin, evidence)) is some(number) and result == "╌[{number}]╌"
   }
 
   match basis {
     :observed => "──"
-    :inferred(evidence) => "╌[{@note_number(:links_from(origin), evidence)}]╌"
+    :inferred(evidence) => "╌[{@note_number(:links_from(origin, evidence))}]╌"
   }
 }
 
-fn Page.note_number(edit self, citation: Citation, evidence: Evidence) -> Size {
-  @note_numbers.get_or_insert((citation, evidence), @note_numbers.size + 1)
+fn Page.note_number(edit self, note: Note) -> Size {
+  @note_numbers.get_or_insert(note, @note_numbers.size + 1)
 }
 
 fn Page.describe(edit self, id: NodeId) -> Text {
@@ -153,10 +159,10 @@ pub fn closest(mentions: [Text]) -> Text {
 }
 
 fn Page.mention(edit self, top: NodeId, found: Match) -> Text {
-  claim @note_numbers.get((:matches_of(top), found.evidence)) is some(number)
+  claim @note_numbers.get(:matches_of(top, found.tally)) is some(number)
     and result == "{session_name(found.oldest)} [{number}]"
 
-  "{session_name(found.oldest)} [{@note_number(:matches_of(top), found.evidence)}]"
+  "{session_name(found.oldest)} [{@note_number(:matches_of(top, found.tally))}]"
 }
 
 pub fn session_name(oldest: Process) -> Text {

@@ -137,8 +137,8 @@ test "matches with different evidence have different numbers, and are listed old
 test "a match never has a link's number, even if their evidence is the same" {
   processes = [daemon(10), daemon(20), daemon(30)]
   var tree = origins.reconstruct(Census.new(processes, []), Map())
-  tree.infer(0, child: 1, :shared([]))
-  tree.add_match(0, Match { oldest: daemon(30), evidence: :shared([]) })
+  tree.infer(0, child: 1, :between_sessions(Tally.new([])))
+  tree.add_match(0, Match { oldest: daemon(30), tally: Tally.new([]) })
   page = draw(tree, [0], Moment.epoch())
   expect page.contains("closest match: session 30 [1]\n└╌[2]╌ 20 ")
 }

@@ -6,8 +6,8 @@
 // Placeholders that are connected through ties form a cluster, and aren't matched with each other.
 // Otherwise the launches of a parameter sweep would get one for every subset of the parameters.
 import graph { UnionFind }
-import ./scale { Profile, Scale, in_both }
-import ./tree { NodeId, Tree }
+import ./scale { Profile, Scale, Tally, in_both }
+import ./tree { Evidence, NodeId, Tree }
 
 // One that isn't adrift has a known origin. It may be another's, unless it's a placeholder.
 // Only the processes before `started_before` may be its own origin. For a placeholder, that can be
@@ -181,7 +181,7 @@ fn apply(round: Round, edit entries: List<Entry>, edit tree: Tree, scale: Scale)
     })
 
     children = members.map(member => member.candidate.node)
-    node = tree.add_placeholder(:launcher, children, :shared(scale.explain(profile)))
+    node = tree.add_placeholder(:launcher, children, evidence(profile, scale))
     started_before = members.map(member => member.candidate.started_before).sorted()[0]
     launcher = Candidate { node, profile, is_adrift: true, started_before }
     launchers[profile] = launcher
@@ -194,11 +194,19 @@ fn apply(round: Round, edit entries: List<Entry>, edit tree: Tree, scale: Scale)
     // This is no second origin, if the next round will link it to the child's new placeholder.
     if launchers.get(shared) is some(launcher) and origin < launcher.started_before { continue }
 
-    tree.infer(origin, child, :shared(scale.explain(shared)))
+    tree.infer(origin, child, evidence(shared, scale))
     placed.add(child)
   }
 
   entries.retain(entry => not placed.has(entry.candidate.node))
   entries.append(added)
   for edit entry in entries { entry.cluster = clusters.find(entry.cluster) }
+}
+
+fn evidence(shared: Profile, scale: Scale) -> Evidence {
+  tally = Tally.new(scale.explain(shared))
+  match scale.population {
+    :families => :within_session(tally)
+    :sessions => :between_sessions(tally)
+  }
 }

@@ -1,5 +1,5 @@
 // Turns launches into the text that's printed for --launches.
-import ./cutting { Launch, Strength }
+import ./cutting { Launch, LinkKind }
 import ./drawing
 import ./tree { NodeId, Tree }
 
@@ -26,7 +26,7 @@ fn summary(tree: Tree, launch: Launch) -> Text {
   "{size}; weakest link: {weakest_link(launch.weakest)}{origin(tree, launch)}"
 }
 
-fn weakest_link(weakest: Strength?) -> Text {
+fn weakest_link(weakest: LinkKind?) -> Text {
   match weakest else return "none" {
     :weighed(points) => "{points} points"
     :stated => "stated"
@@ -46,7 +46,7 @@ fn closest_matches(tree: Tree, top: NodeId) -> Text {
   matches = tree.matches.get(top) else return ""
 
   // They all have the same points.
-  points = matches[0].evidence.points_between_sessions() else panic("a match is another session")
+  points = matches[0].tally.points
   "{drawing.closest(matches.map(found => drawing.session_name(found.oldest)))} ({points} points)"
 }
 

@@ -4,7 +4,7 @@
 // user is still told of it, since the two may have come from one launch after all.
 import ./census { Census }
 import ./launches { Candidate, strongest }
-import ./scale { Scale, in_both }
+import ./scale { Scale, Tally, in_both }
 import ./tree { Match, NodeId, Tree }
 
 // `logins` has each login's sessions, oldest first. The tree must have all of its links by now.
@@ -26,8 +26,8 @@ pub fn add_closest(edit tree: Tree, census: Census, logins: [List<Candidate>], s
       for at in closest(session, sessions, is_own, to_beat, scale) {
         other = sessions[at]
         oldest = census.processes[tree.eldest(other.node)]
-        findings = scale.explain(in_both(session.profile, other.profile))
-        tree.add_match(session.node, Match { oldest, evidence: :shared(findings) })
+        tally = Tally.new(scale.explain(in_both(session.profile, other.profile)))
+        tree.add_match(session.node, Match { oldest, tally })
       }
     }
   }
@@ -36,8 +36,8 @@ pub fn add_closest(edit tree: Tree, census: Census, logins: [List<Candidate>], s
 // Returns the points of each node's link, if clues made it between sessions. Tied ones are equal.
 fn weighed_links(tree: Tree) -> Map<NodeId, Int> {
   Map.of_pairs(tree.links.filter_map(link => {
-    :inferred(evidence) = link.basis else return none
-    (link.child, try evidence.points_between_sessions())
+    :inferred(:between_sessions(tally)) = link.basis else return none
+    (link.child, tally.points)
   }))
 }
 

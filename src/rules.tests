@@ -70,8 +70,8 @@ fn page_of(tree: Tree) -> Page {
   for top, matches in tree.matches {
     page.matches[labels[top]] = matches.map(found => DrawnMatch {
       name: pages.match_name(found.oldest),
-      note: pages.read_note(wording.evidence(found.evidence)),
-      same_as: matches.find_where(other => other.evidence == found.evidence),
+      note: pages.read_note(wording.weighed(found.tally)),
+      same_as: matches.find_where(other => other.tally == found.tally),
     })
   }
 
@@ -161,8 +161,11 @@ test "a node only has several origins if they have the same support" (recipe: Re
       if links.size == 1 { continue }
 
       totals = links.map(link => {
-        :inferred(:shared(findings)) = link.basis else panic("only weighed links can tie")
-        findings.sum(finding => finding.points)
+        :inferred(:within_session(tally) | :between_sessions(tally)) = link.basis else {
+          panic("only weighed links can tie")
+        }
+
+        tally.findings.sum(finding => finding.points)
       })
 
       expect Set.of(totals).size == 1

@@ -12,10 +12,19 @@ pub type Population = families | sessions
 // `among` counts those for which the clue could be looked for.
 pub data Finding { clue: Clue, holders: Count, among: Count, population: Population, points: Size }
 
+// The findings that two families or sessions share, with their points added up.
+pub type Tally { pub readonly findings: List<Finding>, pub readonly points: Int }
+
+pub fn Tally.new(take findings: List<Finding>) -> Tally {
+  points = findings.sum(finding => finding.points)
+  Tally { findings, points }
+}
+
 // Positions in a scale's findings, in rising order.
 pub type Profile = List<Size>
 
 pub type Scale {
+  pub readonly population: Population,
   findings: List<Finding>,
   profiles: Map<Size, Profile>,
   sources: Map<Size, Set<Source>>,
@@ -107,7 +116,7 @@ pub fn Scale.new(held: Map<Size, Holdings>, population: Population) -> Scale {
     findings.push(finding)
   }
 
-  Scale { findings, profiles, sources }
+  Scale { population, findings, profiles, sources }
 }
 
 spec fn rises_to(profile: [Size], limit: Int) -> Bool {

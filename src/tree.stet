@@ -1,7 +1,7 @@
 // The family tree. Only this module can change one, and no change can break its claims.
 import graph { Graph }
 import ./process { Pid, Process, Ticks }
-import ./scale { Finding }
+import ./scale { Finding, Tally }
 
 // A position in `Tree.nodes`.
 pub type NodeId = Size
@@ -20,19 +20,13 @@ pub type Basis = observed | inferred(Evidence)
 
 pub type Evidence =
   | same_session(Pid, also: List<Finding>)  // with what else the whole session has in common
-  | shared(List<Finding>)
+  | within_session(Tally)                   // the clues that group some of a session's families
+  | between_sessions(Tally)
   | stated  // by the user, with --link
-
-// Returns none for the evidence of a link that's stated, or is inside a session.
-pub fn Evidence.points_between_sessions(self) -> Int? {
-  :shared(findings) = self else return none
-  if findings.any(finding => finding.population is :families) { return none }
-  findings.sum(finding => finding.points)
-}
 
 // A session that has clues in common with another, but no link for them. `oldest` is its oldest
 // process.
-pub data Match { oldest: Process, evidence: Evidence }
+pub data Match { oldest: Process, tally: Tally }
 
 pub type Tree {
   pub readonly nodes: List<Node> = [],

@@ -1,7 +1,7 @@
 // Puts the evidence for a link or a match into words.
 import ./clues { Clue }
 import ./environment { Variable }
-import ./scale { Finding }
+import ./scale { Finding, Tally }
 import ./tree { Evidence }
 
 const names_listed = 5
@@ -12,12 +12,13 @@ pub fn evidence(cited: Evidence) -> Text {
     :same_session(id, also) => {
       "certain: everything in session {id} descends from its leader\n{listed(also)}"
     }
-    :shared(findings) => {
-      total = findings.sum(finding => finding.points)
-      "{strength(total)}: {total} points\n{listed(findings)}"
-    }
+    :within_session(tally) | :between_sessions(tally) => weighed(tally)
     :stated => "stated: you gave this link\n"
   }
+}
+
+pub fn weighed(tally: Tally) -> Text {
+  "{strength(tally.points)}: {tally.points} points\n{listed(tally.findings)}"
 }
 
 table strength(points: Int) -> Str {

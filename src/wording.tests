@@ -12,7 +12,7 @@ test "findings are listed under their total" {
     Variable { holder: 100, position: 2, name: "PWD" },
   ]
   findings = [finding(:variables(bundle), 48), finding(:pipe(700), 46), finding(:burst(12), 4)]
-  expect evidence(:shared(copy findings)) == """
+  expect evidence(:between_sessions(Tally.new(copy findings))) == """
     strong: 98 points
          +48  same $PWD, $TMUX, $12:7, $12:9, $12:10 and 1 more (2 of 9 sessions)
          +46  same pipe, inode 700 (2 of 9 sessions)
