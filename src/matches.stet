@@ -3,7 +3,7 @@
 // A clue draws no link if its other holder has a better match, or is too young to be an origin. The
 // user is still told of it, since the two may have come from one launch after all.
 import ./census { Census }
-import ./launches { Candidate, strongest }
+import ./launchers { Candidate, strongest }
 import ./scale { Scale, Tally, in_both }
 import ./tree { Match, NodeId, Tree }
 

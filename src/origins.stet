@@ -5,7 +5,7 @@
 // in what those leave open.
 import ./census { Census, Session }
 import ./clues { Holdings }
-import ./launches { Candidate }
+import ./launchers { Candidate }
 import ./matches
 import ./process { Pid, Traces }
 import ./scale { Profile, Scale, in_both }
@@ -53,14 +53,14 @@ fn join_session(edit tree: Tree, census: Census, session: Session, scale: Scale)
   id = session.id else return heads[0]
   is_leader_running = census.processes[heads[0]].pid == id
 
-  // What every family may hold could have come from the leader, so it can't tell launches apart.
+  // What every family may hold could have come from the leader, so it can't tell its jobs apart.
   ignored = scale.maybe_common(heads)
   candidates = heads[if is_leader_running { 1 } else { 0 }..].map(node => {
     profile = scale.profile(node).filter(position => not ignored.has(position))
-    Candidate { node, profile, is_adrift: true, started_before: node }
+    Candidate { node, profile, is_adrift: true, first_too_young: node }
   })
 
-  children = launches.gather(edit tree, candidates, scale)
+  children = launchers.gather(edit tree, candidates, scale)
   common = if heads.size > 1 { common_profile(heads, scale) } else { [] }
   evidence = Evidence.same_session(id, also: scale.explain(common))
   if not is_leader_running {
@@ -89,12 +89,13 @@ fn join_sessions(
   var by_login = Map<u32?, List<Candidate>>()
   for node, held in session_clues {
     is_adrift = tree.nodes[node] is :orphan(_) | :vanished(_) and not stated.has(tree.eldest(node))
-    started_before = census.leader_position(tree.eldest(node))
-    candidate = Candidate { node, profile: scale.profile(node), is_adrift, started_before }
+    first_too_young = census.leader_position(tree.eldest(node))
+    candidate = Candidate { node, profile: scale.profile(node), is_adrift, first_too_young }
+
     by_login.get_or_insert(earliest_login(held), []).push(candidate)
   }
 
-  for _, candidates in by_login { _ = launches.gather(edit tree, candidates, scale) }
+  for _, candidates in by_login { _ = launchers.gather(edit tree, candidates, scale) }
   matches.add_closest(edit tree, census, by_login.values(), scale)
 }
 

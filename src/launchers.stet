@@ -1,25 +1,26 @@
-// Groups orphans by probable launch.
+// Weighs clues to give orphans their origins: a placeholder for a launcher that has exited, or a
+// process that's still running. What --launches lists is cut from the finished tree, elsewhere.
 //
 // The best supported groups are formed first. Each gets a placeholder, which is credited with just
 // the clues that all of its children hold, and then looks for an origin of its own.
 //
 // Placeholders that are connected through ties form a cluster, and aren't matched with each other.
-// Otherwise the launches of a parameter sweep would get one for every subset of the parameters.
+// Otherwise a parameter sweep would get a launcher for every subset of its parameters.
 import graph { UnionFind }
 import ./scale { Profile, Scale, Tally, in_both }
 import ./tree { Evidence, NodeId, Tree }
 
 // One that isn't adrift has a known origin. It may be another's, unless it's a placeholder.
-// Only the processes before `started_before` may be its own origin. For a placeholder, that can be
-// earlier than any process below it.
-pub data Candidate { node: NodeId, profile: Profile, is_adrift: Bool, started_before: NodeId }
+// `first_too_young` is the position of the oldest process that's too young to be its own origin.
+// For a placeholder, that can come before any process below it.
+pub data Candidate { node: NodeId, profile: Profile, is_adrift: Bool, first_too_young: NodeId }
 
 // A candidate's best match is worth at most `ceiling`. That never has to be raised, since a
 // placeholder holds no clue that its children lack.
 data Entry { candidate: Candidate, cluster: Size, ceiling: Size }
 
 // The origins that have the same support, which is the highest that's left.
-data Round { launches: Set<Profile> = Set(), running: List<Descent> = [] }
+data Round { launchers: Set<Profile> = Set(), running: List<Descent> = [] }
 
 data Descent { origin: NodeId, child: NodeId, shared: Profile }
 
@@ -87,7 +88,7 @@ fn match_score(child: Entry, other: Entry, scale: Scale) -> Size {
   is_possible = if other.candidate.is_adrift {
     other.cluster != child.cluster
   } else {
-    other.candidate.node < child.candidate.started_before
+    other.candidate.node < child.candidate.first_too_young
   }
 
   if is_possible {
@@ -139,7 +140,7 @@ fn Round.offer(edit self, child: Candidate, entries: [Entry], scores: [Size], le
     other = entries[position].candidate
     shared = in_both(child.profile, other.profile)
     if other.is_adrift {
-      @launches.add(shared)
+      @launchers.add(shared)
     } else {
       @running.push(Descent { origin: other.node, child: child.node, shared })
     }
@@ -151,7 +152,7 @@ fn Round.offer(edit self, child: Candidate, entries: [Entry], scores: [Size], le
 // The round will give them a launcher, or make the other the child's origin if it isn't adrift.
 spec fn keeps(round: Round, child: Candidate, other: Candidate) -> Bool {
   if other.is_adrift {
-    return round.launches.has(in_both(child.profile, other.profile))
+    return round.launchers.has(in_both(child.profile, other.profile))
   }
 
   any descent in round.running { descent.origin == other.node and descent.child == child.node }
@@ -175,15 +176,15 @@ fn apply(round: Round, edit entries: List<Entry>, edit tree: Tree, scale: Scale)
 
   var placed = Set<NodeId>(), launchers = Map<Profile, Candidate>()
   var added = List<Entry>(), clusters = UnionFind.new()
-  for profile in round.launches {
+  for profile in round.launchers {
     members = entries.filter(entry => {
       entry.candidate.is_adrift and in_both(entry.candidate.profile, profile) == profile
     })
 
     children = members.map(member => member.candidate.node)
     node = tree.add_placeholder(:launcher, children, evidence(profile, scale))
-    started_before = members.map(member => member.candidate.started_before).sorted()[0]
-    launcher = Candidate { node, profile, is_adrift: true, started_before }
+    first_too_young = members.map(member => member.candidate.first_too_young).sorted()[0]
+    launcher = Candidate { node, profile, is_adrift: true, first_too_young }
     launchers[profile] = launcher
     placed.extend(children)
     for member in members { _ = clusters.union(members[0].cluster, member.cluster) }
@@ -192,7 +193,7 @@ fn apply(round: Round, edit entries: List<Entry>, edit tree: Tree, scale: Scale)
 
   for Descent { origin, child, shared } in round.running {
     // This is no second origin, if the next round will link it to the child's new placeholder.
-    if launchers.get(shared) is some(launcher) and origin < launcher.started_before { continue }
+    if launchers.get(shared) is some(launcher) and origin < launcher.first_too_young { continue }
 
     tree.infer(origin, child, evidence(shared, scale))
     placed.add(child)

@@ -21,7 +21,7 @@ fn gathered(words: Str) -> Text {
   scale = Scale.new(held, :sessions)
   candidates = List.filled_by(count, node => {
     is_adrift = tree.nodes[node] is :orphan(_)
-    Candidate { node, profile: scale.profile(node), is_adrift, started_before: node }
+    Candidate { node, profile: scale.profile(node), is_adrift, first_too_young: node }
   })
 
   _ = gather(edit tree, candidates, scale)
@@ -33,7 +33,7 @@ test "those that share a clue get one placeholder" {
   expect gathered("a b c") == ""
 }
 
-test "launches are nested under what they have in common" {
+test "launchers are nested under what they have in common" {
   expect gathered("xa xb xa xb x") == "[5 [1 3] [2 4]]"
 }
 
@@ -47,7 +47,7 @@ test "equally supported origins are both kept" {
   expect gathered("a *a a") == "2~3, [1 3]"
 }
 
-test "launches that are tied together aren't grouped by every subset of their clues" {
+test "launchers that are tied together aren't grouped by every subset of their clues" {
   expect gathered("ace acf ade adf bce bcf bde bdf").count("[") == 12
   expect gathered("xa xb xab x") == "[4 [1 3] [2 3]]"
 }
