@@ -1,5 +1,5 @@
 // Weighs clues to give orphans their origins: a placeholder for a launcher that has exited, or a
-// process that's still running. What --launches lists is cut from the finished tree, elsewhere.
+// process that's still running. launches.stet later cuts the finished tree into launches.
 //
 // The best supported groups are formed first. Each gets a placeholder, which is credited with just
 // the clues that all of its children hold, and then looks for an origin of its own.

@@ -1,11 +1,11 @@
 // Turns launches into the text that's printed for --launches.
-import ./cutting { Launch, LinkKind }
 import ./drawing
+import ./launches { Launch, LinkKind, homes_in }
 import ./tree { NodeId, Tree }
 
 // Numbers the launches from 1. They have to include every launch of each of their processes.
 pub fn list(tree: Tree, launches: [Launch], booted: Moment) -> Text {
-  homes = cutting.homes(launches)
+  homes = homes_in(launches)
   var text = ""
   for at, launch in launches {
     if at > 0 { text.add("\n") }

@@ -5,8 +5,8 @@ import ./machines { Machine, Recipe }
 import ./plain_launches
 
 fn listed(machine: Machine, tree: Tree, at_least: Int, wanted: [Int]) -> Text {
-  launches = cutting.launches(tree, at_least)
-  list(tree, cutting.around(launches, wanted.map(pid => machine.node(pid))), Moment.epoch())
+  nodes = wanted.map(pid => machine.node(pid))
+  list(tree, launches.around(launches.cut(tree, at_least), nodes), Moment.epoch())
 }
 
 // Returns all of the processes, then one of them, then a few.
@@ -58,10 +58,10 @@ test "no threshold parts a linked orphan from its stated origin" (recipe: Recipe
   for machine in recipe.machines().filter(machine => not machine.links.is_empty()) {
     tree = machine.tree()
     for at_least in plain_launches.thresholds(machine.page()) + [Int.max_value()] {
-      launches = cutting.launches(tree, at_least)
+      all = launches.cut(tree, at_least)
       for link in machine.links {
         (origin, orphan) = (machine.node(link.origin), machine.node(link.orphan))
-        homes = launches.filter(launch => launch.processes.has(orphan))
+        homes = all.filter(launch => launch.processes.has(orphan))
         expect not homes.is_empty()
         expect homes.all(launch => launch.top == origin or launch.processes.has(origin))
       }

@@ -3,8 +3,8 @@ import io
 import unix
 import ./accounts
 import ./census { Census, NoSuchProcess }
-import ./cutting { Threshold }
 import ./drawing
+import ./launches { Threshold }
 import ./listing
 import ./origins
 import ./process { Pid, Process }
@@ -74,13 +74,13 @@ fn examined_processes(census: Census, wanted: [NodeId], is_only_wanted: Bool) ->
 }
 
 fn list_launches(census: Census, tree: Tree, wanted: [NodeId], at_least: Threshold) -> Text {
-  launches = cutting.around(cutting.launches(tree, at_least), wanted)
-  listed = Set.of(launches.flat_map(launch => launch.processes))
+  shown = launches.around(launches.cut(tree, at_least), wanted)
+  listed = Set.of(shown.flat_map(launch => launch.processes))
   for at in wanted {
     if not listed.has(at) { fail InNoLaunch { pid: census.processes[at].pid } }
   }
 
-  listing.list(tree, launches, procfs.read_boot_time())
+  listing.list(tree, shown, procfs.read_boot_time())
 }
 
 fn explain(processes: [Process], options: Options) -> Answer {

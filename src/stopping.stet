@@ -1,6 +1,6 @@
 // Chooses the process IDs that --ids gives, which the user is about to pass to kill.
 import ./census { Census, NotAnOrphan }
-import ./cutting { Launch, Threshold }
+import ./launches { Launch, Threshold, homes_in, is_home }
 import ./process { Pid, Process }
 import ./stating { StatedLink }
 import ./tree { NodeId, Tree }
@@ -119,7 +119,7 @@ pub fn select(
   at_least: Threshold,
   ancestors: [Int],
 ) -> Selection {
-  spec cut = cutting.launches(tree, at_least)
+  spec cut = launches.cut(tree, at_least)
   claim if succeeds {
     every at: NodeId {
       result.given.has(at) == belongs(census.processes, cut, at, asked)
@@ -148,7 +148,7 @@ pub fn select(
   // Nothing below what's given is left running without a word.
   claim if succeeds {
     every at, _ in census.processes {
-      if cutting.at_or_below(tree, result.given, at_least).get(at) == true {
+      if launches.at_or_below(tree, result.given, at_least).get(at) == true {
         result.given.has(at) or any entry in result.left_out { entry.0 == at }
       }
     }
@@ -157,7 +157,7 @@ pub fn select(
   processes = census.processes
   if census.parentage(asked) is not :adopted { fail NotAnOrphan { pid: processes[asked].pid } }
 
-  reasons = reasons_against(processes, cutting.launches(tree, at_least), asked)
+  reasons = reasons_against(processes, launches.cut(tree, at_least), asked)
   var given = List<NodeId>()
   for at, process in processes {
     if reasons[at] is not none { continue }
@@ -166,7 +166,7 @@ pub fn select(
   }
 
   // Of all the separate launches, only those below what's given are worth naming.
-  is_below = cutting.at_or_below(tree, given, at_least)
+  is_below = launches.at_or_below(tree, given, at_least)
   var left_out = List<(NodeId, Reason)>()
   for at, found in reasons {
     reason = found else continue
@@ -181,7 +181,7 @@ fn reasons_against(processes: [Process], launches: [Launch], asked: NodeId) -> L
   claim result.size == processes.size
   claim every at, reason in result { is_fitting(reason, processes, launches, at, asked) }
 
-  homes = cutting.homes(launches)
+  homes = homes_in(launches)
   asked_homes = homes.get(asked) else panic("every orphan is in a launch")
   var reasons = List<Reason?>()
   for at, process in processes {
@@ -189,8 +189,8 @@ fn reasons_against(processes: [Process], launches: [Launch], asked: NodeId) -> L
     invariant every id, reason in reasons { is_fitting(reason, processes, launches, id, asked) }
 
     prove every position, launch in launches {
-      launch.processes.has(at) == cutting.is_home(homes, at, position)
-        and launch.processes.has(asked) == cutting.is_home(homes, asked, position)
+      launch.processes.has(at) == is_home(homes, at, position)
+        and launch.processes.has(asked) == is_home(homes, asked, position)
     }
 
     reason: Reason? = match homes.get(at) {

@@ -1,4 +1,5 @@
 // Cuts the tree into launches, which are the groups of processes that can be stopped together.
+// They're what --launches lists, and what --ids chooses from.
 import graph { UnionFind }
 import ./tree { Basis, Link, NodeId, Tree }
 
@@ -46,7 +47,7 @@ fn LinkKind.points_if_cut(self, at_least: Threshold) -> Int? {
 data Branch { child: NodeId, kind: LinkKind }
 
 // Returns all of the tree's launches, in the order in which they're listed.
-pub fn launches(tree: Tree, at_least: Threshold) -> List<Launch> {
+pub fn cut(tree: Tree, at_least: Threshold) -> List<Launch> {
   // No threshold leaves a session with a stated origin at the top of a launch.
   claim every launch in result { may_be_top(tree, launch.top) }
 
@@ -125,7 +126,7 @@ pub fn at_or_below(tree: Tree, tops: [NodeId], at_least: Threshold) -> List<Bool
 
 // Returns the positions of the launches that each process is in, in rising order. A process that's
 // in none has no entry.
-pub fn homes(launches: [Launch]) -> Map<NodeId, Set<Size>> {
+pub fn homes_in(launches: [Launch]) -> Map<NodeId, Set<Size>> {
   claim every id: NodeId, at: Size {
     is_home(result, id, at) == (at < launches.size and launches[at].processes.has(id))
   }
