@@ -1,7 +1,4 @@
-// Turns a tree into the text that's printed.
-import printf
-import time
-import ./process { Pid, Process, Ticks, Traces }
+// Draws a tree, with the notes that give its evidence.
 import ./scale { Tally }
 import ./tree { Basis, Evidence, Link, Match, NodeId, Role, Tree }
 import ./wording
@@ -44,18 +41,6 @@ pub fn draw(tree: Tree, wanted: [NodeId], booted: Moment) -> Text {
   for note, number in page.note_numbers { page.text.add("[{number}] {note.words()}\n") }
 
   "{page.text}{legend}\n"
-}
-
-// Says which clues couldn't be looked for, since the tree may lack links for that reason.
-pub fn gaps(traces: Map<Pid, Traces>) -> Text {
-  no_variables = traces.filter_map((pid, found) => if found.variables is none { pid } else { none })
-  no_pipes = traces.filter_map((pid, found) => if found.pipes is none { pid } else { none })
-  gap("environment", no_variables) + gap("pipes", no_pipes)
-}
-
-fn gap(what: Str, pids: [Pid]) -> Text {
-  if pids.is_empty() { return "" }
-  "Couldn't read the {what} of {pids.map(pid => "{pid}").join(", ")}.\n"
 }
 
 fn relatives(tree: Tree, wanted: [NodeId]) -> List<Bool> {
@@ -132,10 +117,10 @@ fn Page.note_number(edit self, note: Note) -> Size {
 
 fn Page.describe(edit self, id: NodeId) -> Text {
   subject = match @tree.nodes[id] {
-    :running(process) => process_line(process, is_orphan: false, @booted)
-    :orphan(process) => process_line(process, is_orphan: true, @booted)
+    :running(process) => wording.process_line(process, is_orphan: false, @booted)
+    :orphan(process) => wording.process_line(process, is_orphan: true, @booted)
     :vanished(placeholder) => {
-      started = clock_time(@booted, placeholder.started_by)
+      started = wording.clock_time(@booted, placeholder.started_by)
       "(vanished {@title(id, placeholder.role)})  started by {started}"
     }
   }
@@ -151,22 +136,14 @@ fn Page.describe(edit self, id: NodeId) -> Text {
 
 fn Page.closest_matches(edit self, id: NodeId) -> Text {
   matches = @tree.matches.get(id) else return ""
-  closest(matches.map(found => @mention(id, found)))
-}
-
-pub fn closest(mentions: [Text]) -> Text {
-  "; closest {if mentions.size == 1 { "match" } else { "matches" }}: {mentions.join(", ")}"
+  wording.closest_matches(matches.map(found => @mention(id, found)))
 }
 
 fn Page.mention(edit self, top: NodeId, found: Match) -> Text {
   claim @note_numbers.get(:matches_of(top, found.tally)) is some(number)
-    and result == "{session_name(found.oldest)} [{number}]"
+    and result == "{wording.session_name(found.oldest)} [{number}]"
 
-  "{session_name(found.oldest)} [{@note_number(:matches_of(top, found.tally))}]"
-}
-
-pub fn session_name(oldest: Process) -> Text {
-  if oldest.session is some(id) { "session {id}" } else { "process {oldest.pid}" }
+  "{wording.session_name(found.oldest)} [{@note_number(:matches_of(top, found.tally))}]"
 }
 
 fn Page.title(edit self, id: NodeId, role: Role) -> Text {
@@ -174,25 +151,4 @@ fn Page.title(edit self, id: NodeId, role: Role) -> Text {
     :session_leader(session) => "leader of session {session}"
     :launcher => "launcher {@launcher_numbers.get_or_insert(id, @launcher_numbers.size + 1)}"
   }
-}
-
-// Returns a process's line up to its time.
-pub fn process_line(process: Process, is_orphan: Bool, booted: Moment) -> Text {
-  started = clock_time(booted, process.started)
-  "{name(process)}  {if is_orphan { "orphan, " } else { "" }}{state(process)}started {started}"
-}
-
-// A process chooses its own name, so that's quoted, and can't pass for a part of the drawing.
-pub fn name(process: Process) -> Text {
-  escaped = printf.replace_control_chars(process.name).replace(`\`, `\\`).replace(`"`, `\"`)
-  "{process.pid} \"{escaped}\""
-}
-
-fn state(process: Process) -> Str {
-  if process.is_zombie { "zombie, " } else { "" }
-}
-
-fn clock_time(booted: Moment, started: Ticks) -> Text {
-  moment = booted + Duration.from_seconds(started / 100)
-  "{time.date(moment)} {time.time_of_day(moment)} UTC"
 }

@@ -1,5 +1,6 @@
 import ./census { Census }
 import ./origins
+import ./process { Pid, Process, Traces }
 import ./samples { child, daemon, orphan, with_variables }
 
 // Returns the drawing without its legend.

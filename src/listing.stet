@@ -1,7 +1,7 @@
 // Turns launches into the text that's printed for --launches.
-import ./drawing
 import ./launches { Launch, LinkKind, homes_in }
 import ./tree { NodeId, Tree }
+import ./wording
 
 // Numbers the launches from 1. They have to include every launch of each of their processes.
 pub fn list(tree: Tree, launches: [Launch], booted: Moment) -> Text {
@@ -12,7 +12,7 @@ pub fn list(tree: Tree, launches: [Launch], booted: Moment) -> Text {
     text.add("launch {at + 1}: {summary(tree, launch)}\n")
     for id in launch.processes {
       :running(process) | :orphan(process) = tree.nodes[id] else panic("a placeholder is listed")
-      subject = drawing.process_line(process, is_orphan: tree.nodes[id] is :orphan(_), booted)
+      subject = wording.process_line(process, is_orphan: tree.nodes[id] is :orphan(_), booted)
       text.add("  {subject}{tie(homes[id].keys().filter(other => other != at))}\n")
     }
   }
@@ -37,7 +37,7 @@ fn weakest_link(weakest: LinkKind?) -> Text {
 
 // Says what's known of where a launch came from, if anything is.
 fn origin(tree: Tree, launch: Launch) -> Text {
-  if tree.nodes[launch.top] is :running(top) { return "; from {drawing.name(top)}" }
+  if tree.nodes[launch.top] is :running(top) { return "; from {wording.process_name(top)}" }
   cut = if launch.cut_points is some(points) { "; link cut: {points} points" } else { "" }
   cut + closest_matches(tree, launch.top)
 }
@@ -47,7 +47,8 @@ fn closest_matches(tree: Tree, top: NodeId) -> Text {
 
   // They all have the same points.
   points = matches[0].tally.points
-  "{drawing.closest(matches.map(found => drawing.session_name(found.oldest)))} ({points} points)"
+  names = matches.map(found => wording.session_name(found.oldest))
+  "{wording.closest_matches(names)} ({points} points)"
 }
 
 fn tie(others: [Size]) -> Text {

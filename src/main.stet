@@ -12,6 +12,7 @@ import ./procfs
 import ./stating { StatedLink }
 import ./stopping
 import ./tree { NodeId, Tree }
+import ./warnings
 
 const default_threshold = 40
 
@@ -106,20 +107,14 @@ fn explain(processes: [Process], options: Options) -> Answer {
     Answer { text: drawing.draw(tree, wanted, procfs.read_boot_time()) }
   }
 
-  answer.remarks.add(drawing.gaps(traces))
+  answer.remarks.add(warnings.unread(traces))
   answer
 }
-
-const hidden_warning = """
-  Some processes are hidden from you, so orphans may be missing, and a leader may not have vanished.
-  """
 
 fn report(options: Options) -> Answer {
   processes = procfs.read_processes()
   var answer = explain(processes, options)
-
-  // Process 1 is always running, but the mount option hidepid hides it from other accounts.
-  if not processes.any(process => process.pid == 1) { answer.remarks.add(hidden_warning) }
+  answer.remarks.add(warnings.hidden(processes))
   answer
 }
 

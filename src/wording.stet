@@ -1,6 +1,9 @@
-// Puts the evidence for a link or a match into words.
+// Puts evidence, processes and matches into words, for the drawing and the list of launches.
+import printf
+import time
 import ./clues { Clue }
 import ./environment { Variable }
+import ./process { Process, Ticks }
 import ./scale { Finding, Tally }
 import ./tree { Evidence }
 
@@ -56,4 +59,33 @@ fn names(bundle: [Variable]) -> Text {
   all = named + unnamed
   first = all.first_items(names_listed).join(", ")
   if all.size > names_listed { "{first} and {all.size - names_listed} more" } else { first }
+}
+
+// Returns a process's line up to its time.
+pub fn process_line(process: Process, is_orphan: Bool, booted: Moment) -> Text {
+  started = clock_time(booted, process.started)
+  "{process_name(process)}  {if is_orphan { "orphan, " } else { "" }}{state(process)}started {started}"
+}
+
+// A process chooses its own name, so that's quoted, and can't pass for a part of the drawing.
+pub fn process_name(process: Process) -> Text {
+  escaped = printf.replace_control_chars(process.name).replace(`\`, `\\`).replace(`"`, `\"`)
+  "{process.pid} \"{escaped}\""
+}
+
+fn state(process: Process) -> Str {
+  if process.is_zombie { "zombie, " } else { "" }
+}
+
+pub fn clock_time(booted: Moment, started: Ticks) -> Text {
+  moment = booted + Duration.from_seconds(started / 100)
+  "{time.date(moment)} {time.time_of_day(moment)} UTC"
+}
+
+pub fn session_name(oldest: Process) -> Text {
+  if oldest.session is some(id) { "session {id}" } else { "process {oldest.pid}" }
+}
+
+pub fn closest_matches(mentions: [Text]) -> Text {
+  "; closest {if mentions.size == 1 { "match" } else { "matches" }}: {mentions.join(", ")}"
 }

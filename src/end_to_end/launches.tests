@@ -1,11 +1,11 @@
 // Tests the list that --launches prints, and how --at-least cuts it (rules 4 and 7).
 import server/scenarios { CommandResult, run_command, write_file }
-import ../drawing
 import ../machines { Recipe, account }
 import ../main {
   add_records, headings, hidden_note, refused, report_on, run_on, with_empty_proc, with_machine,
 }
 import ../plain_launches
+import ../warnings
 import ./scenes {
   bare, launch_time, launched, left_by_shell, left_in_session, mixed_children, other_three,
   pair_and_cousin, three, torn,
@@ -158,7 +158,7 @@ test "a generated account's launches are listed through /proc as the model says"
         == if list == "" {
           refused("process {pid} is in no launch")
         } else {
-          CommandResult { stdout: list + drawing.gaps(machine.traces()) }
+          CommandResult { stdout: list + warnings.unread(machine.traces()) }
         }
     }
   })

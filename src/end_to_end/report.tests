@@ -1,7 +1,6 @@
 // Tests the drawing as a whole, what counts as a clue, and the warnings and errors for what can't
 // be read.
 import server/scenarios { CommandResult, run_command, write_file }
-import ../drawing
 import ../facts
 import ../fake_proc { fdinfo_lines, pipe_mount }
 import ../machines { Recipe, account }
@@ -9,6 +8,7 @@ import ../main {
   add_records, given, hidden_note, link_options, refused, report_on, run_on, tie, with_empty_proc,
   with_machine,
 }
+import ../warnings
 import ./scenes { add_leftovers, bare, clueless, launched }
 
 test "a whole account is explained from its clues" with scenarios {
@@ -86,7 +86,7 @@ test "a generated account gets the same report through /proc" (recipe: Recipe, p
   expected = if orphans.is_empty() {
     "This account has no orphaned processes.\n"
   } else {
-    machine.drawn(orphans) + drawing.gaps(machine.traces())
+    machine.drawn(orphans) + warnings.unread(machine.traces())
   }
 
   warning = if machine.pids().has(1) { "" } else { hidden_note }
