@@ -57,8 +57,15 @@ fn labeled_word(file: [u8], label: Str) -> [u8]? {
   none
 }
 
-fn read_stat(pid: Pid) -> Stat {
+// This is for listing the processes, when a file that can't be understood is an error.
+fn read_stat_or_fail(pid: Pid) -> Stat {
   parse_stat(io.read("/proc/{pid}/stat")) else fail Malformed { file: "/proc/{pid}/stat" }
+}
+
+// This is for a later look at a process or a thread, which may have gone by then. Returns none if
+// the file is withheld or can't be understood.
+fn read_stat_or_none(thread: Path) -> Stat? {
+  parse_stat(try unless_withheld(() => io.read("{thread}/stat")))
 }
 
 fn read_real_user(pid: Pid) -> u32 {
@@ -69,12 +76,13 @@ fn read_real_user(pid: Pid) -> u32 {
 
 // Returns none for a kernel thread, and if the ID went to another process while it was read.
 fn read_process(pid: Pid) -> Process? {
-  Stat { name, started, parent, group, session, is_kernel_thread, is_zombie, .. } = read_stat(pid)
-  if is_kernel_thread { return none }
+  stat = read_stat_or_fail(pid)
+  if stat.is_kernel_thread { return none }
 
+  Stat { name, started, parent, group, session, is_zombie, .. } = take stat
   user = read_real_user(pid)
   process = Process { pid, name, started, parent, group, session, user, is_zombie }
-  if read_stat(pid).started == started { process } else { none }
+  if read_stat_or_fail(pid).started == started { process } else { none }
 }
 
 // Leaves out the processes that exit meanwhile, and those that the mount option hidepid hides.
@@ -173,7 +181,7 @@ fn read_running_thread(pid: Pid, pipe_mount: Int?) -> View {
   for name in unless_withheld(() => io.list_names("/proc/{pid}/task")) else [] {
     thread: Path = "/proc/{pid}/task/{name}"
     view = read_view(thread, pipe_mount)
-    if current_stat(thread) is some(stat) and not stat.is_exiting { return view }
+    if read_stat_or_none(thread) is some(stat) and not stat.is_exiting { return view }
   }
 
   View {}
@@ -187,10 +195,10 @@ pub fn read_traces(processes: [Process], pipe_mount: Int?) -> Map<Pid, Traces> {
 
     // A process's own folder shows its main thread, which others may outlive.
     folder: Path = "/proc/{pid}"
-    var view = read_view(folder, pipe_mount), stat = current_stat(folder)
+    var view = read_view(folder, pipe_mount), stat = read_stat_or_none(folder)
     if stat?.is_exiting == true and not process.is_zombie {
       view = read_running_thread(pid, pipe_mount)
-      stat = current_stat(folder)
+      stat = read_stat_or_none(folder)
     }
 
     // What we read may be about a new process with the same ID. The environment is numbered after
@@ -204,8 +212,4 @@ pub fn read_traces(processes: [Process], pipe_mount: Int?) -> Map<Pid, Traces> {
   }
 
   all_traces
-}
-
-fn current_stat(thread: Path) -> Stat? {
-  parse_stat(try unless_withheld(() => io.read("{thread}/stat")))
 }
