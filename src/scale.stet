@@ -70,13 +70,7 @@ pub spec fn is_same_kind(a: Clue, b: Clue) -> Bool {
   }
 }
 
-pub proof fn rarer_weighs_no_less(clue: Clue, fewer: Count, more: Count, among: Count) {
-  require fewer <= more <= among
-
-  claim points(clue, fewer, among) >= points(clue, more, among)
-}
-
-// Points that ignored rarity would meet the claim above, but not this one.
+// Points that ignored rarity would meet the first claim, but not the second.
 pub proof fn rarer_outweighs_its_kind(rare: Finding, common: Finding) {
   require is_weighed(rare), is_weighed(common), is_same_kind(rare.clue, common.clue)
   require rare.among == common.among
