@@ -1,18 +1,12 @@
 // Tries the list of launches on generated machines, at every threshold that makes a difference.
-import random
 import ./facts
-import ./machines { Machine, Recipe }
+import ./machines { Machine, Recipe, requests }
 import ./plain_launches
+import ./process { Pid }
 
-fn listed(machine: Machine, tree: Tree, at_least: Int, wanted: [Int]) -> Text {
+fn listed(machine: Machine, tree: Tree, at_least: Int, wanted: [Pid]) -> Text {
   nodes = wanted.map(pid => machine.node(pid))
   list(tree, launches.around(launches.cut(tree, at_least), nodes), Moment.epoch())
-}
-
-// Returns all of the processes, then one of them, then a few.
-fn requests(pids: [Int], seed: u32) -> List<List<Int>> {
-  var rng = random.new(seed)
-  [copy pids, rng.sample(pids, min(1, pids.size)), pids.filter(_ => rng.chance(0.25))]
 }
 
 test "the list agrees with a plain model" (recipe: Recipe) {
@@ -20,7 +14,7 @@ test "the list agrees with a plain model" (recipe: Recipe) {
     (tree, page) = (machine.tree(), machine.page())
     for at_least in plain_launches.thresholds(page) {
       launches = plain_launches.all(machine, page, at_least)
-      for wanted in requests(machine.pids().map(pid => Int(pid)), recipe.seed) {
+      for wanted in requests(machine.pids(), recipe.seed) {
         expect listed(machine, tree, at_least, wanted)
           == plain_launches.listed(page, launches, wanted)
       }
@@ -38,7 +32,7 @@ test "each orphan asked about is listed, and nobody is listed in just some of it
   recipe: Recipe,
 ) {
   for machine in recipe.machines() {
-    (tree, pids) = (machine.tree(), machine.pids().map(pid => Int(pid)))
+    (tree, pids) = (machine.tree(), machine.pids())
     orphans = pids.filter(pid => facts.is_orphan(machine, machine.record(pid)))
     for at_least in plain_launches.thresholds(machine.page()) {
       everything = listed(machine, tree, at_least, pids)
@@ -55,7 +49,7 @@ test "each orphan asked about is listed, and nobody is listed in just some of it
 }
 
 test "no threshold parts a linked orphan from its stated origin" (recipe: Recipe) {
-  for machine in recipe.machines().filter(machine => not machine.links.is_empty()) {
+  for machine in recipe.linked() {
     tree = machine.tree()
     for at_least in plain_launches.thresholds(machine.page()) + [Int.max_value()] {
       all = launches.cut(tree, at_least)

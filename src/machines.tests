@@ -20,11 +20,37 @@ pub data Machine { records: List<Record>, births: List<Process> = [], links: Lis
 
 pub data Recipe { samples: List<Sample>, seed: u32 }
 
-// Each part of a value in their environments begins with `secret`. The last two have stated links.
-pub fn Recipe.machines(self, secret: Str = "hunter2") -> List<Machine> {
-  lived = List.filled_by(3, index => lived_in(random.stream(@seed, index), secret))
-  unlinked = [scrambled(@samples, secret)] + lived
-  unlinked + unlinked[..2].map(machine => with_links(machine, random.new(@seed)))
+const usual_secret = "hunter2"
+
+// Returns all of the recipe's machines. Each part of a value in their environments begins with
+// `secret`.
+pub fn Recipe.machines(self, secret: Str = usual_secret) -> List<Machine> {
+  @unlinked(secret) + @linked(secret)
+}
+
+// These have a true history of forks and exits, and no stated links.
+pub fn Recipe.histories(self, secret: Str = usual_secret) -> List<Machine> {
+  List.filled_by(3, index => lived_in(random.stream(@seed, index), secret))
+}
+
+pub fn Recipe.unlinked(self, secret: Str = usual_secret) -> List<Machine> {
+  [scrambled(@samples, secret)] + @histories(secret)
+}
+
+// Adds stated links to the scrambled machine, and to one that has a history.
+pub fn Recipe.linked(self, secret: Str = usual_secret) -> List<Machine> {
+  [scrambled(@samples, secret), @histories(secret)[0]].map(
+    machine => with_links(machine, random.new(@seed))
+  )
+}
+
+// A test that goes through /proc is slow, so it tries one machine in each run. `pick` is generated.
+pub fn one_of(machines: [Machine], pick: u8) -> Machine { machines[pick % machines.size] }
+
+// Returns some choices of processes to ask about: all of these, then one of them, then a few.
+pub fn requests(pids: [Pid], seed: u32) -> List<List<Pid>> {
+  var rng = random.new(seed)
+  [copy pids, rng.sample(pids, min(1, pids.size)), pids.filter(_ => rng.chance(0.25))]
 }
 
 // Tries to link half of the processes, each to any other, and keeps what shouldn't be refused.

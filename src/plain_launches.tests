@@ -2,6 +2,7 @@
 // read back, climbing from each process to its tops, and must share no code with the program.
 import ./machines { Machine }
 import ./pages { DrawnLink, Page }
+import ./process { Pid }
 
 pub data PlainLaunch { pids: List<Int>, summary: Text }
 
@@ -96,8 +97,8 @@ pub fn all(machine: Machine, whole: Page, at_least: Int) -> List<PlainLaunch> {
 }
 
 // Returns what --launches should print for these processes, before any warnings.
-pub fn listed(page: Page, launches: [PlainLaunch], wanted: [Int]) -> Text {
-  var pids = Set.of(wanted), shown = List<PlainLaunch>()
+pub fn listed(page: Page, launches: [PlainLaunch], wanted: [Pid]) -> Text {
+  var pids = Set.of(wanted.map(pid => Int(pid))), shown = List<PlainLaunch>()
   for _ in launches {
     shown = launches.filter(launch => launch.pids.any(pid => pids.has(pid)))
     for launch in shown { pids.extend(launch.pids) }

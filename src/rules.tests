@@ -1,10 +1,9 @@
 // Tries the rules in NOTES.md on generated machines, from the processes to the printed text.
-import random
 import ./facts { Unit }
 import ./pages { DrawnLink, DrawnMatch, Page }
 import ./wording
-import ./machines { Machine, Recipe, account }
-import ./process { Pid, Process }
+import ./machines { Machine, Recipe, account, requests }
+import ./process { Process }
 import ./tree { Link, NodeId, Tree }
 
 // Returns the running processes at or below a node. A cycle would keep this from ending.
@@ -78,17 +77,10 @@ fn page_of(tree: Tree) -> Page {
   page
 }
 
-// Returns all of a machine's processes, then one of them, then a few.
-fn requests(machine: Machine, seed: u32) -> List<List<Pid>> {
-  var rng = random.new(seed)
-  pids = machine.pids()
-  [pids, rng.sample(pids, min(1, pids.size)), pids.filter(_ => rng.chance(0.25))]
-}
-
 test "each line hangs under its own origin, and its number leads to its evidence" (recipe: Recipe) {
   for machine in recipe.machines() {
     whole = page_of(machine.tree())
-    for wanted in requests(machine, recipe.seed) {
+    for wanted in requests(machine.pids(), recipe.seed) {
       expect pages.read(machine.drawn(wanted)).outline()
         == whole.around(wanted.map(pid => "{pid}")).outline()
     }
@@ -100,7 +92,7 @@ fn start_shown(caption: Str) -> Str { caption.cut_text(" UTC").0.last_bytes(19) 
 
 test "whichever processes are asked about, the printed text keeps rules 1 to 3" (recipe: Recipe) {
   for machine in recipe.machines() {
-    for wanted in requests(machine, recipe.seed) {
+    for wanted in requests(machine.pids(), recipe.seed) {
       page = pages.read(machine.drawn(wanted))
       expect wanted.all(pid => page.captions.has("{pid}"))
       for label, caption in page.captions {
@@ -275,7 +267,7 @@ test "the order of /proc's listing doesn't matter" (recipe: Recipe) {
 }
 
 test "a linked session has its stated origin, and no other" (recipe: Recipe) {
-  for machine in recipe.machines().filter(machine => not machine.links.is_empty()) {
+  for machine in recipe.linked() {
     page = machine.page()
     for link in machine.links {
       (origin, child) = ("{link.origin}", facts.linked_top(machine, link))

@@ -3,7 +3,7 @@ import ./machines { Recipe }
 
 // This goes by the true history, and not by what can be worked out from /proc.
 test "an origin is too young just when it didn't really start before the leader" (recipe: Recipe) {
-  for machine in recipe.machines()[1..4] {
+  for machine in recipe.histories() {
     census = machine.census()
     born = machine.births.map(process => process.pid)
     orphans = machine.pids().filter(pid => facts.is_orphan(machine, machine.record(pid)))

@@ -2,7 +2,7 @@
 // --only and --reaper.
 import random
 import server/scenarios { CommandResult, run_command, write_file }
-import ../machines { Recipe, account }
+import ../machines { Recipe, account, one_of }
 import ../main { add_records, drawn_pids, not_found, refused, tie, with_empty_proc, with_machine }
 import ./scenes { add_leftovers, bare }
 
@@ -108,7 +108,7 @@ test "a report is given just when /proc knows of every ID on the command line" (
   pick: u8,
 ) with scenarios {
   var rng = random.new(recipe.seed)
-  machine = recipe.machines()[1 + pick % 3]
+  machine = one_of(recipe.histories(), pick)
   visible = machine.records.filter(_ => rng.chance(0.7))
   pids = visible.map(record => Int(record.process.pid))
   parents = visible.filter_map(record => record.process.parent).map(parent => Int(parent))

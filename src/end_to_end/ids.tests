@@ -3,7 +3,7 @@ import random
 import server/scenarios { run_command }
 import ../facts
 import ../fake_proc { Threads }
-import ../machines { Recipe, account }
+import ../machines { Recipe, account, one_of }
 import ../main {
   add_records, given, hidden_note, left_out, link_options, not_found, refused, report_on, run_on,
   separate, with_empty_proc, with_machine,
@@ -143,8 +143,7 @@ test "a process that's left out for another reason keeps it, and its place by ag
 test "all that hangs below what --ids gives is given or named, once" (recipe: Recipe, pick: u8)
     with scenarios {
   var rng = random.new(recipe.seed)
-  machines = recipe.machines()
-  machine = machines[pick % machines.size]
+  machine = one_of(recipe.machines(), pick)
   page = machine.page()
   at_least = rng.sample(plain_launches.thresholds(page), 1)[0]
   ancestors = plain_launches.uncut_ancestors(machine, page, at_least)

@@ -1,6 +1,6 @@
 // Tests the list that --launches prints, and how --at-least cuts it (rules 4 and 7).
 import server/scenarios { CommandResult, run_command, write_file }
-import ../machines { Recipe, account }
+import ../machines { Recipe, account, one_of }
 import ../main {
   add_records, headings, hidden_note, refused, report_on, run_on, with_empty_proc, with_machine,
 }
@@ -145,14 +145,14 @@ test "a generated account's launches are listed through /proc as the model says"
   recipe: Recipe,
   pick: u8,
 ) with scenarios {
-  machine = recipe.machines()[1 + pick % 3]
+  machine = one_of(recipe.histories(), pick)
   page = machine.page()
   launches = plain_launches.all(machine, page, at_least: 40)
   with_empty_proc(() => {
     write_file("/proc/stat", "btime 0\n")
     add_records(machine.records)
     for record in machine.records.filter(record => record.process.user == account) {
-      pid = Int(record.process.pid)
+      pid = record.process.pid
       list = plain_launches.listed(page, launches, [pid])
       expect run_command("--launches {pid}")
         == if list == "" {

@@ -3,7 +3,7 @@ import random
 import server/scenarios { run_command }
 import ../facts
 import ../fake_proc { Record }
-import ../machines { Recipe, account }
+import ../machines { Recipe, account, one_of }
 import ../main {
   add_records, add_whence, drawn_pids, given, headings, left_out, link_options, not_found, own_pid,
   refused, report_on, run_on, too_young, with_empty_proc, with_machine,
@@ -211,7 +211,7 @@ test "anything but two process IDs with a colon between them is a wrong option" 
 test "any links are refused just when the model says, and in its words" (recipe: Recipe, pick: u8)
     with scenarios {
   var rng = random.new(recipe.seed)
-  machine = recipe.machines()[4 + pick % 2]
+  machine = one_of(recipe.linked(), pick)
   highest = (machine.pids().max() else 0) + 1
   with_empty_proc(() => {
     add_records(machine.records)

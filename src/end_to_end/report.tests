@@ -3,7 +3,7 @@
 import server/scenarios { CommandResult, run_command, write_file }
 import ../facts
 import ../fake_proc { fdinfo_lines, pipe_mount }
-import ../machines { Recipe, account }
+import ../machines { Recipe, account, one_of }
 import ../main {
   add_records, given, hidden_note, link_options, refused, report_on, run_on, tie, with_empty_proc,
   with_machine,
@@ -78,8 +78,7 @@ test "a whole account is explained from its clues" with scenarios {
 // The other tests on generated machines skip /proc and main, so this ties them to the real thing.
 test "a generated account gets the same report through /proc" (recipe: Recipe, pick: u8)
     with scenarios {
-  machines = recipe.machines()
-  machine = machines[pick % machines.size]
+  machine = one_of(recipe.machines(), pick)
   orphans = machine.records
     .filter(record => record.process.user == account and facts.is_orphan(machine, record))
     .map(record => record.process.pid)
@@ -137,7 +136,7 @@ test "the report says so if /proc hides processes" with scenarios {
 
 test "a report is only given without a warning if no account is hidden" (recipe: Recipe, pick: u8)
     with scenarios {
-  machine = recipe.machines()[1 + pick % 3]
+  machine = one_of(recipe.histories(), pick)
   has_hidepid = each(false, true)
   visible = machine.records.filter(record => record.process.user == account or not has_hidepid)
   with_empty_proc(() => {

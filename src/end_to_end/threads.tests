@@ -2,7 +2,7 @@
 import random
 import server/scenarios
 import ../fake_proc { Record, Threads }
-import ../machines { Recipe }
+import ../machines { Recipe, one_of }
 import ../main { given, has_one_launcher, report_on, run_on, with_empty_proc, with_machine }
 import ../pages
 import ../process { PipeEnd }
@@ -40,7 +40,7 @@ test "just those with no thread left are called zombies, and nothing else change
   recipe: Recipe,
   pick: u8,
 ) with scenarios {
-  var records = copy recipe.machines()[pick % 4].records, rng = random.new(recipe.seed)
+  var records = one_of(recipe.unlinked(), pick).records, rng = random.new(recipe.seed)
   with_empty_proc(() => {
     var expected = pages.read(report_on(records))
     for edit record in records {
