@@ -3,6 +3,7 @@
 import ./fake_proc { Record }
 import ./machines { Machine, account }
 import ./pages { Listed }
+import ./process { Pid }
 import ./stating { StatedLink }
 
 // The generated IDs never wrap around.
@@ -39,6 +40,15 @@ pub fn is_orphan(machine: Machine, record: Record) -> Bool {
   })
 
   parent.process.pid == 1 or adopts or parent.age() >= record.age()
+}
+
+pub fn orphans(machine: Machine) -> List<Pid> {
+  machine.records.filter(record => is_orphan(machine, record)).map(record => record.process.pid)
+}
+
+// Returns those that are asked about by default, or with --user.
+pub fn account_orphans(machine: Machine) -> List<Pid> {
+  orphans(machine).filter(pid => machine.record(pid).process.user == account)
 }
 
 pub fn real_parent(machine: Machine, child: Record) -> Record? {

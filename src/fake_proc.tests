@@ -38,6 +38,7 @@ pub data Record {
   threads: Threads = Threads {},
 }
 
+// Returns the text of a process's environ file.
 pub fn environ(entries: [Text]) -> Text { entries.map(entry => "{entry}\u{0}").join("") }
 
 // Returns the name and the text of each file in the process's folder.

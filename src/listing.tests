@@ -33,7 +33,7 @@ test "each orphan asked about is listed, and nobody is listed in just some of it
 ) {
   for machine in recipe.machines() {
     (tree, pids) = (machine.tree(), machine.pids())
-    orphans = pids.filter(pid => facts.is_orphan(machine, machine.record(pid)))
+    orphans = facts.orphans(machine)
     for at_least in plain_launches.thresholds(machine.page()) {
       everything = listed(machine, tree, at_least, pids)
       for wanted in requests(orphans, recipe.seed) {

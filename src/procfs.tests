@@ -1,6 +1,6 @@
 import system { At, FakeDisk }
 import ./environment { Variable }
-import ./fake_proc { Threads, fdinfo_lines, stat_line, status_lines }
+import ./fake_proc { Threads, environ, fdinfo_lines, stat_line, status_lines }
 
 with Fs, Disk, FileInfo, FileControl = FakeDisk.new()
 
@@ -92,7 +92,7 @@ test "any other trouble with a process is a failure" {
 
 fn add_traces(pid: Int) {
   write("/proc/{pid}/sessionid", "42")
-  write("/proc/{pid}/environ", "TOKEN=secret\u{0}")
+  write("/proc/{pid}/environ", environ(["TOKEN=secret"]))
   write("/proc/{pid}/fdinfo/1", fdinfo_lines(mount: 15, inode: 700))
   write("/proc/{pid}/fdinfo/2", fdinfo_lines(mount: 30, inode: 701))
 }
@@ -196,7 +196,7 @@ ExitingThreads is Fs {
     is_running = @phase(thread) is :running
     text: Text = match name {
       "stat" => @stat(thread)
-      "environ" if is_running => "TOKEN=secret\u{0}"
+      "environ" if is_running => environ(["TOKEN=secret"])
       "environ" if @is_old_kernel => ""
       "fdinfo/0" | "fdinfo/1" if is_running => fdinfo_lines(mount: 15, inode: 700)
       else => return :failed(:missing)

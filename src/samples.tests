@@ -1,5 +1,6 @@
 // Made-up processes for tests.
 import ./environment { Numbering }
+import ./fake_proc { environ }
 import ./process { Pid, Process, Traces }
 
 // An orphan that leads its own session, and started as many minutes after boot as its ID says.
@@ -18,8 +19,8 @@ pub fn child(pid: Pid, of: Process) -> Process {
 pub fn with_variables(environments: [(Pid, Str)]) -> Map<Pid, Traces> {
   var numbering = Numbering.new(), traces = Map<Pid, Traces>()
   for (pid, words) in environments {
-    environ = words.words().list().flat_map(word => concat([word, [0]]))
-    traces[pid] = Traces { variables: numbering.parse(pid, environ), pipes: [] }
+    entries = words.words().map(word => "{word}")
+    traces[pid] = Traces { variables: numbering.parse(pid, environ(entries)), pipes: [] }
   }
 
   traces

@@ -6,7 +6,7 @@ test "an origin is too young just when it didn't really start before the leader"
   for machine in recipe.histories() {
     census = machine.census()
     born = machine.births.map(process => process.pid)
-    orphans = machine.pids().filter(pid => facts.is_orphan(machine, machine.record(pid)))
+    orphans = facts.orphans(machine)
     for orphan in orphans {
       leader = machine.record(orphan).process.session else panic("these sessions have IDs")
       if machine.pids().has(leader) and not orphans.has(leader) { continue }

@@ -16,23 +16,17 @@ fn machines_with_zombies(recipe: Recipe) -> List<Machine> {
   all
 }
 
-fn orphans(machine: Machine) -> List<Process> {
-  machine.records.filter(record => facts.is_orphan(machine, record)).map(record => record.process)
-}
-
 // Returns each process of the orphan's launches, with the reason for leaving it out if there's one.
-fn modeled(machine: Machine, launches: [PlainLaunch], asked: Process) -> List<(NodeId, Reason?)> {
-  its_launches = launches.filter(launch => launch.pids.has(asked.pid))
+fn modeled(machine: Machine, launches: [PlainLaunch], asked: Pid) -> List<(NodeId, Reason?)> {
+  its_launches = launches.filter(launch => launch.pids.has(asked))
   pids = Set.of(its_launches.flat_map(launch => launch.pids)).keys()
   pids.sorted_by(pid => plain_launches.age(machine, pid)).map(pid => {
     process = machine.record(pid).process
     var reasons = List<Reason>()
-    if launches.any(launch => launch.pids.has(pid) != launch.pids.has(asked.pid)) {
-      reasons.push(:tie)
-    }
+    if launches.any(launch => launch.pids.has(pid) != launch.pids.has(asked)) { reasons.push(:tie) }
 
     if process.is_zombie { reasons.push(:zombie) }
-    if process.user != asked.user { reasons.push(:another_account) }
+    if process.user != machine.record(asked).process.user { reasons.push(:another_account) }
     (machine.node(pid), copy reasons.first())
   })
 }
@@ -60,9 +54,9 @@ test "the IDs, and the reasons for leaving some out, agree with a plain model" (
     for at_least in plain_launches.thresholds(page) {
       plain = plain_launches.all(machine, page, at_least)
       ancestors = plain_launches.uncut_ancestors(machine, page, at_least)
-      for asked in orphans(machine) {
+      for asked in facts.orphans(machine) {
         expected = with_separate(modeled(machine, plain, asked), census.processes, ancestors)
-        expect select(census, tree, machine.node(asked.pid), at_least, []) == Selection {
+        expect select(census, tree, machine.node(asked), at_least, []) == Selection {
           given: expected.filter(((_, reason)) => reason is none).map(((at, _)) => at),
           left_out: expected.filter_map(((at, reason)) => some((at, try reason))),
         }
@@ -75,8 +69,8 @@ test "raising the threshold never adds an ID" (recipe: Recipe) {
   for machine in machines_with_zombies(recipe) {
     (census, tree) = (machine.census(), machine.tree())
     thresholds = plain_launches.thresholds(machine.page())
-    for asked in orphans(machine) {
-      node = machine.node(asked.pid)
+    for asked in facts.orphans(machine) {
+      node = machine.node(asked)
       lists = thresholds.map(at_least => select(census, tree, node, at_least, []).given)
       for at in 1..lists.size { expect lists[at].all(id => lists[at - 1].has(id)) }
     }
@@ -103,8 +97,8 @@ test "it refuses just when it would give an ancestor, and names the oldest" (rec
     for shell in processes {
       whence = Process { ..shell, pid: 999, parent: shell.pid }
       ancestors = running_under(processes + [whence], machine.links, whence.pid)
-      for orphan in orphans(machine) {
-        asked = machine.node(orphan.pid)
+      for orphan in facts.orphans(machine) {
+        asked = machine.node(orphan)
         elsewhere = select(census, tree, asked, at_least: 40, [])
         pids = elsewhere.given.map(at => processes[at].pid)
         if pids.first_where(pid => is_above(machine, pid, below: shell.pid)) is some(pid) {

@@ -3,7 +3,7 @@ import random
 import server/scenarios { run_command }
 import ../facts
 import ../fake_proc { Threads }
-import ../machines { Recipe, account, one_of }
+import ../machines { Recipe, one_of }
 import ../main {
   add_records, given, hidden_note, left_out, link_options, not_found, refused, report_on, run_on,
   separate, with_empty_proc, with_machine,
@@ -147,14 +147,11 @@ test "all that hangs below what --ids gives is given or named, once" (recipe: Re
   page = machine.page()
   at_least = rng.sample(plain_launches.thresholds(page), 1)[0]
   ancestors = plain_launches.uncut_ancestors(machine, page, at_least)
-  orphans = machine.records.filter(
-    record => record.process.user == account and facts.is_orphan(machine, record)
-  )
   with_empty_proc(() => {
     add_records(machine.records)
-    for record in orphans {
+    for orphan in facts.account_orphans(machine) {
       options = "--at-least {at_least}{link_options(machine.links)}"
-      run = run_command("--ids {record.process.pid} {options}")
+      run = run_command("--ids {orphan} {options}")
       expect run.exit_code == 0
 
       ids = run.stdout.lines()

@@ -79,9 +79,7 @@ test "a whole account is explained from its clues" with scenarios {
 test "a generated account gets the same report through /proc" (recipe: Recipe, pick: u8)
     with scenarios {
   machine = one_of(recipe.machines(), pick)
-  orphans = machine.records
-    .filter(record => record.process.user == account and facts.is_orphan(machine, record))
-    .map(record => record.process.pid)
+  orphans = facts.account_orphans(machine)
   expected = if orphans.is_empty() {
     "This account has no orphaned processes.\n"
   } else {
