@@ -6,6 +6,8 @@ pub const pipe_mount = 15
 // Linux gives a process the state of its main thread, and counts that thread even after it exits.
 pub data Threads { main_state: Char = 'S', others: Size = 0 }
 
+pub const zombie_threads = Threads { main_state: 'Z' }
+
 pub fn stat_line(
   pid: Int,
   name: Str,
@@ -28,15 +30,19 @@ pub fn fdinfo_lines(mount: Int, inode: Int) -> Text {
   "pos:\t0\nflags:\t01\nmnt_id:\t{mount}\nino:\t{inode}\n"
 }
 
-// All that /proc says about a process. A list is none if it can't be read. Its `threads` decide
-// whether it's read as a zombie.
+// All that /proc says about a process. A list is none if it can't be read.
 pub data Record {
   process: Process,
   login: u32? = none,
   environment: List<Text>? = none,
   pipes: List<PipeEnd>? = none,
   threads: Threads = Threads {},
-}
+} where not process.is_zombie, "make a zombie by its threads, as Linux does"
+
+pub fn Record.is_zombie(self) -> Bool { @threads == zombie_threads }
+
+// Returns the process as the program should read it from /proc, for tests that skip the reading.
+pub fn Record.as_read(self) -> Process { Process { ..@process, is_zombie: @is_zombie() } }
 
 // Returns the text of a process's environ file.
 pub fn environ(entries: [Text]) -> Text { entries.map(entry => "{entry}\u{0}").join("") }

@@ -4,7 +4,7 @@ import ./census { Census }
 import ./drawing
 import ./environment { Numbering }
 import ./facts
-import ./fake_proc { Record, environ }
+import ./fake_proc { Record, environ, zombie_threads }
 import ./origins
 import ./pages { Page }
 import ./process { Pid, PipeEnd, Process, Traces }
@@ -42,6 +42,18 @@ pub fn Recipe.linked(self, secret: Str = usual_secret) -> List<Machine> {
   [scrambled(@samples, secret), @histories(secret)[0]].map(
     machine => with_links(machine, random.new(@seed))
   )
+}
+
+// Returns all of the machines, with about one in five of their processes made a zombie.
+pub fn Recipe.with_zombies(self) -> List<Machine> {
+  var all = @machines(), rng = random.new(@seed)
+  for edit machine in all {
+    for edit record in machine.records {
+      if rng.chance(0.2) { record.threads = zombie_threads }
+    }
+  }
+
+  all
 }
 
 // A test that goes through /proc is slow, so it tries one machine in each run. `pick` is generated.
@@ -205,7 +217,7 @@ pub fn Machine.record(self, pid: Int) -> Record {
   @records.first_where(record => record.process.pid == pid) else panic("there's no such process")
 }
 
-pub fn Machine.census(self) -> Census { Census.new(@records.map(record => record.process), []) }
+pub fn Machine.census(self) -> Census { Census.new(@records.map(record => record.as_read()), []) }
 
 pub fn Machine.node(self, pid: Int) -> NodeId {
   @census().find(Pid(pid)) else panic("there's no such process")

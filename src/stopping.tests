@@ -1,32 +1,21 @@
 // Tries --ids on generated machines, for each orphan and at every threshold that makes a
 // difference.
-import random
 import ./facts
 import ./machines { Machine, Recipe }
 import ./plain_launches { PlainLaunch }
 import ./samples { daemon }
-
-// Makes about one in five of the processes a zombie.
-fn machines_with_zombies(recipe: Recipe) -> List<Machine> {
-  var all = recipe.machines(), rng = random.new(recipe.seed)
-  for edit machine in all {
-    for edit record in machine.records { record.process.is_zombie = rng.chance(0.2) }
-  }
-
-  all
-}
 
 // Returns each process of the orphan's launches, with the reason for leaving it out if there's one.
 fn modeled(machine: Machine, launches: [PlainLaunch], asked: Pid) -> List<(NodeId, Reason?)> {
   its_launches = launches.filter(launch => launch.pids.has(asked))
   pids = Set.of(its_launches.flat_map(launch => launch.pids)).keys()
   pids.sorted_by(pid => plain_launches.age(machine, pid)).map(pid => {
-    process = machine.record(pid).process
+    record = machine.record(pid)
     var reasons = List<Reason>()
     if launches.any(launch => launch.pids.has(pid) != launch.pids.has(asked)) { reasons.push(:tie) }
 
-    if process.is_zombie { reasons.push(:zombie) }
-    if process.user != machine.record(asked).process.user { reasons.push(:another_account) }
+    if record.is_zombie() { reasons.push(:zombie) }
+    if record.process.user != machine.record(asked).process.user { reasons.push(:another_account) }
     (machine.node(pid), copy reasons.first())
   })
 }
@@ -49,7 +38,7 @@ fn with_separate(
 }
 
 test "the IDs, and the reasons for leaving some out, agree with a plain model" (recipe: Recipe) {
-  for machine in machines_with_zombies(recipe) {
+  for machine in recipe.with_zombies() {
     (census, tree, page) = (machine.census(), machine.tree(), machine.page())
     for at_least in plain_launches.thresholds(page) {
       plain = plain_launches.all(machine, page, at_least)
@@ -66,7 +55,7 @@ test "the IDs, and the reasons for leaving some out, agree with a plain model" (
 }
 
 test "raising the threshold never adds an ID" (recipe: Recipe) {
-  for machine in machines_with_zombies(recipe) {
+  for machine in recipe.with_zombies() {
     (census, tree) = (machine.census(), machine.tree())
     thresholds = plain_launches.thresholds(machine.page())
     for asked in facts.orphans(machine) {

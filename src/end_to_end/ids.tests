@@ -2,7 +2,7 @@
 import random
 import server/scenarios { run_command }
 import ../facts
-import ../fake_proc { Threads }
+import ../fake_proc { zombie_threads }
 import ../machines { Recipe, one_of }
 import ../main {
   add_records, given, hidden_note, left_out, link_options, not_found, refused, report_on, run_on,
@@ -90,7 +90,7 @@ test "--ids leaves out zombies and other accounts, and warns on standard error" 
 test "--ids prints not even a blank line if it has no ID to give" with scenarios {
   with_machine(() => {
     var records = launched([(101, "", none)], strangers: 0)
-    records[0].threads = Threads { main_state: 'Z' }
+    records[0].threads = zombie_threads
     expect run_on(records, "--ids 101") == given([], left_out(101, "zombie"))
   })
 }
@@ -133,7 +133,7 @@ test "a separate launch isn't named if it only hangs below what's left out" with
 test "a process that's left out for another reason keeps it, and its place by age" with scenarios {
   with_machine(() => {
     var records = with_child(wrapper_and_daemon(), 106, of: 0)
-    for edit record in records[4..] { record.threads = Threads { main_state: 'Z' } }
+    for edit record in records[4..] { record.threads = zombie_threads }
     expect run_on(records, "--link 102:103 --ids 101")
       == given([101, 102], separate([103, 104]) + left_out(106, "zombie"))
   })

@@ -78,7 +78,7 @@ test "a whole account is explained from its clues" with scenarios {
 // The other tests on generated machines skip /proc and main, so this ties them to the real thing.
 test "a generated account gets the same report through /proc" (recipe: Recipe, pick: u8)
     with scenarios {
-  machine = one_of(recipe.machines(), pick)
+  machine = one_of(recipe.machines() + recipe.with_zombies(), pick)
   orphans = facts.account_orphans(machine)
   expected = if orphans.is_empty() {
     "This account has no orphaned processes.\n"

@@ -1,5 +1,5 @@
 // The made-up processes that tests in several of these files use.
-import ../fake_proc { Record, Threads }
+import ../fake_proc { Record, zombie_threads }
 import ../main { add_records }
 import ../process { Pid, PipeEnd, Process }
 import ../samples { child, daemon, orphan }
@@ -110,7 +110,7 @@ pub fn left_by_shell() -> List<Record> {
 pub fn mixed_children() -> List<Record> {
   var records = launched([(101, "", none)], strangers: 0)
   for pid in 102..=104 { records = with_child(records, Pid(pid), of: 0) }
-  records[1].threads = Threads { main_state: 'Z' }
+  records[1].threads = zombie_threads
   records[1].environment = none
   records[2].process.user = 7
   records

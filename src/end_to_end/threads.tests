@@ -1,7 +1,7 @@
 // Tests zombies, and processes whose main thread has exited while others run (rule 12).
 import random
 import server/scenarios
-import ../fake_proc { Record, Threads }
+import ../fake_proc { Record, Threads, zombie_threads }
 import ../machines { Recipe, one_of }
 import ../main { given, has_one_launcher, report_on, run_on, with_empty_proc, with_machine }
 import ../pages
@@ -13,11 +13,10 @@ const outlived = Threads { main_state: 'Z', others: 1 }
 
 test "a zombie is marked, and keeps its place" with scenarios {
   with_machine(() => {
-    exited = Threads { main_state: 'Z' }
     report = report_on([
-      Record { process: daemon(10), threads: exited },
+      Record { process: daemon(10), threads: zombie_threads },
       Record { process: daemon(20) },
-      Record { process: child(21, of: daemon(20)), threads: exited },
+      Record { process: child(21, of: daemon(20)), threads: zombie_threads },
     ])
     expect report.starts_with("""
       10 "p"  orphan, zombie, started 2027-01-15 08:10:00 UTC; origin unknown
