@@ -1,32 +1,18 @@
 #!/usr/bin/env python3
-"""Runs the built program, $PROGRAM, on far more real processes than the dozens it's meant for."""
-import os
-import subprocess
+"""Runs the built program on far more real processes than the dozens it's meant for."""
+from helpers import SLEEP, start, stop_all, whence
 
 
 def report(environments, is_chain=False):
     """Starts a process in its own session for each environment. Returns what's drawn, and with
     --at-least 1, the launches and the IDs for the first process. In a chain, each process is
     stated to be the origin of the next."""
-    sleepers = []
-    try:
-        for environment in environments:
-            sleepers.append(subprocess.Popen(
-                ["/bin/sleep", "90"], env=environment, start_new_session=True,
-                stdin=subprocess.DEVNULL, stdout=subprocess.DEVNULL, stderr=subprocess.DEVNULL))
-
-        # With this script named as a reaper, its children count as orphans.
-        command = [os.environ["PROGRAM"], "--only", "--reaper", str(os.getpid())]
-        command += [str(sleeper.pid) for sleeper in sleepers]
-        if is_chain:
-            command += [f"--link={a.pid}:{b.pid}" for a, b in zip(sleepers, sleepers[1:])]
-        modes = [[], ["--at-least=1", "--launches"], ["--at-least=1", f"--ids={sleepers[0].pid}"]]
-        return [subprocess.check_output(command + mode, text=True, timeout=60) for mode in modes]
-    finally:
-        for sleeper in sleepers:
-            sleeper.kill()
-        for sleeper in sleepers:
-            sleeper.wait()
+    sleepers = [start(SLEEP, environment) for environment in environments]
+    links = [f"--link={a.pid}:{b.pid}" for a, b in zip(sleepers, sleepers[1:]) if is_chain]
+    modes = [[], ["--at-least=1", "--launches"], ["--at-least=1", f"--ids={sleepers[0].pid}"]]
+    answers = [whence(sleepers, *links, *mode)[0] for mode in modes]
+    stop_all()
+    return answers
 
 
 nested, launches, ids = report({"TEAM": str(n // 100), "JOB": str(n // 5)} for n in range(2000))

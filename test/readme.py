@@ -4,23 +4,11 @@ import os
 import pathlib
 import random
 import subprocess
-import sys
-import time
+
+from helpers import SLEEP, start, start_outlived
 
 README = (pathlib.Path(__file__).resolve().parent.parent / "README.md").read_text("utf-8")
 LOCALES = ["C", "C.UTF-8"]
-OUTLIVED = """
-import ctypes, threading, time
-for _ in range(2):
-    threading.Thread(target=time.sleep, args=[90]).start()
-ctypes.CDLL(None).pthread_exit(None)
-"""
-started = []
-
-
-def start(command, environment):
-    started.append(subprocess.Popen(command, env=environment))
-    return started[-1]
 
 
 def look_up(file, process, place, locale):
@@ -46,16 +34,5 @@ values += [bytes(rng.choices(b"a= \n\\\x80\xa9\xc3\xe2\xf0\xff", k=n % 12)) for 
 names = [b"PASS"] + [b"V%d" % n for n in range(1, len(values))]
 everything = dict(zip(names, values))
 
-try:
-    check("environ", start(["/bin/sleep", "90"], everything), everything)
-
-    outlived = start([sys.executable, "-c", OUTLIVED], everything)
-    deadline = time.monotonic() + 30
-    while "\nState:\tZ" not in open(f"/proc/{outlived.pid}/status").read():
-        assert time.monotonic() < deadline, "its main thread didn't exit"
-        time.sleep(0.01)
-    check("task/*/environ", outlived, everything)
-finally:
-    for process in started:
-        process.kill()
-        process.wait()
+check("environ", start(SLEEP, everything), everything)
+check("task/*/environ", start_outlived(threads=2, environment=everything), everything)
