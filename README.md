@@ -1,10 +1,78 @@
 # whence
 
-Works out where orphaned processes on Linux probably came from, with no earlier recording. It reads
-their sessions, start times, pipes and environments from /proc, groups them by probable launch, and
-draws a family tree with placeholders for the ancestors that have exited.
+whence helps you clean up processes that someone has left running on a Linux machine. Once a process's
+parent has exited, it's an *orphan*, and the ordinary process tree no longer shows where it came from.
+whence works that out from the sessions, start times, pipes and environments in /proc, with no earlier
+recording. It draws a family tree with the evidence for each link, and groups the orphans into
+*launches*, which were probably started together and can be stopped together. It only reads: it never
+sends a signal, and never prints the values in an environment.
 
 Build it with `stet release -o out/whence`. To see pipes, it needs Linux 5.14 or later.
+
+## Finding and stopping a launch
+
+The main job has three steps.
+
+1. Find the orphans. `whence` draws those of your own account, and root can run `whence --user ACCOUNT`
+   for another's. If the account has none, it says so, with or without `--launches`.
+2. List their launches, with `whence --launches`.
+3. Stop one. `whence --ids PID` prints the process IDs of the launch that the orphan PID is in. Look at
+   them, and then run `kill $(whence --ids PID)`.
+
+### An example
+
+Run these commands in one shell, from the project's folder. The first two leave three orphans behind, two
+from one script and one from another, and keep their IDs in `$1`, `$2` and `$3`:
+
+    job='sleep 600 > /dev/null 2>&1 & echo $!'
+    set -- $(setsid sh -c "$job; $job") $(setsid sh -c "$job")
+
+Draw where they came from. `--only` keeps your other processes out of the example.
+
+    out/whence --only "$@"
+
+It prints this, with your own IDs and times, and then a legend. If your shell gave both scripts a login or
+a pipe, you'll also see a vanished launcher above them.
+
+    (vanished leader of session 11364)  started by 2027-01-08 17:00:07 UTC
+    ├╌[1]╌ 11365 "sleep"  orphan, started 2027-01-08 17:00:07 UTC
+    └╌[1]╌ 11366 "sleep"  orphan, started 2027-01-08 17:00:07 UTC
+
+    (vanished leader of session 11367)  started by 2027-01-08 17:00:07 UTC
+    └╌[2]╌ 11368 "sleep"  orphan, started 2027-01-08 17:00:07 UTC
+
+    [1] certain: everything in session 11364 descends from its leader
+         +64  same process group, 11364 (2 of 3 families)
+
+    [2] certain: everything in session 11367 descends from its leader
+
+List their launches:
+
+    out/whence --only "$@" --launches
+
+There's one for each script:
+
+    launch 1: 2 processes; weakest link: certain
+      11365 "sleep"  orphan, started 2027-01-08 17:00:07 UTC
+      11366 "sleep"  orphan, started 2027-01-08 17:00:07 UTC
+
+    launch 2: 1 process; weakest link: certain
+      11368 "sleep"  orphan, started 2027-01-08 17:00:07 UTC
+
+Ask for the IDs of the first orphan's launch:
+
+    out/whence --only "$@" --ids "$1"
+
+It gives both of that script's orphans:
+
+    11365
+    11366
+
+Stop them. The third orphan keeps running until you run `kill "$3"`, or ten minutes have passed.
+
+    kill $(out/whence --only "$@" --ids "$1")
+
+## Options
 
     whence [--user ACCOUNT]   explains all of an account's orphans (another's needs root)
     whence PID...             explains these processes
@@ -15,71 +83,14 @@ Build it with `stet release -o out/whence`. To see pipes, it needs Linux 5.14 or
       --ids PID               prints just the process IDs of this orphan's launch
       --at-least POINTS       with either, the points that keep two sessions in one launch (40)
 
-It exits with 1 if a process or an account isn't found, a request is refused or /proc can't be read,
+whence exits with 1 if a process or an account isn't found, a request is refused or /proc can't be read,
 with 2 for a wrong option, and with 101 if the report can't be written. A `--reaper` that's hidden from
 you counts as found if it's the parent of a process that you can see.
 
-If the account has no orphans, it says so, in place of a drawing or a list of launches.
+## More about launches
 
-To try it, leave three orphans behind, two of them from the same environment:
-
-    start() { setsid sh -c 'sleep 20 > /dev/null 2>&1 & echo $!'; }
-    out/whence --only $(export DEPLOY=red; start; start) $(export BATCH=blue; start)
-
-It prints something like this, and a legend:
-
-    (vanished launcher 1)  started by 2027-01-08 17:00:07 UTC
-    ├╌[1]╌ (vanished leader of session 11364)  started by 2027-01-08 17:00:07 UTC
-    │      └╌[2]╌ 11365 "sleep"  orphan, started 2027-01-08 17:00:07 UTC
-    └╌[1]╌ (vanished leader of session 11366)  started by 2027-01-08 17:00:07 UTC
-           └╌[3]╌ 11367 "sleep"  orphan, started 2027-01-08 17:00:07 UTC
-
-    (vanished leader of session 11369)  started by 2027-01-08 17:00:07 UTC
-    └╌[4]╌ 11370 "sleep"  orphan, started 2027-01-08 17:00:07 UTC
-
-    [1] weak: 4 points
-          +4  same $11365:4 (2 of 3 sessions)
-
-    [2] certain: everything in session 11364 descends from its leader
-    ...
-
-A solid line (`├──`) is a parent that the kernel reports. A dashed one is inferred, and has the number
-of its evidence. A process with equally supported origins is drawn under each, and marked `TIE`.
-
-A process marked `zombie` has exited, and is only waiting for its parent to collect it, so killing it
-does nothing. One whose main thread has exited while others still run isn't a zombie, and keeps its clues.
-
-A clue draws no link if its other holder has a better match, or is too young to be an origin. So when
-the top of a tree is an orphan or a session's vanished leader, its line ends with the session that it
-shares the most points with, if there's any:
-
-    101 "web"  orphan, started 2027-01-08 17:00:07 UTC; origin unknown; closest match: session 102 [3]
-
-The number leads to the evidence, but a match isn't a link, and isn't drawn for its own sake. It may be
-older or younger, and is never from another login or drawn below this one. All that tie are listed,
-oldest first. A session that has no ID in this namespace is named by its oldest process, as
-`process 102`.
-
-A session whose origin comes from weighed clues shows its closest matches too, after its time or its
-`TIE`, if they have more points than that link. One whose origin you stated shows none.
-
-A well-known variable is shown by its name, as `$PWD` or `$SSH_CONNECTION` is. Any other is shown by
-its place, since what looks like a name may be part of a value. `$11365:4` is the fourth entry in that
-process's environment, and if it's safe to look, this prints its name:
-
-    LC_ALL=C tr '\0\n' '\n ' < /proc/11365/environ | LC_ALL=C sed -n '4s/=.*//p'
-
-Keep `LC_ALL=C`, or a byte that isn't valid in your locale lets the rest of the value through. If the
-process's main thread has exited, that file is empty or can't be read, so ask its other threads:
-
-    cat /proc/11365/task/*/environ 2> /dev/null | LC_ALL=C tr '\0\n' '\n ' | LC_ALL=C sed -n '4s/=.*//p'
-
-Command lines aren't read, since a shell expands values into them.
-
-## Stopping a launch
-
-First list the launches. With process IDs, you get just the launches that hold them, and any that
-shares a process with a listed one.
+With process IDs, `--launches` lists just the launches that hold them, and any that shares a process with
+a listed one. A process with equally supported origins is in the launch of each, and is marked `TIE`:
 
     $ whence --launches
     launch 1: 2 processes; weakest link: 50 points; from 90 "bash"
@@ -90,13 +101,11 @@ shares a process with a listed one.
       102 "batch"  orphan, started 2027-01-08 17:00:07 UTC
       103 "tail"  orphan, started 2027-01-08 17:00:08 UTC; TIE: also in launch 1
 
-Then name an orphan in the one that you want, look at its IDs, and stop them. whence itself never sends
-a signal.
+Such a process may belong to the launch that you want to keep, so `--ids` leaves it out and says so:
 
     $ whence --ids 101
     101
     whence: left out 103 (tie)
-    $ kill $(whence --ids 101)
 
 If you listed with `--only`, `--reaper`, `--link` or `--at-least`, give `--ids` the same options and
 the same processes, since they decide what the launches are. Other processes that you name beside
@@ -122,6 +131,47 @@ standard error, with `tie`, `zombie` or `another account`. So is any other proce
 that's given, at any depth and by any links that aren't cut, with `separate launch`. Each is named once,
 oldest first, and warnings follow. It refuses, and prints no ID, if PID isn't an orphan or if you're
 running under one of the processes that it would give.
+
+## Reading the drawing
+
+A solid line (`├──`) is a parent that the kernel reports. A dashed one is inferred, and has the number
+of its evidence. A line in parentheses is a placeholder for an ancestor that has exited: the leader of a
+session, or a *launcher* that the clues suggest. A process with equally supported origins is drawn under
+each, and marked `TIE`.
+
+A process marked `zombie` has exited, and is only waiting for its parent to collect it, so killing it
+does nothing. One whose main thread has exited while others still run isn't a zombie, and keeps its clues.
+
+### Closest matches
+
+A clue draws no link if its other holder has a better match, or is too young to be an origin. So when
+the top of a tree is an orphan or a session's vanished leader, its line ends with the session that it
+shares the most points with, if there's any:
+
+    101 "web"  orphan, started 2027-01-08 17:00:07 UTC; origin unknown; closest match: session 102 [3]
+
+The number leads to the evidence, but a match isn't a link, and isn't drawn for its own sake. It may be
+older or younger, and is never from another login or drawn below this one. All that tie are listed,
+oldest first. A session that has no ID in this namespace is named by its oldest process, as
+`process 102`.
+
+A session whose origin comes from weighed clues shows its closest matches too, after its time or its
+`TIE`, if they have more points than that link. One whose origin you stated shows none.
+
+### Looking up a variable
+
+A well-known variable is shown by its name, as `$PWD` or `$SSH_CONNECTION` is. Any other is shown by
+its place, since what looks like a name may be part of a value. `$11365:4` is the fourth entry in the
+environment of process 11365, and if it's safe to look, this prints its name:
+
+    LC_ALL=C tr '\0\n' '\n ' < /proc/11365/environ | LC_ALL=C sed -n '4s/=.*//p'
+
+Keep `LC_ALL=C`, or a byte that isn't valid in your locale lets the rest of the value through. If the
+process's main thread has exited, that file is empty or can't be read, so ask its other threads:
+
+    cat /proc/11365/task/*/environ 2> /dev/null | LC_ALL=C tr '\0\n' '\n ' | LC_ALL=C sed -n '4s/=.*//p'
+
+Command lines aren't read, since a shell expands values into them.
 
 ## Stating a link
 
@@ -155,21 +205,6 @@ If they all pass, it still refuses an ORIGIN that didn't start before the sessio
 is given a younger ancestor, and the tree never has a cycle. If the leader has vanished, the order of
 the process IDs shows which came first.
 
-## Limits
-
-- `--ids` only knows what you're running under as far as /proc and your links show it. If hidepid hides a
-  process in between, such as `sudo`, one above that may be missed. You then get the warning of hidden
-  processes.
-- Once process IDs have wrapped around, a true `--link` to a vanished leader may be refused, if ORIGIN's
-  ID makes it look younger than that leader.
-- The IDs are those of the moment when /proc was read. A process may start or exit before `kill` runs.
-- A process's name is shown even if it took that name from a value, since it has published it itself.
-  After Perl's `$0 = $ENV{TOKEN}`, the first 15 bytes of the token are printed.
-- A process may split a value in place, as `strtok` does. If a part looks like a well-known variable,
-  as in `RUN=env,PWD=/srv`, it's taken for that variable, and the report says `$PWD`.
-- A session that holds several logins belongs to the earliest alone. That can hide an origin: an orphan
-  from a later login is never traced to that session or matched with it, however well they agree.
-
 ## How clues are weighed
 
 Everything in a session descends from its leader. Clues then group the *families* within a session
@@ -187,6 +222,31 @@ list of pipes, could be read.
 
 The best supported groups are formed first. A link is weak below 16 points, and strong from 40. The
 points rank the evidence, and aren't probabilities.
+
+## Limits
+
+- Variables that most sessions share get few points or none, so a big launch can be missed. If 30 daemons
+  share three variables that only ten other sessions lack, each of them says `origin unknown`.
+- Points change as other sessions start or stop, so `--ids` can differ from a list that you've just read.
+  With `--only` and no other process named, it compares PID with nothing.
+- A subreaper, which is a process that adopts orphans in place of init, may go unrecognized without
+  `--reaper`. Its orphans are then drawn as its own children. Which one adopted an orphan isn't a clue.
+- All the jobs left in one session are one launch, whatever `--at-least` says. A parameter sweep is
+  several tied launches, and a pool of workers may be drawn as a chain of launchers that never existed.
+- A job under a running `sudo` isn't an orphan of its own account, so `--user` doesn't find it there. The
+  orphan is root's `sudo`, and `--ids` on that leaves the job out as `another account`.
+- `--ids` only knows what you're running under as far as /proc and your links show it. If hidepid hides a
+  process in between, such as `sudo`, one above that may be missed. You then get the warning of hidden
+  processes.
+- Once process IDs have wrapped around, a true `--link` to a vanished leader may be refused, if ORIGIN's
+  ID makes it look younger than that leader.
+- The IDs are those of the moment when /proc was read. A process may start or exit before `kill` runs.
+- A process's name is shown even if it took that name from a value, since it has published it itself.
+  After Perl's `$0 = $ENV{TOKEN}`, the first 15 bytes of the token are printed.
+- A process may split a value in place, as `strtok` does. If a part looks like a well-known variable,
+  as in `RUN=env,PWD=/srv`, it's taken for that variable, and the report says `$PWD`.
+- A session that holds several logins belongs to the earliest alone. That can hide an origin: an orphan
+  from a later login is never traced to that session or matched with it, however well they agree.
 
 ## What's proved, and what's tested
 
@@ -221,13 +281,13 @@ clues, passing one step's answer to the next, and laying out the report are only
   tree as it was, and that a match never has a link's number. Its evidence is only tested.
 - **`--ids` gives just PID's launch, and nothing that you're running under** (9). It's proved that it
   picks just the processes that are in exactly PID's launches, have its account and aren't zombies, and
-  that this pick is refused just when you're running under one of them. It's proved that you count as
+  that an orphan is refused just when you're running under one of them. It's proved that you count as
   running under whence's parent, its session's leader and its session's stated origin, and theirs in
-  turn, as far as /proc shows them. That nothing else counts, working out the launches, and naming what's
-  left out of them are only tested.
+  turn, as far as /proc shows them. That nothing else counts, working out the launches, and refusing a
+  PID that isn't an orphan are only tested.
 - **`--ids` names all that it leaves out below what it gives** (9). It's proved that each process that
-  was found below is given or named, and that naming them changes no ID and drops no other reason.
-  Finding them is only tested.
+  was found below is given or named, and that each other process of PID's launches is named with a reason
+  other than `separate launch`. Finding what's below, and which of those reasons it is, are only tested.
 - **A session whose origin you stated gets no other** (11). It's proved that grouping by clues gives no
   origin to a session that it's told has one. Telling it so, adding your link, and the refusals of
   `--link` are only tested.
@@ -271,7 +331,9 @@ The launches are tried on the same machines, at each `--at-least` that makes a d
 **Tested by examples:** the options, and a /proc that's unreadable, malformed or changing. The built
 program is run on real orphans, a real zombie, a process whose main thread has exited and 2,000
 processes, and its IDs are used to stop a real launch. That's only with `--only`, so whole accounts,
-logins and hidepid are tried on the made-up /proc alone. The commands above for a variable's name are
-run on values with every byte. 5,000 processes took about a second, and 4,096 that were all tied with
-each other took 16. `--launches` and `--ids` take as long as the drawing. Contrived ties cost more: 200
-processes that each lacked a different one of 200 variables made a report of 190 MB.
+logins and hidepid are tried on the made-up /proc alone. The first example is run as it's shown, and
+the commands for a variable's name are run on values with every byte.
+
+**Timed by hand:** 5,000 processes took about a second, and 4,096 that were all tied with each other
+took 16. `--launches` and `--ids` take as long as the drawing. Contrived ties cost more: 200 processes
+that each lacked a different one of 200 variables made a report of 190 MB.

@@ -1,10 +1,12 @@
 """Starts real processes for the scripts in this folder, and runs the built program, $PROGRAM."""
 import atexit
 import os
+import pathlib
 import subprocess
 import sys
 import time
 
+README = (pathlib.Path(__file__).resolve().parent.parent / "README.md").read_text("utf-8")
 SLEEP = ["/bin/sleep", "90"]
 
 # With the script named as a reaper, its children count as orphans. With --only, nothing else that's
@@ -40,12 +42,18 @@ def wait_for_main_thread(process):
 
 
 def wait_for_status(pid, line_start):
+    wait_until(lambda: has_status(pid, line_start), f"process {pid} to show {line_start!r}")
+
+
+def has_status(pid, line_start):
+    with open(f"/proc/{pid}/status") as status:
+        return any(line.startswith(line_start) for line in status)
+
+
+def wait_until(is_done, what):
     deadline = time.monotonic() + 30
-    while True:
-        with open(f"/proc/{pid}/status") as status:
-            if any(line.startswith(line_start) for line in status):
-                return
-        assert time.monotonic() < deadline, f"process {pid} never showed {line_start!r}"
+    while not is_done():
+        assert time.monotonic() < deadline, f"gave up waiting for {what}"
         time.sleep(0.01)
 
 

@@ -1,13 +1,11 @@
 #!/usr/bin/env python3
 """Runs README.md's commands for a variable's name on real processes."""
 import os
-import pathlib
 import random
 import subprocess
 
-from helpers import SLEEP, start, start_outlived
+from helpers import README, SLEEP, start, start_outlived
 
-README = (pathlib.Path(__file__).resolve().parent.parent / "README.md").read_text("utf-8")
 LOCALES = ["C", "C.UTF-8"]
 
 
