@@ -47,9 +47,9 @@
 
 ### Origins
 - Only a session's leader is inferred to be a running ancestor, or a process whose session has no ID
-  in this namespace. Orphans that only share clues are drawn as relatives, below a placeholder, unless
-  I've stated the older one's origin. No session is traced to a linked one whose leader has vanished,
-  though that can still be a closest match.
+  in this namespace. Orphans that only share clues are drawn as relatives, below a placeholder.
+- Other sessions can be traced to a linked orphan whose session has no ID, as to a running leader. None
+  is traced to a linked session whose leader has vanished, but it can still be a closest match.
 - A vanished leader gets no origin whose ID shows that it started later, by clues or by `--link`, even
   if that process is older than all that's left in the session.
 - A placeholder is credited with just the clues that all of its children hold.
